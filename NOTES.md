@@ -1,0 +1,23 @@
+# Notes
+
+## Open questions about the spec
+- **What is "nn"?** Keyboards read it as ん, and Hepburn as ん and the start of な. Here it's
+  Hepburn's before a vowel or y, and the keyboard's elsewhere, so "onna", "onnna" and "honn" all
+  work. The cost is that こんや has to be typed "kon'ya", since "konnya" is こんにゃ.
+- **Does "each call returns the settled text and whatever remains pending" cover more than
+  typing?** It's taken to, so a `Converter` can run any of the conversions. The functions that
+  convert a whole string leave nothing pending, and return just the text.
+- **How much does the lossless style have to keep?** It's taken to keep everything: which set each
+  kana is from, by writing katakana in capitals, and any Latin letters among the kana, by putting a
+  backslash before them. So typing reads capitals and backslashes in that way too.
+- **Which styles?** The spec names only the lossless one. The others are Hepburn, passport Hepburn,
+  Kunrei and Nihon.
+
+## Rules that must always hold
+1. Typing one letter at a time and then finishing gives the same kana as converting the whole
+   string. The same goes for any other way of cutting the text up, and for every conversion.
+2. An "n" stays pending until what follows settles it.
+3. In the lossless style, romanized kana always converts back to the same kana.
+4. Nothing that I type vanishes. What doesn't spell kana comes out as I typed it.
+5. Changing the kana set or widening leaves the rest of my text alone.
+6. No text crashes a conversion, and only a few characters are ever pending.

@@ -1,0 +1,3 @@
+# kana
+
+A Stet package that converts romanized Japanese to kana as it's typed, and romanizes kana.
