@@ -1,0 +1,27 @@
+// The two kana sets, which Unicode lays out in the same order.
+
+const distance: u32 = u32('ア') - u32('あ')
+
+// Whether this is a hiragana that has a counterpart in katakana.
+pub fn is_hiragana(char: Char) -> Bool { char is 'ぁ'..='ゖ' | 'ゝ' | 'ゞ' }
+
+// Whether this is a katakana that has a counterpart in hiragana, which ヷ, ヸ, ヹ and ヺ don't.
+pub fn is_katakana(char: Char) -> Bool { char is 'ァ'..='ヶ' | 'ヽ' | 'ヾ' }
+
+pub fn hiragana(char: Char) -> Char {
+  claim if is_katakana(char) { is_hiragana(result) } else { result == char }
+
+  if is_katakana(char) { Char(u32(char) - distance) } else { char }
+}
+
+pub fn katakana(char: Char) -> Char {
+  claim if is_hiragana(char) { is_katakana(result) } else { result == char }
+
+  if is_hiragana(char) { Char(u32(char) + distance) } else { char }
+}
+
+// Changing a kana's set and changing it back gives the same kana.
+pub proof fn changes_back(char: Char) {
+  claim if is_hiragana(char) { hiragana(katakana(char)) == char }
+  claim if is_katakana(char) { katakana(hiragana(char)) == char }
+}
