@@ -1,11 +1,77 @@
-// Converts between kana and Roman letters.
+// Converts between kana and Roman letters. Use the functions for a whole string, and a Converter
+// for text that arrives a little at a time, as it does from a keyboard.
 
 pub module
 
 import ./kana_sets
+import ./step { Held, Step, settle }
+import ./typing
+
+// Which kana set typing writes: `:hiragana`, `:katakana` or `:by_case`, in which a syllable that's
+// all in capitals is katakana and any other is hiragana.
+pub type Script = typing.Script
+
+// Turns romanized Japanese into kana. Whatever doesn't spell kana stays as it is.
+pub fn to_kana(text: Str, script: Script = :by_case) -> Text { convert(:to_kana(script), text) }
 
 // Turns katakana into hiragana, and leaves everything else alone.
-pub fn to_hiragana(text: Str) -> Text { Text.from_chars(text.char_list().map(kana_sets.hiragana)) }
+pub fn to_hiragana(text: Str) -> Text { convert(:to_hiragana, text) }
 
 // Turns hiragana into katakana, and leaves everything else alone.
-pub fn to_katakana(text: Str) -> Text { Text.from_chars(text.char_list().map(kana_sets.katakana)) }
+pub fn to_katakana(text: Str) -> Text { convert(:to_katakana, text) }
+
+// What a Converter does. Each case is named after the function that does it to a whole string.
+pub type Conversion = to_kana(Script) | to_hiragana | to_katakana
+
+// Converts a whole string.
+pub fn convert(conversion: Conversion, text: Str) -> Text {
+  var converter = Converter.new(conversion)
+  converter.feed(text).settled + converter.finish().settled
+}
+
+// Converts text as it arrives, and holds whatever could still become several things.
+pub type Converter { conversion: Conversion, held: Held }
+
+// `settled` is new with this call and won't change, so add it to what you have. `pending` is all
+// that's now held, so show it in place of the last call's.
+pub data Progress { settled: Text, pending: Text }
+
+pub fn Converter.new(conversion: Conversion = :to_kana(:by_case)) -> Converter {
+  Converter { conversion, held: Held {} }
+}
+
+// Takes the next piece of text, which may be of any length.
+pub fn Converter.feed(edit self, text: Str) -> Progress {
+  var settled = List<Char>()
+  for char in text.char_list() {
+    next = advance(@conversion, @held, char)
+    settled.extend(next.settled)
+    @held = next.held
+  }
+
+  Progress { settled: Text.from_chars(settled), pending: @pending() }
+}
+
+// Settles what's pending, since nothing more will follow it. The converter can then be used again.
+pub fn Converter.finish(edit self) -> Progress {
+  settled = Text.from_chars(release(@conversion, @held))
+  @held = Held {}
+  Progress { settled, pending: "" }
+}
+
+pub fn Converter.pending(self) -> Text { Text.from_chars(@held.chars) }
+
+fn advance(conversion: Conversion, held: Held, char: Char) -> Step {
+  match conversion {
+    :to_kana(script) => typing.press(script, held, char)
+    :to_hiragana => settle([kana_sets.hiragana(char)])
+    :to_katakana => settle([kana_sets.katakana(char)])
+  }
+}
+
+fn release(conversion: Conversion, held: Held) -> List<Char> {
+  match conversion {
+    :to_kana(_) => typing.release(held)
+    :to_hiragana | :to_katakana => []
+  }
+}

@@ -1,0 +1,95 @@
+// Which letters spell which kana. It takes the Hepburn, Kunrei and Nihon spellings, and those that
+// Japanese keyboards add for small kana and foreign sounds.
+
+// Each row has some consonants, and then their kana with a, i, u, e and o. A _ stands for nothing.
+const chart = """
+  _     あ    い    う    え    お
+  k     か    き    く    け    こ
+  g     が    ぎ    ぐ    げ    ご
+  s     さ    し    す    せ    そ
+  z     ざ    じ    ず    ぜ    ぞ
+  t     た    ち    つ    て    と
+  d     だ    ぢ    づ    で    ど
+  n     な    に    ぬ    ね    の
+  h     は    ひ    ふ    へ    ほ
+  b     ば    び    ぶ    べ    ぼ
+  p     ぱ    ぴ    ぷ    ぺ    ぽ
+  m     ま    み    む    め    も
+  y     や    い    ゆ    いぇ  よ
+  r     ら    り    る    れ    ろ
+  w     わ    うぃ  う    うぇ  を
+  c     か    し    く    せ    こ
+  ky    きゃ  きぃ  きゅ  きぇ  きょ
+  gy    ぎゃ  ぎぃ  ぎゅ  ぎぇ  ぎょ
+  sy    しゃ  しぃ  しゅ  しぇ  しょ
+  zy    じゃ  じぃ  じゅ  じぇ  じょ
+  jy    じゃ  じぃ  じゅ  じぇ  じょ
+  ty    ちゃ  ちぃ  ちゅ  ちぇ  ちょ
+  cy    ちゃ  ちぃ  ちゅ  ちぇ  ちょ
+  dy    ぢゃ  ぢぃ  ぢゅ  ぢぇ  ぢょ
+  ny    にゃ  にぃ  にゅ  にぇ  にょ
+  hy    ひゃ  ひぃ  ひゅ  ひぇ  ひょ
+  by    びゃ  びぃ  びゅ  びぇ  びょ
+  py    ぴゃ  ぴぃ  ぴゅ  ぴぇ  ぴょ
+  my    みゃ  みぃ  みゅ  みぇ  みょ
+  ry    りゃ  りぃ  りゅ  りぇ  りょ
+  fy    ふゃ  ふぃ  ふゅ  ふぇ  ふょ
+  vy    ゔゃ  ゔぃ  ゔゅ  ゔぇ  ゔょ
+  th    てゃ  てぃ  てゅ  てぇ  てょ
+  dh    でゃ  でぃ  でゅ  でぇ  でょ
+  sh    しゃ  し    しゅ  しぇ  しょ
+  j     じゃ  じ    じゅ  じぇ  じょ
+  ch    ちゃ  ち    ちゅ  ちぇ  ちょ
+  ts    つぁ  つぃ  つ    つぇ  つぉ
+  f     ふぁ  ふぃ  ふ    ふぇ  ふぉ
+  v     ゔぁ  ゔぃ  ゔ    ゔぇ  ゔぉ
+  q     くぁ  くぃ  く    くぇ  くぉ
+  wh    うぁ  うぃ  う    うぇ  うぉ
+  kw    くぁ  くぃ  くぅ  くぇ  くぉ
+  gw    ぐぁ  ぐぃ  ぐぅ  ぐぇ  ぐぉ
+  sw    すぁ  すぃ  すぅ  すぇ  すぉ
+  zw    ずぁ  ずぃ  ずぅ  ずぇ  ずぉ
+  tw    とぁ  とぃ  とぅ  とぇ  とぉ
+  dw    どぁ  どぃ  どぅ  どぇ  どぉ
+  dz    _     _     づ    _     _
+  wy    _     ゐ    _     ゑ    _
+  x     ぁ    ぃ    ぅ    ぇ    ぉ
+  xy    ゃ    ぃ    ゅ    ぇ    ょ
+  xk    ゕ    _     _     ゖ    _
+  xt    _     _     っ    _     _
+  xts   _     _     っ    _     _
+  xw    ゎ    _     _     _     _
+  l     ぁ    ぃ    ぅ    ぇ    ぉ
+  ly    ゃ    ぃ    ゅ    ぇ    ょ
+  lk    ゕ    _     _     ゖ    _
+  lt    _     _     っ    _     _
+  lts   _     _     っ    _     _
+  lw    ゎ    _     _     _     _
+  """
+
+const syllables: Map<List<Char>, List<Char>> = read_chart()
+const beginnings: Set<List<Char>> = Set.of(syllables.keys().flat_map(prefixes))
+
+// Returns the hiragana that some lower-case letters spell.
+pub fn kana_for(letters: [Char]) -> List<Char>? { copy try syllables.get(letters) }
+
+// Whether more letters could make these lower-case ones into a syllable.
+pub fn begins_syllable(letters: [Char]) -> Bool { beginnings.has(letters) }
+
+fn read_chart() -> Map<List<Char>, List<Char>> {
+  var found = Map<List<Char>, List<Char>>()
+  for row in chart.lines() {
+    cells = row.words().list()
+    consonants = cells[0].trim_prefix("_").char_list()
+    for column, vowel in "aiueo".char_list() {
+      kana = cells[column + 1]
+      if kana != "_" { found[consonants + [vowel]] = kana.char_list() }
+    }
+  }
+
+  found
+}
+
+fn prefixes(letters: [Char]) -> List<List<Char>> {
+  List.filled_by(letters.size - 1, last => copy letters[..last + 1])
+}

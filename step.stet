@@ -1,0 +1,16 @@
+// Every conversion reads one character at a time, and answers with a Step.
+
+// The characters that could still become several things.
+pub data Held { chars: List<Char> = [] }
+
+// The text that a character settled, and what's held for the next one.
+pub data Step { settled: List<Char> = [], held: Held = Held {} }
+
+pub fn settle(take chars: List<Char>) -> Step { Step { settled: chars } }
+
+pub fn hold(take chars: List<Char>) -> Step { Step { held: Held { chars } } }
+
+// The same step, with some other text settled ahead of it.
+pub fn Step.after(take self, take earlier: List<Char>) -> Step {
+  Step { settled: earlier + @settled, held: @held }
+}

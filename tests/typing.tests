@@ -1,0 +1,49 @@
+import kana { Converter, Progress, to_kana }
+import ./helpers { answers }
+
+fn typed(letters: Str) -> Text { to_kana(letters) }
+
+fn keystrokes(letters: Str) -> Text { answers(:to_kana(:by_case), letters) }
+
+test "the basic syllables" {
+  expect typed("aiueo kakikukeko sasisuseso tatituteto naninuneno hahihuheho")
+    == "あいうえお かきくけこ さしすせそ たちつてと なにぬねの はひふへほ"
+  expect typed("mamimumemo yayuyo rarirurero wawo") == "まみむめも やゆよ らりるれろ わを"
+  expect typed("gagigugego zazizuzezo dadidudedo babibubebo papipupepo")
+    == "がぎぐげご ざじずぜぞ だぢづでど ばびぶべぼ ぱぴぷぺぽ"
+}
+
+test typed {
+  "shi chi tsu fu ji dzu"   => "し ち つ ふ じ づ"
+  "kyo sha sya cho tyo ju"  => "きょ しゃ しゃ ちょ ちょ じゅ"
+  "fa vi she thi dhu twu"   => "ふぁ ゔぃ しぇ てぃ でゅ とぅ"
+  "xa lyu xtu ltsu xke xwa" => "ぁ ゅ っ っ ゖ ゎ"
+  "wi we wyi wye"           => "うぃ うぇ ゐ ゑ"
+}
+
+test "letters are held only while they could become several things" {
+  expect keystrokes("kyou") == "|k |ky きょ| う| |"
+  expect keystrokes("xtsu") == "|x |xt |xts っ| |"
+  expect keystrokes("k1") == "|k k1| |"
+}
+
+test "what doesn't spell kana comes out as it was typed" {
+  expect typed("") == ""
+  expect typed("3.14, 東京 🗼 かな!") == "3.14, 東京 🗼 かな!"
+  expect typed("kSa Ky wya") == "kさ Ky wyあ"
+  expect keystrokes("sh") == "|s |sh sh|"
+}
+
+test "capitals choose katakana, unless a script is chosen" {
+  expect to_kana("Kyouto no HOTERU") == "きょうと の ホテル"
+  expect to_kana("Kyouto no HOTERU", :hiragana) == "きょうと の ほてる"
+  expect to_kana("Kyouto no HOTERU", :katakana) == "キョウト ノ ホテル"
+}
+
+test "a converter starts afresh after it finishes" {
+  var converter = Converter.new()
+  expect converter.feed("sak") == Progress { settled: "さ", pending: "k" }
+  expect converter.feed("") == Progress { settled: "", pending: "k" }
+  expect converter.finish() == Progress { settled: "k", pending: "" }
+  expect converter.feed("a") == Progress { settled: "あ", pending: "" }
+}
