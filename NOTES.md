@@ -21,3 +21,8 @@
 4. Nothing that I type vanishes. What doesn't spell kana comes out as I typed it.
 5. Changing the kana set or widening leaves the rest of my text alone.
 6. No text crashes a conversion, and only a few characters are ever pending.
+
+## Other rules
+- Letters that can't be completed come out together, and the key that broke them off starts afresh,
+  so "tsha" is "tsは". An n at their start is still ん, so "ny" is "んy".
+- In `:by_case`, ん and っ go by the case of their own letter.

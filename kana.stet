@@ -71,7 +71,7 @@ fn advance(conversion: Conversion, held: Held, char: Char) -> Step {
 
 fn release(conversion: Conversion, held: Held) -> List<Char> {
   match conversion {
-    :to_kana(_) => typing.release(held)
+    :to_kana(script) => typing.release(script, held)
     :to_hiragana | :to_katakana => []
   }
 }

@@ -9,21 +9,50 @@ import ./step { Held, Step, hold, settle }
 pub type Script = by_case | hiragana | katakana
 
 pub fn press(script: Script, held: Held, key: Char) -> Step {
-  if held.chars.is_empty() { return begin(script, key) }
-  extend(script, held.chars + [key]) else begin(script, key).after(release(held))
+  if held.chars is [letter] and press_second(script, held, letter, key) is some(next) {
+    return next
+  }
+
+  extend(script, held, key) else begin(script, key).after(release(script, held))
 }
 
 // Returns what the held letters come to when nothing completes them.
-pub fn release(held: Held) -> List<Char> { held.chars }
+pub fn release(script: Script, held: Held) -> List<Char> {
+  if held.chars is not ['n' | 'N', ..] { return held.chars }
+  if held.follows_n { return copy held.chars[1..] }
+  in_script(script, held.chars[..1], ['ん']) + held.chars[1..]
+}
+
+// Handles the pairs in which the first letter is a kana by itself: ん, or the っ of a doubled
+// consonant. Returns none for any other pair.
+fn press_second(script: Script, held: Held, letter: Char, key: Char) -> Step? {
+  match (letter.lower_ascii(), key.lower_ascii()) {
+    ('n', '\'' | '’') => settle(release(script, held))
+    // The second n may start a syllable, as in "onna". If it doesn't, it was part of this ん.
+    ('n', 'n') => Step {
+      settled: release(script, held),
+      held: Held { chars: [key], follows_n: not held.follows_n },
+    }
+    ('m', 'b' | 'm' | 'p') => hold([key]).after(in_script(script, [letter], ['ん']))
+    (first, second) if first == second or (first == 't' and second == 'c') =>
+      hold([key]).after(in_script(script, [letter], ['っ']))
+    else => none
+  }
+}
 
 // Handles a key that has nothing held before it.
-fn begin(script: Script, key: Char) -> Step { extend(script, [key]) else settle([key]) }
+fn begin(script: Script, key: Char) -> Step { extend(script, Held {}, key) else settle([key]) }
 
-// Settles the letters if they're a syllable, and holds them if they're the start of one.
-fn extend(script: Script, letters: [Char]) -> Step? {
+// Settles the held letters and the key if they're a syllable, and holds them if they start one.
+fn extend(script: Script, held: Held, key: Char) -> Step? {
+  letters = held.chars + [key]
   spelling = letters.map(letter => letter.lower_ascii())
   if keyboard.kana_for(spelling) is some(kana) { return settle(in_script(script, letters, kana)) }
-  if keyboard.begins_syllable(spelling) { hold(copy letters) } else { none }
+  if keyboard.begins_syllable(spelling) {
+    Step { held: Held { ..held, chars: letters } }
+  } else {
+    none
+  }
 }
 
 fn in_script(script: Script, letters: [Char], hiragana: [Char]) -> List<Char> {

@@ -47,3 +47,40 @@ test "a converter starts afresh after it finishes" {
   expect converter.finish() == Progress { settled: "k", pending: "" }
   expect converter.feed("a") == Progress { settled: "あ", pending: "" }
 }
+
+test "an n is pending until what follows settles it" {
+  expect keystrokes("na") == "|n な| |"
+  expect keystrokes("nya") == "|n |ny にゃ| |"
+  expect keystrokes("nka") == "|n ん|k か| |"
+  expect keystrokes("n'a") == "|n ん| あ| |"
+  expect keystrokes("n.") == "|n ん.| |"
+  expect keystrokes("n") == "|n ん|"
+  expect keystrokes("ny") == "|n |ny んy|"
+  expect keystrokes("nna") == "|n ん|n な| |"
+  expect keystrokes("nn") == "|n ん|n |"
+}
+
+test "the syllabic n, as Hepburn and as keyboards spell it" {
+  (letters, expected) = each(
+    ("konnichiha", "こんにちは"),
+    ("konnnichiha", "こんにちは"),
+    ("kon'nichiha", "こんにちは"),
+    ("kanji kannji", "かんじ かんじ"),
+    ("hon honn hon'", "ほん ほん ほん"),
+    ("kinen kin'en kin’en kinn'en", "きねん きんえん きんえん きんえん"),
+    ("konyaku kon'yaku konnyaku", "こにゃく こんやく こんにゃく"),
+    ("nnnn n'n nny", "んん んん んy"),
+    ("shimbun tempura gumma", "しんぶん てんぷら ぐんま"),
+    ("PANya panYA KOMBI", "パにゃ ぱにゃ コンビ"),
+    ("PAN'ya PANnashi", "パンや パンなし"),
+  )
+
+  expect typed(letters) == expected
+}
+
+test "a doubled consonant is a small tsu" {
+  expect typed("kitte zasshi mittsu matcha maccha") == "きって ざっし みっつ まっちゃ まっちゃ"
+  expect typed("BEDDO BAGGU SUTAFFU Kitte") == "ベッド バッグ スタッフ きって"
+  expect keystrokes("kkka") == "|k っ|k っ|k か| |"
+  expect typed("aa 11 !!") == "ああ 11 !!"
+}
