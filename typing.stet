@@ -41,18 +41,51 @@ fn press_second(script: Script, held: Held, letter: Char, key: Char) -> Step? {
 }
 
 // Handles a key that has nothing held before it.
-fn begin(script: Script, key: Char) -> Step { extend(script, Held {}, key) else settle([key]) }
+fn begin(script: Script, key: Char) -> Step {
+  if key == '-' { return settle(['ー']) }
+  extend(script, Held {}, key) else settle([key])
+}
 
 // Settles the held letters and the key if they're a syllable, and holds them if they start one.
 fn extend(script: Script, held: Held, key: Char) -> Step? {
-  letters = held.chars + [key]
+  short = without_length_mark(key)
+  letters = held.chars + [short else key]
   spelling = letters.map(letter => letter.lower_ascii())
-  if keyboard.kana_for(spelling) is some(kana) { return settle(in_script(script, letters, kana)) }
+  if keyboard.kana_for(spelling) is some(kana) {
+    syllable = in_script(script, letters, kana)
+    vowel = short else return settle(syllable)
+    return settle(syllable + [lengthener(vowel, is_for_katakana(script, letters))])
+  }
+
   if keyboard.begins_syllable(spelling) {
     Step { held: Held { ..held, chars: letters } }
   } else {
     none
   }
+}
+
+// Returns the plain vowel under a macron or a circumflex, or none if the letter has neither.
+table without_length_mark(letter: Char) -> Char? {
+  'ā' or 'â' => 'a'
+  'ī' or 'î' => 'i'
+  'ū' or 'û' => 'u'
+  'ē' or 'ê' => 'e'
+  'ō' or 'ô' => 'o'
+  'Ā' or 'Â' => 'A'
+  'Ī' or 'Î' => 'I'
+  'Ū' or 'Û' => 'U'
+  'Ē' or 'Ê' => 'E'
+  'Ō' or 'Ô' => 'O'
+  else       => none
+}
+
+// The kana that makes a vowel long. Hiragana spells a long o as おう far more often than as おお.
+table lengthener(vowel: Char, is_katakana: Bool) -> Char {
+  _          | true  => 'ー'
+  'a' or 'A' | false => 'あ'
+  'i' or 'I' | false => 'い'
+  'e' or 'E' | false => 'え'
+  _          | false => 'う'
 }
 
 fn in_script(script: Script, letters: [Char], hiragana: [Char]) -> List<Char> {

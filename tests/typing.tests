@@ -84,3 +84,12 @@ test "a doubled consonant is a small tsu" {
   expect keystrokes("kkka") == "|k っ|k っ|k か| |"
   expect typed("aa 11 !!") == "ああ 11 !!"
 }
+
+test "a long vowel is typed in full, or with a hyphen, a macron or a circumflex" {
+  expect typed("toukyou Tōkyō Tôkyô") == "とうきょう とうきょう とうきょう"
+  expect typed("okāsan onīsan kūki onēsan") == "おかあさん おにいさん くうき おねえさん"
+  expect typed("RA-MEN RĀMEN KÔHÎ ra-men") == "ラーメン ラーメン コーヒー らーめん"
+  expect to_kana("Ā Ī Ū Ē Ō", :hiragana) == "ああ いい うう ええ おう"
+  expect to_kana("sūpā", :katakana) == "スーパー"
+  expect typed("konnō n- k- wyā") == "こんのう んー kー wyああ"
+}
