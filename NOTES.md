@@ -26,3 +26,4 @@
 - Letters that can't be completed come out together, and the key that broke them off starts afresh,
   so "tsha" is "tsは". An n at their start is still ん, so "ny" is "んy".
 - In `:by_case`, ん and っ go by the case of their own letter.
+- Widening joins a voicing mark only to a half-width kana. Any other ﾞ or ﾟ becomes ゛ or ゜.

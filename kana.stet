@@ -6,6 +6,7 @@ pub module
 import ./kana_sets
 import ./step { Held, Step, settle }
 import ./typing
+import ./width
 
 // Which kana set typing writes: `:hiragana`, `:katakana` or `:by_case`, in which a syllable that's
 // all in capitals is katakana and any other is hiragana.
@@ -20,8 +21,11 @@ pub fn to_hiragana(text: Str) -> Text { convert(:to_hiragana, text) }
 // Turns hiragana into katakana, and leaves everything else alone.
 pub fn to_katakana(text: Str) -> Text { convert(:to_katakana, text) }
 
+// Turns half-width katakana and punctuation into their usual forms, as in ｶﾞｲﾄﾞ to ガイド.
+pub fn widen(text: Str) -> Text { convert(:widen, text) }
+
 // What a Converter does. Each case is named after the function that does it to a whole string.
-pub type Conversion = to_kana(Script) | to_hiragana | to_katakana
+pub type Conversion = to_kana(Script) | to_hiragana | to_katakana | widen
 
 // Converts a whole string.
 pub fn convert(conversion: Conversion, text: Str) -> Text {
@@ -66,6 +70,7 @@ fn advance(conversion: Conversion, held: Held, char: Char) -> Step {
     :to_kana(script) => typing.press(script, held, char)
     :to_hiragana => settle([kana_sets.hiragana(char)])
     :to_katakana => settle([kana_sets.katakana(char)])
+    :widen => width.widen(held, char)
   }
 }
 
@@ -73,5 +78,6 @@ fn release(conversion: Conversion, held: Held) -> List<Char> {
   match conversion {
     :to_kana(script) => typing.release(script, held)
     :to_hiragana | :to_katakana => []
+    :widen => width.release(held)
   }
 }

@@ -1,0 +1,28 @@
+// The marks that turn か into が, and は into ば or ぱ.
+
+const voiced_kana: Map<Char, Char> = pair_up(
+  "かきくけこさしすせそたちつてとはひふへほうゝカキクケコサシスセソタチツテトハヒフヘホウヽワヰヱヲ",
+  "がぎぐげござじずぜぞだぢづでどばびぶべぼゔゞガギグゲゴザジズゼゾダヂヅデドバビブベボヴヾヷヸヹヺ",
+)
+
+const semi_voiced_kana: Map<Char, Char> = pair_up("はひふへほハヒフヘホ", "ぱぴぷぺぽパピプペポ")
+
+// Returns none if the kana has no voiced form.
+pub fn voiced(kana: Char) -> Char? { try voiced_kana.get(kana) }
+
+// Joins a kana to the mark after it, which may be combining, spacing or half-width. Returns none
+// if that isn't a mark, or is one that the kana can't take.
+pub fn with_mark(kana: Char, mark: Char) -> Char? {
+  match mark {
+    '\u{3099}' | '゛' | 'ﾞ' => voiced(kana)
+    '\u{309A}' | '゜' | 'ﾟ' => try semi_voiced_kana.get(kana)
+    else => none
+  }
+}
+
+fn pair_up(from: Str, to: Str) -> Map<Char, Char> {
+  var pairs = Map<Char, Char>()
+  targets = to.char_list()
+  for at, char in from.char_list() { pairs[char] = targets[at] }
+  pairs
+}
