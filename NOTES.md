@@ -27,3 +27,9 @@
   so "tsha" is "tsは". An n at their start is still ん, so "ny" is "んy".
 - In `:by_case`, ん and っ go by the case of their own letter.
 - Widening joins a voicing mark only to a half-width kana. Any other ﾞ or ﾟ becomes ゛ or ゜.
+- Outside the lossless style:
+  - A っ with no consonant to double is an apostrophe (nothing in `:passport`), and a ー with no
+    vowel to lengthen is a hyphen.
+  - A small vowel that repeats the one before it makes that long, as ー does.
+  - を is nearly always a word by itself, so it doesn't join the vowel on either side.
+  - Kunrei and Nihon have no spellings for foreign sounds such as ファ and ティ, and use Hepburn's.

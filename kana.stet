@@ -4,6 +4,7 @@
 pub module
 
 import ./kana_sets
+import ./reading
 import ./step { Held, Step, settle }
 import ./typing
 import ./width
@@ -12,8 +13,18 @@ import ./width
 // all in capitals is katakana and any other is hiragana.
 pub type Script = typing.Script
 
+// How `romanize` writes とうきょう, しんぶん and つづく.
+pub type Style =
+  | hepburn   // tōkyō, shinbun, tsuzuku
+  | passport  // tokyo, shimbun, tsuzuku
+  | kunrei    // tôkyô, sinbun, tuzuku
+  | nihon     // tôkyô, sinbun, tuduku
+
 // Turns romanized Japanese into kana. Whatever doesn't spell kana stays as it is.
 pub fn to_kana(text: Str, script: Script = :by_case) -> Text { convert(:to_kana(script), text) }
+
+// Turns kana into Roman letters. Kanji and other text stay as they are.
+pub fn romanize(text: Str, style: Style = :hepburn) -> Text { convert(:romanize(style), text) }
 
 // Turns katakana into hiragana, and leaves everything else alone.
 pub fn to_hiragana(text: Str) -> Text { convert(:to_hiragana, text) }
@@ -25,7 +36,7 @@ pub fn to_katakana(text: Str) -> Text { convert(:to_katakana, text) }
 pub fn widen(text: Str) -> Text { convert(:widen, text) }
 
 // What a Converter does. Each case is named after the function that does it to a whole string.
-pub type Conversion = to_kana(Script) | to_hiragana | to_katakana | widen
+pub type Conversion = to_kana(Script) | romanize(Style) | to_hiragana | to_katakana | widen
 
 // Converts a whole string.
 pub fn convert(conversion: Conversion, text: Str) -> Text {
@@ -68,6 +79,7 @@ pub fn Converter.pending(self) -> Text { Text.from_chars(@held.chars) }
 fn advance(conversion: Conversion, held: Held, char: Char) -> Step {
   match conversion {
     :to_kana(script) => typing.press(script, held, char)
+    :romanize(style) => reading.advance(rules_of(style), held, char)
     :to_hiragana => settle([kana_sets.hiragana(char)])
     :to_katakana => settle([kana_sets.katakana(char)])
     :widen => width.widen(held, char)
@@ -77,7 +89,15 @@ fn advance(conversion: Conversion, held: Held, char: Char) -> Step {
 fn release(conversion: Conversion, held: Held) -> List<Char> {
   match conversion {
     :to_kana(script) => typing.release(script, held)
+    :romanize(style) => reading.release(rules_of(style), held)
     :to_hiragana | :to_katakana => []
     :widen => width.release(held)
   }
+}
+
+table rules_of(style: Style) -> reading.Rules {
+  :hepburn  => :hepburn
+  :passport => :passport
+  :kunrei   => :kunrei
+  :nihon    => :nihon
 }

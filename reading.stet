@@ -1,0 +1,114 @@
+// Romanizes kana for people to read, which goes by sound and doesn't keep every distinction.
+//
+// It works on groups. A group is a syllable, along with any ん or っ before it and any kana that
+// makes its vowel long. One group is held until a character comes that isn't part of it.
+
+import ./kana_sets
+import ./spellings { System }
+import ./step { Held, Step, hold, settle }
+
+// `long_vowels` has the long a, i, u, e and o. `merges` has the vowels that are written as one long
+// vowel when kana repeat them. `assimilates` says whether ん is m before b, m and p.
+pub table Rules | system: System | long_vowels: Str | merges: Str | apostrophe: Str
+    | assimilates: Bool {
+  hepburn  | :hepburn | "āīūēō" | "aueo"  | "'" | false
+  passport | :hepburn | "aiueo" | "uo"    | ""  | true
+  kunrei   | :kunrei  | "âîûêô" | "aiueo" | "'" | false
+  nihon    | :nihon   | "âîûêô" | "aiueo" | "'" | false
+}
+
+// The letters for the start of some kana, and how many of the kana they stand for.
+data Reading { letters: List<Char>, size: Size }
+
+pub fn advance(rules: Rules, held: Held, char: Char) -> Step {
+  chars = held.chars + [char]
+  group = read_group(rules, chars) else return settle(chars)
+  if group.size == chars.size { return hold(chars) }
+
+  rest = copy chars[group.size..]
+  (if read_group(rules, rest) is none { settle(rest) } else { hold(rest) }).after(group.letters)
+}
+
+pub fn release(rules: Rules, held: Held) -> List<Char> {
+  group = read_group(rules, held.chars) else return held.chars
+  group.letters + held.chars[group.size..]
+}
+
+// Reads the first group, or returns none if the characters don't start with kana.
+fn read_group(rules: Rules, chars: [Char]) -> Reading? {
+  kana = chars.map(kana_sets.hiragana)
+  first = try kana.first()
+  if first == 'ー' { return Reading { letters: ['-'], size: 1 } }
+  if first is not ('ん' | 'っ') { return read_long_syllable(rules, kana) }
+
+  next = read_long_syllable(rules, kana[1..]) else Reading { letters: [], size: 0 }
+  lead = if first == 'ん' {
+    syllabic_n(rules, next.letters)
+  } else {
+    small_tsu(rules, next.letters)
+  }
+
+  Reading { letters: lead + next.letters, size: 1 + next.size }
+}
+
+// The apostrophe tells きんえん, kin'en, from きねん, kinen.
+fn syllabic_n(rules: Rules, next: [Char]) -> List<Char> {
+  match next {
+    ['b' | 'm' | 'p', ..] if rules.assimilates => ['m']
+    [letter, ..] if letter == 'y' or not is_consonant(letter) => "n{rules.apostrophe}".char_list()
+    else => ['n']
+  }
+}
+
+// With no consonant to double, っ is a glottal stop.
+fn small_tsu(rules: Rules, next: [Char]) -> List<Char> {
+  match next {
+    ['c', ..] => ['t']
+    [letter, ..] if is_consonant(letter) => [letter]
+    else => rules.apostrophe.char_list()
+  }
+}
+
+fn is_consonant(letter: Char) -> Bool {
+  letter is 'a'..='z' and letter is not ('a' | 'i' | 'u' | 'e' | 'o')
+}
+
+// Reads a syllable, and the kana after it too if that makes its vowel long.
+fn read_long_syllable(rules: Rules, kana: [Char]) -> Reading? {
+  var syllable = try read_syllable(rules.system, kana)
+  next = kana.get(syllable.size) else return syllable
+  last = syllable.letters.size - 1
+  vowel = syllable.letters[last]
+
+  // を is a word by itself, so a vowel after it starts the next one.
+  if is_length_mark(vowel, next) or (kana[0] != 'を' and merges(rules, vowel, next)) {
+    syllable.letters[last] = long_vowel(rules, vowel)
+    syllable.size += 1
+  }
+
+  syllable
+}
+
+fn read_syllable(system: System, kana: [Char]) -> Reading? {
+  for size in reverse 1..=min(kana.size, 2) {
+    if spellings.letters_for(system, kana[..size]) is some(letters) {
+      return Reading { letters, size }
+    }
+  }
+
+  none
+}
+
+fn is_length_mark(vowel: Char, next: Char) -> Bool {
+  (vowel, next) is (_, 'ー') | ('a', 'ぁ') | ('i', 'ぃ') | ('u', 'ぅ') | ('e', 'ぇ') | ('o', 'ぉ')
+}
+
+fn merges(rules: Rules, vowel: Char, next: Char) -> Bool {
+  rules.merges.chars.has(vowel)
+    and (vowel, next) is ('a', 'あ') | ('i', 'い') | ('u', 'う') | ('e', 'え') | ('o', 'う' | 'お')
+}
+
+fn long_vowel(rules: Rules, vowel: Char) -> Char {
+  position = "aiueo".char_list().find(vowel) else panic("every syllable ends in a vowel")
+  rules.long_vowels.char_list()[position]
+}

@@ -1,0 +1,78 @@
+// How each system of romanization spells each syllable. ん, っ and ー aren't here, since they
+// depend on their neighbors.
+
+// The syllables that Hepburn spells as a keyboard does. Each is followed by its letters.
+const shared_chart = """
+  あ a       い i       う u       え e       お o
+  か ka      き ki      く ku      け ke      こ ko      きゃ kya   きゅ kyu   きょ kyo
+  が ga      ぎ gi      ぐ gu      げ ge      ご go      ぎゃ gya   ぎゅ gyu   ぎょ gyo
+  さ sa      し shi     す su      せ se      そ so      しゃ sha   しゅ shu   しょ sho
+  ざ za      じ ji      ず zu      ぜ ze      ぞ zo      じゃ ja    じゅ ju    じょ jo
+  た ta      ち chi     つ tsu     て te      と to      ちゃ cha   ちゅ chu   ちょ cho
+  な na      に ni      ぬ nu      ね ne      の no      にゃ nya   にゅ nyu   にょ nyo
+  は ha      ひ hi      ふ fu      へ he      ほ ho      ひゃ hya   ひゅ hyu   ひょ hyo
+  ば ba      び bi      ぶ bu      べ be      ぼ bo      びゃ bya   びゅ byu   びょ byo
+  ぱ pa      ぴ pi      ぷ pu      ぺ pe      ぽ po      ぴゃ pya   ぴゅ pyu   ぴょ pyo
+  ま ma      み mi      む mu      め me      も mo      みゃ mya   みゅ myu   みょ myo
+  ら ra      り ri      る ru      れ re      ろ ro      りゃ rya   りゅ ryu   りょ ryo
+  だ da      で de      ど do      や ya      ゆ yu      よ yo      わ wa
+  ふぁ fa    ふぃ fi    ふぇ fe    ふぉ fo    ふゃ fya   ふゅ fyu   ふょ fyo
+  ゔぁ va    ゔぃ vi    ゔ vu      ゔぇ ve    ゔぉ vo    ゔゃ vya   ゔゅ vyu   ゔょ vyo
+  つぁ tsa   つぃ tsi   つぇ tse   つぉ tso   しぇ she   じぇ je    ちぇ che
+  くぁ kwa   くぃ kwi   くぇ kwe   くぉ kwo   ぐぁ gwa   ぐぃ gwi   ぐぇ gwe   ぐぉ gwo
+  いぇ ye    うぃ wi    うぇ we    きぇ kye   にぇ nye   ひぇ hye
+  """
+
+// Hepburn goes by sound, so these are spelled like other kana that sound the same.
+const hepburn_chart = """
+  ぢ ji      づ zu      ぢゃ ja    ぢゅ ju    ぢぇ je    ぢょ jo
+  ゐ i       ゑ e       を o       ヷ va      ヸ vi      ヹ ve      ヺ vo
+  てぃ ti    でぃ di    とぅ tu    どぅ du    てゅ tyu   でゅ dyu
+  うぉ wo    すぃ si    ずぃ zi    くゎ kwa   ぐゎ gwa
+  ぁ a       ぃ i       ぅ u       ぇ e       ぉ o
+  ゃ ya      ゅ yu      ょ yo      ゎ wa      ゕ ka      ゖ ke
+  """
+
+// Where Kunrei differs from Hepburn.
+const kunrei_chart = """
+  し si      しゃ sya   しゅ syu   しぇ sye   しょ syo
+  じ zi      じゃ zya   じゅ zyu   じぇ zye   じょ zyo
+  ち ti      ちゃ tya   ちゅ tyu   ちぇ tye   ちょ tyo
+  ぢ zi      ぢゃ zya   ぢゅ zyu   ぢぇ zye   ぢょ zyo
+  つ tu      ふ hu
+  """
+
+// Where Nihon differs from Kunrei.
+const nihon_chart = """
+  ぢ di      ぢゃ dya   ぢゅ dyu   ぢぇ dye   ぢょ dyo
+  づ du      ゐ wi      ゑ we      を wo
+  """
+
+type Chart = Map<List<Char>, List<Char>>
+
+const hepburn: Chart = read_charts([shared_chart, hepburn_chart])
+const kunrei: Chart = read_charts([shared_chart, hepburn_chart, kunrei_chart])
+const nihon: Chart = read_charts([shared_chart, hepburn_chart, kunrei_chart, nihon_chart])
+
+pub type System = hepburn | kunrei | nihon
+
+// Returns the letters for a syllable of one or two hiragana, or none if it isn't one.
+pub fn letters_for(system: System, syllable: [Char]) -> List<Char>? {
+  match system {
+    :hepburn => copy try hepburn.get(syllable)
+    :kunrei => copy try kunrei.get(syllable)
+    :nihon => copy try nihon.get(syllable)
+  }
+}
+
+// A later chart overrides an earlier one.
+fn read_charts(charts: [Str]) -> Chart {
+  var found = Chart()
+  for chart in charts {
+    for entry in chart.words().list().chunks(2) {
+      found[entry[0].char_list()] = entry[1].char_list()
+    }
+  }
+
+  found
+}

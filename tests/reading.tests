@@ -1,0 +1,68 @@
+import kana { Style, romanize, to_katakana }
+import ./helpers { answers }
+
+const styles: List<Style> = [:hepburn, :passport, :kunrei, :nihon]
+
+fn in_each_style(text: Str) -> Text { styles.map(style => romanize(text, style)).join(" ") }
+
+test in_each_style {
+  "しちつふじ"       => "shichitsufuji shichitsufuji sitituhuzi sitituhuzi"
+  "ぢづをゐゑ"       => "jizuoie jizuoie zizuoie diduwowiwe"
+  "しゃちゅじょぢゃ" => "shachujoja shachujoja syatyuzyozya syatyuzyodya"
+
+  // Doubled consonants.
+  "きって"           => "kitte kitte kitte kitte"
+  "まっちゃ"         => "matcha matcha mattya mattya"
+  "ざっし"           => "zasshi zasshi zassi zassi"
+  "ワッフル"         => "waffuru waffuru wahhuru wahhuru"
+  "バッファ"         => "baffa baffa baffa baffa"
+  "あっ"             => "a' a a' a'"
+
+  // Long vowels.
+  "とうきょう"       => "tōkyō tokyo tôkyô tôkyô"
+  "おおさか"         => "ōsaka osaka ôsaka ôsaka"
+  "くうき"           => "kūki kuki kûki kûki"
+  "おかあさん"       => "okāsan okaasan okâsan okâsan"
+  "おねえさん"       => "onēsan oneesan onêsan onêsan"
+  "にいがた"         => "niigata niigata nîgata nîgata"
+  "せんせい"         => "sensei sensei sensei sensei"
+  "コーヒー"         => "kōhī kohi kôhî kôhî"
+
+  // The syllabic n.
+  "しんぶん"         => "shinbun shimbun sinbun sinbun"
+  "ぐんま"           => "gunma gumma gunma gunma"
+  "きんえん"         => "kin'en kinen kin'en kin'en"
+  "こんや"           => "kon'ya konya kon'ya kon'ya"
+  "おんな"           => "onna onna onna onna"
+  "けんおう"         => "ken'ō keno ken'ô ken'ô"
+  "ほんを"           => "hon'o hono hon'o honwo"
+}
+
+fn hepburn(text: Str) -> Text { romanize(text) }
+
+test hepburn {
+  ""                                    => ""
+  "東京タワーへ、Go!"                   => "東京tawāhe、Go!"
+  "パーティー ヴァイオリン ウォッチ ヷ" => "pātī vaiorin wotchi va"
+  "ものをうる"                          => "monoouru"
+  "おおう ねぇ あーー ー んー"          => "ōu nē ā- - n-"
+  "っっか んっ っん っあ ゃ"            => "'kka n' 'n 'a ya"
+}
+
+test "a group is pending until a character comes that isn't part of it" {
+  expect answers(:romanize(:hepburn), "はっぴょう。")
+    == "|は ha|っ |っぴ |っぴょ |っぴょう ppyō。| |"
+  expect answers(:romanize(:hepburn), "ホン") == "|ホ ho|ン n|"
+}
+
+test "any two kana come out as letters, and the same from either set" {
+  style = each(styles)
+  for first in 0x3041..=0x3096 {
+    for second in 0x3041..=0x3096 {
+      text = "{Char(u32(first))}{Char(u32(second))}"
+      letters = romanize(text, style)
+      expect letters.chars.all(char => char is 'a'..='z' | '\'' or "āīūēōâîûêô".chars.has(char))
+      expect romanize(to_katakana(text), style) == letters
+    }
+  }
+}
