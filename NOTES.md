@@ -33,3 +33,5 @@
   - A small vowel that repeats the one before it makes that long, as ー does.
   - を is nearly always a word by itself, so it doesn't join the vowel on either side.
   - Kunrei and Nihon have no spellings for foreign sounds such as ファ and ティ, and use Hepburn's.
+  - Half-width forms are widened first. ゝ and ゞ repeat the kana before them, and stay as they are
+    if there's none.

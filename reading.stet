@@ -6,6 +6,8 @@
 import ./kana_sets
 import ./spellings { System }
 import ./step { Held, Step, hold, settle }
+import ./voicing
+import ./width
 
 // `long_vowels` has the long a, i, u, e and o. `merges` has the vowels that are written as one long
 // vowel when kana repeat them. `assimilates` says whether ん is m before b, m and p.
@@ -21,7 +23,7 @@ pub table Rules | system: System | long_vowels: Str | merges: Str | apostrophe: 
 data Reading { letters: List<Char>, size: Size }
 
 pub fn advance(rules: Rules, held: Held, char: Char) -> Step {
-  chars = held.chars + [char]
+  chars = with_next(held.chars, width.full_width(char))
   group = read_group(rules, chars) else return settle(chars)
   if group.size == chars.size { return hold(chars) }
 
@@ -32,6 +34,21 @@ pub fn advance(rules: Rules, held: Held, char: Char) -> Step {
 pub fn release(rules: Rules, held: Held) -> List<Char> {
   group = read_group(rules, held.chars) else return held.chars
   group.letters + held.chars[group.size..]
+}
+
+// Adds a character to the held kana. A voicing mark changes the last one, and an iteration mark
+// repeats it, as in こゝろ and いすゞ.
+fn with_next(kana: [Char], next: Char) -> List<Char> {
+  [.., last] = kana else return [next]
+  if voicing.with_mark(last, next) is some(voiced) { return kana[..kana.size - 1] + [voiced] }
+
+  added = match next {
+    'ゝ' | 'ヽ' => voicing.unvoiced(last) else last
+    'ゞ' | 'ヾ' => voicing.voiced(last) else last
+    else => next
+  }
+
+  kana + [added]
 }
 
 // Reads the first group, or returns none if the characters don't start with kana.

@@ -5,10 +5,15 @@ const voiced_kana: Map<Char, Char> = pair_up(
   "がぎぐげござじずぜぞだぢづでどばびぶべぼゔゞガギグゲゴザジズゼゾダヂヅデドバビブベボヴヾヷヸヹヺ",
 )
 
+const unvoiced_kana: Map<Char, Char> = Map.of_pairs(voiced_kana.map((plain, kana) => (kana, plain)))
+
 const semi_voiced_kana: Map<Char, Char> = pair_up("はひふへほハヒフヘホ", "ぱぴぷぺぽパピプペポ")
 
 // Returns none if the kana has no voiced form.
 pub fn voiced(kana: Char) -> Char? { try voiced_kana.get(kana) }
+
+// Returns none if the kana isn't the voiced form of another.
+pub fn unvoiced(kana: Char) -> Char? { try unvoiced_kana.get(kana) }
 
 // Joins a kana to the mark after it, which may be combining, spacing or half-width. Returns none
 // if that isn't a mark, or is one that the kana can't take.

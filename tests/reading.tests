@@ -66,3 +66,18 @@ test "any two kana come out as letters, and the same from either set" {
     }
   }
 }
+
+test "half-width kana and separate voicing marks read as the usual forms do" {
+  expect hepburn("ｶﾞｲﾄﾞﾌﾞｯｸ ﾊﾟｰﾃｨｰ｡") == "gaidobukku pātī。"
+  expect hepburn("か\u{3099}っこう は\u{309A}ん か゛") == "gakkō pan ga"
+  expect romanize("ｼﾝﾌﾞﾝ", :passport) == "shimbun"
+
+  // The ｳ looks like the end of a long o until its mark comes.
+  expect hepburn("ｿｳﾞｨｴﾄ") == "sovieto"
+  expect hepburn("あ゛ ﾞ") == "a゛ ゛"
+}
+
+test "an iteration mark repeats the kana before it" {
+  expect hepburn("こゝろ いすゞ じゞ づゝ バナヽ") == "kokoro isuzu jiji zutsu banana"
+  expect hepburn("ゝ 時ゞ") == "ゝ 時ゞ"
+}
