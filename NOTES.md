@@ -35,3 +35,6 @@
   - Kunrei and Nihon have no spellings for foreign sounds such as ファ and ティ, and use Hepburn's.
   - Half-width forms are widened first. ゝ and ゞ repeat the kana before them, and stay as they are
     if there's none.
+- The lossless style writes "n'" before another n, as in "on'na", so that keyboards which read "nn"
+  as ん agree with it.
+- A backslash that isn't before a letter, a hyphen or another backslash is typed as itself.

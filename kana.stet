@@ -4,6 +4,7 @@
 pub module
 
 import ./kana_sets
+import ./lossless
 import ./reading
 import ./step { Held, Step, settle }
 import ./typing
@@ -19,8 +20,10 @@ pub type Style =
   | passport  // tokyo, shimbun, tsuzuku
   | kunrei    // tôkyô, sinbun, tuzuku
   | nihon     // tôkyô, sinbun, tuduku
+  | lossless  // toukyou, shinbun, tsuduku, which `to_kana` turns back into the same text
 
-// Turns romanized Japanese into kana. Whatever doesn't spell kana stays as it is.
+// Turns romanized Japanese into kana. Whatever doesn't spell kana stays as it is, and so does a
+// letter or a hyphen that has a backslash before it.
 pub fn to_kana(text: Str, script: Script = :by_case) -> Text { convert(:to_kana(script), text) }
 
 // Turns kana into Roman letters. Kanji and other text stay as they are.
@@ -79,7 +82,10 @@ pub fn Converter.pending(self) -> Text { Text.from_chars(@held.chars) }
 fn advance(conversion: Conversion, held: Held, char: Char) -> Step {
   match conversion {
     :to_kana(script) => typing.press(script, held, char)
-    :romanize(style) => reading.advance(rules_of(style), held, char)
+    :romanize(style) => match reading_rules(style) {
+      some(rules) => reading.advance(rules, held, char)
+      none => lossless.advance(held, char)
+    }
     :to_hiragana => settle([kana_sets.hiragana(char)])
     :to_katakana => settle([kana_sets.katakana(char)])
     :widen => width.widen(held, char)
@@ -89,15 +95,19 @@ fn advance(conversion: Conversion, held: Held, char: Char) -> Step {
 fn release(conversion: Conversion, held: Held) -> List<Char> {
   match conversion {
     :to_kana(script) => typing.release(script, held)
-    :romanize(style) => reading.release(rules_of(style), held)
+    :romanize(style) => match reading_rules(style) {
+      some(rules) => reading.release(rules, held)
+      none => lossless.release(held)
+    }
     :to_hiragana | :to_katakana => []
     :widen => width.release(held)
   }
 }
 
-table rules_of(style: Style) -> reading.Rules {
+table reading_rules(style: Style) -> reading.Rules? {
   :hepburn  => :hepburn
   :passport => :passport
   :kunrei   => :kunrei
   :nihon    => :nihon
+  :lossless => none
 }

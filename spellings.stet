@@ -1,5 +1,7 @@
-// How each system of romanization spells each syllable. ん, っ and ー aren't here, since they
-// depend on their neighbors.
+// How each style of romanization spells each syllable. What ん, っ and ー do to their neighbors is
+// left to the styles themselves.
+
+import ./kana_sets
 
 // The syllables that Hepburn spells as a keyboard does. Each is followed by its letters.
 const shared_chart = """
@@ -48,11 +50,25 @@ const nihon_chart = """
   づ du      ゐ wi      ゑ we      を wo
   """
 
+// The keys that tell apart the kana which Hepburn spells alike. っ and ー have keys of their own.
+const keys_chart = """
+  ぢ di      づ du      ぢゃ dya   ぢゅ dyu   ぢぇ dye   ぢょ dyo
+  ゐ wyi     ゑ wye     を wo      うぉ who
+  てぃ thi   でぃ dhi   とぅ twu   どぅ dwu   てゅ thu   でゅ dhu
+  ぁ xa      ぃ xi      ぅ xu      ぇ xe      ぉ xo      っ xtsu
+  ゃ xya     ゅ xyu     ょ xyo     ゎ xwa     ゕ xka     ゖ xke
+  ー -
+  """
+
 type Chart = Map<List<Char>, List<Char>>
 
 const hepburn: Chart = read_charts([shared_chart, hepburn_chart])
 const kunrei: Chart = read_charts([shared_chart, hepburn_chart, kunrei_chart])
 const nihon: Chart = read_charts([shared_chart, hepburn_chart, kunrei_chart, nihon_chart])
+const keys: Chart = with_katakana(read_charts([shared_chart, keys_chart]))
+
+const pair_starts: Set<Char> =
+  Set.of(keys.keys().filter(kana => kana.size == 2).map(kana => kana[0]))
 
 pub type System = hepburn | kunrei | nihon
 
@@ -63,6 +79,21 @@ pub fn letters_for(system: System, syllable: [Char]) -> List<Char>? {
     :kunrei => copy try kunrei.get(syllable)
     :nihon => copy try nihon.get(syllable)
   }
+}
+
+// Returns the keys that type one or two kana as a syllable. They're capitals for katakana.
+pub fn keys_for(syllable: [Char]) -> List<Char>? { copy try keys.get(syllable) }
+
+// Whether `keys_for` has a syllable of two kana that starts with this one.
+pub fn begins_pair(kana: Char) -> Bool { pair_starts.has(kana) }
+
+fn with_katakana(chart: Chart) -> Chart {
+  var both = copy chart
+  for kana, letters in chart {
+    both[kana.map(kana_sets.katakana)] = letters.map(letter => letter.upper_ascii())
+  }
+
+  both
 }
 
 // A later chart overrides an earlier one.

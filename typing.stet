@@ -9,6 +9,7 @@ import ./step { Held, Step, hold, settle }
 pub type Script = by_case | hiragana | katakana
 
 pub fn press(script: Script, held: Held, key: Char) -> Step {
+  if held.chars is ['\\'] and needs_escape(key) { return settle([key]) }
   if held.chars is [letter] and press_second(script, held, letter, key) is some(next) {
     return next
   }
@@ -21,6 +22,11 @@ pub fn release(script: Script, held: Held) -> List<Char> {
   if held.chars is not ['n' | 'N', ..] { return held.chars }
   if held.follows_n { return copy held.chars[1..] }
   in_script(script, held.chars[..1], ['ん']) + held.chars[1..]
+}
+
+// Whether a character has to have a backslash before it to be typed as itself.
+pub fn needs_escape(char: Char) -> Bool {
+  char is 'a'..='z' | 'A'..='Z' | '-' | '\\' or without_length_mark(char) is not none
 }
 
 // Handles the pairs in which the first letter is a kana by itself: ん, or the っ of a doubled
@@ -43,6 +49,7 @@ fn press_second(script: Script, held: Held, letter: Char, key: Char) -> Step? {
 // Handles a key that has nothing held before it.
 fn begin(script: Script, key: Char) -> Step {
   if key == '-' { return settle(['ー']) }
+  if key == '\\' { return hold([key]) }
   extend(script, Held {}, key) else settle([key])
 }
 

@@ -93,3 +93,9 @@ test "a long vowel is typed in full, or with a hyphen, a macron or a circumflex"
   expect to_kana("sūpā", :katakana) == "スーパー"
   expect typed("konnō n- k- wyā") == "こんのう んー kー wyああ"
 }
+
+test "a backslash keeps the next letter as it is" {
+  expect typed(`\TSHATSU \a\-\ō\\ n\a`) == `Tシャツ a-ō\ んa`
+  expect typed(`\1 \あ \`) == `\1 \あ \`
+  expect keystrokes(`\ka`) == `|\ k| あ| |`
+}

@@ -1,0 +1,67 @@
+// Romanizes kana as the keys that would type them, so that `to_kana` gives the same text back.
+
+import ./spellings
+import ./step { Held, Step, hold, settle }
+import ./typing
+
+pub fn advance(held: Held, char: Char) -> Step {
+  [kana] = held.chars else return begin(char)
+  if spellings.keys_for([kana, char]) is some(keys) { return settle(keys) }
+  begin(char).after(spell_before(kana, char))
+}
+
+pub fn release(held: Held) -> List<Char> {
+  if held.chars is [kana] { spell(kana) } else { [] }
+}
+
+// Holds a kana whose spelling depends on what follows it.
+fn begin(char: Char) -> Step {
+  if is_n(char) or is_small_tsu(char) or spellings.begins_pair(char) {
+    hold([char])
+  } else {
+    settle(spell(char))
+  }
+}
+
+// Spells a character by itself. One that typing would turn into kana is escaped.
+fn spell(char: Char) -> List<Char> {
+  if is_n(char) { return [in_case_of(char, 'n')] }
+  if spellings.keys_for([char]) is some(keys) { return keys }
+  if typing.needs_escape(char) { ['\\', char] } else { [char] }
+}
+
+fn spell_before(kana: Char, next: Char) -> List<Char> {
+  if is_n(kana) and could_join_n(next) { return [in_case_of(kana, 'n'), '\''] }
+  if is_small_tsu(kana) and doubling_letter(next) is some(letter) {
+    return [in_case_of(kana, letter)]
+  }
+
+  spell(kana)
+}
+
+// Whether an n just before this character might be read as something other than ん.
+fn could_join_n(next: Char) -> Bool {
+  is_small_tsu(next) or first_letter(next) is 'a' | 'i' | 'u' | 'e' | 'o' | 'y' | 'n' | '\'' | '’'
+}
+
+// Returns the letter that types a っ before this character. There's none for n and m, since "nn"
+// and "mm" type ん, or for another っ, whose own spelling isn't known yet.
+fn doubling_letter(next: Char) -> Char? {
+  if is_small_tsu(next) { return none }
+  match first_letter(next) {
+    'a' | 'i' | 'u' | 'e' | 'o' | 'n' | 'm' => none
+    'c' => 't'
+    letter if letter is 'a'..='z' => letter
+    else => none
+  }
+}
+
+fn first_letter(char: Char) -> Char { spell(char)[0].lower_ascii() }
+
+fn in_case_of(kana: Char, letter: Char) -> Char {
+  if kana is 'ン' | 'ッ' { letter.upper_ascii() } else { letter }
+}
+
+fn is_n(char: Char) -> Bool { char is 'ん' | 'ン' }
+
+fn is_small_tsu(char: Char) -> Bool { char is 'っ' | 'ッ' }

@@ -1,0 +1,50 @@
+import kana { romanize, to_kana }
+import ./helpers { answers }
+
+fn lossless(text: Str) -> Text { romanize(text, :lossless) }
+
+test lossless {
+  "とうきょう おおさか"                     => "toukyou oosaka"
+  "ラーメンをたべる"                        => "RA-MENwotaberu"
+  "じぢずづおをいゐえゑ"                    => "jidizuduowoiwyiewye"
+  "しんぶん きんえん こんや おんな ほん"    => "shinbun kin'en kon'ya on'na hon"
+  "きって まっちゃ ベッド あっ っま っっか" => "kitte matcha BEDDO axtsu xtsuma xtsukka"
+  "パーティー ふぁ ねぇ きャ"               => "PA-THI- fa nexe kiXYA"
+  "Tシャツ 3-2"                             => `\TSHATSU 3\-2`
+  "東京、いすゞ ｶﾅ ヷ"                      => "東京、isuゞ ｶﾅ ヷ"
+}
+
+test "a kana is pending only if its spelling depends on the next one" {
+  expect answers(:romanize(:lossless), "かんきょっ") == "ka| |ん n|き kyo| |っ xtsu|"
+}
+
+test "every kana of either set is spelled in ASCII" {
+  for code in 0x3041..=0x3096 {
+    text = "{Char(u32(code))}{Char(u32(code + 0x60))}"
+    expect lossless(text).is_ascii()
+  }
+}
+
+test "any three of the awkward characters convert back" {
+  awkward = `んンっッーあイやなマちうきゃャぇnNa-'’\ō ｶﾞ`.char_list()
+  for first in awkward {
+    for second in awkward {
+      for third in awkward {
+        text = "{first}{second}{third}"
+        expect to_kana(lossless(text)) == text
+      }
+    }
+  }
+}
+
+test "any two characters of the kana blocks convert back, alone and after ん or っ" {
+  lead = each("", "ん", "ッ")
+  for first in 0x3040..=0x30ff {
+    for second in 0x3040..=0x30ff {
+      text = "{lead}{Char(u32(first))}{Char(u32(second))}"
+      expect to_kana(lossless(text)) == text
+    }
+  }
+}
+
+test "any text converts back" (text: Text) { expect to_kana(lossless(text)) == text }
