@@ -72,10 +72,22 @@ pub fn Converter.feed(edit self, text: Str) -> Progress {
 
 // Settles what's pending, since nothing more will follow it. The converter can then be used again.
 pub fn Converter.finish(edit self) -> Progress {
-  settled = Text.from_chars(release(@conversion, @held))
+  settled = @preview()
   @held = Held {}
   Progress { settled, pending: "" }
 }
+
+// Takes back the last pending character. Returns none if there isn't one, and then it's for the
+// caller to delete from the settled text.
+pub fn Converter.backspace(edit self) -> Progress? {
+  _ = try @held.chars.pop()
+  if @held.chars.is_empty() { @held = Held {} }
+  Progress { settled: "", pending: @pending() }
+}
+
+// Returns what `finish` would settle, so that a search box can look for ほん while "hon" is still
+// being typed.
+pub fn Converter.preview(self) -> Text { Text.from_chars(release(@conversion, @held)) }
 
 pub fn Converter.pending(self) -> Text { Text.from_chars(@held.chars) }
 
