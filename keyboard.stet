@@ -83,7 +83,7 @@ fn read_chart() -> Map<List<Char>, List<Char>> {
     consonants = cells[0].trim_prefix("_").char_list()
     for column, vowel in "aiueo".char_list() {
       kana = cells[column + 1]
-      if kana != "_" { found[consonants + [vowel]] = kana.char_list() }
+      if kana != "_" { found[(copy consonants) + [vowel]] = kana.char_list() }
     }
   }
 

@@ -1,0 +1,28 @@
+// Runs about a megabyte through each conversion. One that took quadratic time wouldn't finish.
+import kana
+
+const repeats = 50_000
+
+data WrongAnswer { conversion: Text }
+
+fn check(name: Str, conversion: kana.Conversion, piece: Str, expected: Str) {
+  if kana.convert(conversion, piece.repeat(repeats)) != expected.repeat(repeats) {
+    fail WrongAnswer { conversion: name }
+  }
+}
+
+fn main() {
+  check(
+    "typing",
+    :to_kana(:by_case),
+    "kin'youni RA-MEN to matcha ",
+    "きんように ラーメン と まっちゃ ",
+  )
+  check("a run of n", :to_kana(:by_case), "nnnnnnnnnnnnnnnnnnnn", "んんんんんんんんんん")
+  check("hepburn", :romanize(:hepburn), "きんようにラーメン ", "kin'yōnirāmen ")
+  check("a run of っ", :romanize(:hepburn), "っっっっっっっ", "'''''''")
+  check("lossless", :romanize(:lossless), "きんようにラーメン ", "kin'youniRA-MEN ")
+  check("hiragana", :to_hiragana, "ラーメンと抹茶", "らーめんと抹茶")
+  check("katakana", :to_katakana, "らーめんと抹茶", "ラーメント抹茶")
+  check("widening", :widen, "ｶﾞｲﾄﾞﾌﾞｯｸ", "ガイドブック")
+}
