@@ -64,3 +64,7 @@ widen half-width text first if you want it in letters.
 
 The package has no dictionary. It leaves kanji as they are, writes the particle は as `ha`, and
 takes the おう of おもう for a long vowel. `to_hiragana` and `to_katakana` don't widen.
+
+## What's proved
+- Feeding a converter one character at a time and then finishing gives the same text as converting
+  the whole string, in every conversion. Cutting the text anywhere else makes no difference either.

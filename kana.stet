@@ -43,12 +43,14 @@ pub type Conversion = to_kana(Script) | romanize(Style) | to_hiragana | to_katak
 
 // Converts a whole string.
 pub fn convert(conversion: Conversion, text: Str) -> Text {
+  claim utf8_chars(result) == code_points(converted(conversion, Held {}, text.char_list()))
+
   var converter = Converter.new(conversion)
   converter.feed(text).settled + converter.finish().settled
 }
 
 // Converts text as it arrives, and holds whatever could still become several things.
-pub type Converter { conversion: Conversion, held: Held }
+pub type Converter { internal conversion: Conversion, internal held: Held }
 
 // `settled` is new with this call and won't change, so add it to what you have. `pending` is all
 // that's now held, so show it in place of the last call's.
@@ -60,8 +62,17 @@ pub fn Converter.new(conversion: Conversion = :to_kana(:by_case)) -> Converter {
 
 // Takes the next piece of text, which may be of any length.
 pub fn Converter.feed(edit self, text: Str) -> Progress {
+  claim @conversion == old @conversion
+  claim @held == held_after(@conversion, old @held, text.char_list())
+  claim utf8_chars(result.settled)
+    == code_points(settled_by(@conversion, old @held, text.char_list()))
+
   var settled = List<Char>()
-  for char in text.char_list() {
+  chars = text.char_list()
+  for at, char in chars {
+    invariant @held == held_after(@conversion, old @held, chars[..at])
+    invariant settled == settled_by(@conversion, old @held, chars[..at])
+
     next = advance(@conversion, @held, char)
     settled.extend(next.settled)
     @held = next.held
@@ -123,3 +134,26 @@ table reading_rules(style: Style) -> reading.Rules? {
   :nihon    => :nihon
   :lossless => none
 }
+
+// The rest of this file is for the claims. It describes a run of `advance` over many characters.
+
+// What's held once the characters have been read.
+internal spec fn held_after(conversion: Conversion, held: Held, chars: [Char]) -> Held {
+  last = chars.last() else return held
+  advance(conversion, held_after(conversion, held, chars[..chars.size - 1]), last).held
+}
+
+// All that the characters settle.
+internal spec fn settled_by(conversion: Conversion, held: Held, chars: [Char]) -> [Char] {
+  last = chars.last() else return []
+  earlier = chars[..chars.size - 1]
+  next = advance(conversion, held_after(conversion, held, earlier), last)
+  settled_by(conversion, held, earlier) + next.settled
+}
+
+// All that the characters settle, and then what finishing does.
+internal spec fn converted(conversion: Conversion, held: Held, chars: [Char]) -> [Char] {
+  settled_by(conversion, held, chars) + release(conversion, held_after(conversion, held, chars))
+}
+
+internal spec fn code_points(chars: [Char]) -> [Int] { chars.map(char => Int(u32(char))) }

@@ -1,0 +1,69 @@
+// The package's laws. Each makes the calls that a user would, and is only here for its proof.
+
+import ./kana { Conversion, Converter, code_points, convert, held_after, settled_by }
+import ./step { Held }
+
+// Feeding in one character at a time and then finishing gives the same text as converting the
+// whole string.
+pub fn one_at_a_time(conversion: Conversion, text: Str) -> Bool {
+  claim result
+
+  chars = text.char_list()
+  var converter = Converter.new(conversion), settled = ""
+  for at, char in chars {
+    invariant converter.conversion == conversion
+    invariant converter.held == held_after(conversion, Held {}, chars[..at])
+    invariant utf8_chars(settled) == code_points(settled_by(conversion, Held {}, chars[..at]))
+
+    piece = Text.from_chars([char])
+    prove piece.char_list() == [char]
+    proof runs_join(conversion, Held {}, chars[..at], [char])
+    progress = converter.feed(piece)
+    proof utf8_chars_join(settled, progress.settled)
+    settled += progress.settled
+  }
+
+  last = converter.finish().settled
+  proof utf8_chars_join(settled, last)
+  settled += last
+  at_once = convert(conversion, text)
+  proof utf8_back(settled, at_once)
+  settled == at_once
+}
+
+// Cutting a text in two changes neither what's settled nor what's held afterward, whatever the
+// converter has been fed before. So it can be cut any number of times.
+pub fn cut_in_two(converter: Converter, first: Str, second: Str) -> Bool {
+  claim result
+
+  var whole = copy converter, cut = copy converter
+  both = first + second
+  at_once = whole.feed(both)
+  early = cut.feed(first)
+  late = cut.feed(second)
+  proof utf8_chars_join(first, second)
+  proof same_code_points(both.char_list(), first.char_list() + second.char_list())
+  proof runs_join(converter.conversion, converter.held, first.char_list(), second.char_list())
+  proof utf8_chars_join(early.settled, late.settled)
+  settled = early.settled + late.settled
+  proof utf8_back(at_once.settled, settled)
+  at_once.settled == settled and whole == cut
+}
+
+proof fn runs_join(conversion: Conversion, held: Held, first: [Char], second: [Char]) {
+  spec between = held_after(conversion, held, first)
+
+  claim held_after(conversion, held, first + second) == held_after(conversion, between, second)
+  claim settled_by(conversion, held, first + second)
+    == settled_by(conversion, held, first) + settled_by(conversion, between, second)
+
+  if second.size > 0 {
+    runs_join(conversion, held, first, second[..second.size - 1])
+  }
+}
+
+proof fn same_code_points(a: [Char], b: [Char]) {
+  require code_points(a) == code_points(b)
+
+  claim a == b
+}
