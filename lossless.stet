@@ -1,5 +1,6 @@
 // Romanizes kana as the keys that would type them, so that `to_kana` gives the same text back.
 
+import ./latin { is_consonant, is_vowel }
 import ./spellings
 import ./step { Held, Step, hold, settle }
 import ./typing
@@ -41,7 +42,8 @@ fn spell_before(kana: Char, next: Char) -> List<Char> {
 
 // Whether an n just before this character might be read as something other than ん.
 fn could_join_n(next: Char) -> Bool {
-  is_small_tsu(next) or first_letter(next) is 'a' | 'i' | 'u' | 'e' | 'o' | 'y' | 'n' | '\'' | '’'
+  letter = first_letter(next)
+  is_small_tsu(next) or is_vowel(letter) or letter is 'y' | 'n' | '\'' | '’'
 }
 
 // Returns the letter that types a っ before this character. There's none for n and m, since "nn"
@@ -49,9 +51,9 @@ fn could_join_n(next: Char) -> Bool {
 fn doubling_letter(next: Char) -> Char? {
   if is_small_tsu(next) { return none }
   match first_letter(next) {
-    'a' | 'i' | 'u' | 'e' | 'o' | 'n' | 'm' => none
+    'n' | 'm' => none
     'c' => 't'
-    letter if letter is 'a'..='z' => letter
+    letter if is_consonant(letter) => letter
     else => none
   }
 }

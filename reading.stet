@@ -4,6 +4,7 @@
 // makes its vowel long. One group is held until a character comes that isn't part of it.
 
 import ./kana_sets
+import ./latin { is_consonant }
 import ./spellings { System }
 import ./step { Held, Step, hold, settle }
 import ./voicing
@@ -84,10 +85,6 @@ fn small_tsu(rules: Rules, next: [Char]) -> List<Char> {
     [letter, ..] if is_consonant(letter) => [letter]
     else => rules.apostrophe.char_list()
   }
-}
-
-fn is_consonant(letter: Char) -> Bool {
-  letter is 'a'..='z' and letter is not ('a' | 'i' | 'u' | 'e' | 'o')
 }
 
 // Reads a syllable, and the kana after it too if that makes its vowel long.

@@ -2,6 +2,7 @@
 
 import ./kana_sets
 import ./keyboard
+import ./latin { is_consonant, is_vowel }
 import ./step { Held, Step, hold, settle }
 
 // Which kana set typing writes. With `by_case`, a syllable that's all in capitals is katakana, and
@@ -9,12 +10,14 @@ import ./step { Held, Step, hold, settle }
 pub type Script = by_case | hiragana | katakana
 
 pub fn press(script: Script, held: Held, key: Char) -> Step {
+  if held.chars.is_empty() { return begin(script, key) }
   if held.chars is ['\\'] and needs_escape(key) { return settle([key]) }
   if held.chars is [letter] and press_second(script, held, letter, key) is some(next) {
     return next
   }
 
-  extend(script, held, key) else begin(script, key).after(release(script, held))
+  longer = if is_consonant(key) { add_consonant(held, key) } else { add_vowel(script, held, key) }
+  longer else begin(script, key).after(release(script, held))
 }
 
 // Returns what the held letters come to when nothing completes them.
@@ -49,27 +52,29 @@ fn press_second(script: Script, held: Held, letter: Char, key: Char) -> Step? {
 // Handles a key that has nothing held before it.
 fn begin(script: Script, key: Char) -> Step {
   if key == '-' { return settle(['ー']) }
-  if key == '\\' { return hold([key]) }
-  extend(script, Held {}, key) else settle([key])
+  if key == '\\' or is_consonant(key) { return hold([key]) }
+  add_vowel(script, Held {}, key) else settle([key])
 }
 
-// Settles the held letters and the key if they're a syllable, and holds them if they start one.
-fn extend(script: Script, held: Held, key: Char) -> Step? {
-  short = without_length_mark(key)
-  letters = held.chars + [short else key]
-  spelling = letters.map(letter => letter.lower_ascii())
-  if keyboard.kana_for(spelling) is some(kana) {
-    syllable = in_script(script, letters, kana)
-    vowel = short else return settle(syllable)
-    return settle(syllable + [lengthener(vowel, is_for_katakana(script, letters))])
-  }
-
-  if keyboard.begins_syllable(spelling) {
-    Step { held: Held { ..held, chars: letters } }
-  } else {
-    none
-  }
+// Holds the key too, if a vowel could still make a syllable of it and the held letters.
+fn add_consonant(held: Held, key: Char) -> Step? {
+  letters = held.chars + [key]
+  if not keyboard.begins_syllable(lower_case(letters)) { return none }
+  Step { held: Held { ..held, chars: letters } }
 }
+
+// Settles the held letters and the key, if that's a vowel which makes a syllable of them.
+fn add_vowel(script: Script, held: Held, key: Char) -> Step? {
+  vowel = without_length_mark(key) else key
+  if not is_vowel(vowel) { return none }
+
+  letters = held.chars + [vowel]
+  syllable = in_script(script, letters, try keyboard.kana_for(lower_case(letters)))
+  if vowel == key { return settle(syllable) }
+  settle(syllable + [lengthener(vowel, is_for_katakana(script, letters))])
+}
+
+fn lower_case(letters: [Char]) -> List<Char> { letters.map(letter => letter.lower_ascii()) }
 
 // Returns the plain vowel under a macron or a circumflex, or none if the letter has neither.
 table without_length_mark(letter: Char) -> Char? {
