@@ -68,3 +68,4 @@ takes the おう of おもう for a long vowel. `to_hiragana` and `to_katakana` 
 ## What's proved
 - Feeding a converter one character at a time and then finishing gives the same text as converting
   the whole string, in every conversion. Cutting the text anywhere else makes no difference either.
+- `to_kana` turns the lossless style back into the text that it came from, for any text at all.

@@ -102,7 +102,7 @@ pub fn Converter.preview(self) -> Text { Text.from_chars(release(@conversion, @h
 
 pub fn Converter.pending(self) -> Text { Text.from_chars(@held.chars) }
 
-fn advance(conversion: Conversion, held: Held, char: Char) -> Step {
+internal fn advance(conversion: Conversion, held: Held, char: Char) -> Step {
   match conversion {
     :to_kana(script) => typing.press(script, held, char)
     :romanize(style) => match reading_rules(style) {

@@ -67,17 +67,19 @@ const chart = """
   lw    ゎ    _     _     _     _
   """
 
-const syllables: Map<List<Char>, List<Char>> = read_chart()
+pub type Kana = List<Char> where it.size <= 2
+
+const syllables: Map<List<Char>, Kana> = read_chart()
 const beginnings: Set<List<Char>> = Set.of(syllables.keys().flat_map(prefixes))
 
 // Returns the hiragana that some lower-case letters spell.
-pub fn kana_for(letters: [Char]) -> List<Char>? { copy try syllables.get(letters) }
+pub fn kana_for(letters: [Char]) -> Kana? { copy try syllables.get(letters) }
 
 // Whether more letters could make these lower-case ones into a syllable.
 pub fn begins_syllable(letters: [Char]) -> Bool { beginnings.has(letters) }
 
-fn read_chart() -> Map<List<Char>, List<Char>> {
-  var found = Map<List<Char>, List<Char>>()
+fn read_chart() -> Map<List<Char>, Kana> {
+  var found = Map<List<Char>, Kana>()
   for row in chart.lines() {
     cells = row.words().list()
     consonants = cells[0].trim_prefix("_").char_list()

@@ -25,13 +25,13 @@ fn begin(char: Char) -> Step {
 }
 
 // Spells a character by itself. One that typing would turn into kana is escaped.
-fn spell(char: Char) -> List<Char> {
+internal fn spell(char: Char) -> List<Char> {
   if is_n(char) { return [in_case_of(char, 'n')] }
   if spellings.keys_for([char]) is some(keys) { return keys }
   if typing.needs_escape(char) { ['\\', char] } else { [char] }
 }
 
-fn spell_before(kana: Char, next: Char) -> List<Char> {
+internal fn spell_before(kana: Char, next: Char) -> List<Char> {
   if is_n(kana) and could_join_n(next) { return [in_case_of(kana, 'n'), '\''] }
   if is_small_tsu(kana) and doubling_letter(next) is some(letter) {
     return [in_case_of(kana, letter)]
@@ -41,14 +41,14 @@ fn spell_before(kana: Char, next: Char) -> List<Char> {
 }
 
 // Whether an n just before this character might be read as something other than ん.
-fn could_join_n(next: Char) -> Bool {
+internal fn could_join_n(next: Char) -> Bool {
   letter = first_letter(next)
   is_small_tsu(next) or is_vowel(letter) or letter is 'y' | 'n' | '\'' | '’'
 }
 
 // Returns the letter that types a っ before this character. There's none for n and m, since "nn"
 // and "mm" type ん, or for another っ, whose own spelling isn't known yet.
-fn doubling_letter(next: Char) -> Char? {
+internal fn doubling_letter(next: Char) -> Char? {
   if is_small_tsu(next) { return none }
   match first_letter(next) {
     'n' | 'm' => none
@@ -58,12 +58,12 @@ fn doubling_letter(next: Char) -> Char? {
   }
 }
 
-fn first_letter(char: Char) -> Char { spell(char)[0].lower_ascii() }
+internal fn first_letter(char: Char) -> Char { spell(char)[0].lower_ascii() }
 
-fn in_case_of(kana: Char, letter: Char) -> Char {
+internal fn in_case_of(kana: Char, letter: Char) -> Char {
   if kana is 'ン' | 'ッ' { letter.upper_ascii() } else { letter }
 }
 
-fn is_n(char: Char) -> Bool { char is 'ん' | 'ン' }
+internal fn is_n(char: Char) -> Bool { char is 'ん' | 'ン' }
 
-fn is_small_tsu(char: Char) -> Bool { char is 'っ' | 'ッ' }
+internal fn is_small_tsu(char: Char) -> Bool { char is 'っ' | 'ッ' }

@@ -50,7 +50,7 @@ pub fn cut_in_two(converter: Converter, first: Str, second: Str) -> Bool {
   at_once.settled == settled and whole == cut
 }
 
-proof fn runs_join(conversion: Conversion, held: Held, first: [Char], second: [Char]) {
+internal proof fn runs_join(conversion: Conversion, held: Held, first: [Char], second: [Char]) {
   spec between = held_after(conversion, held, first)
 
   claim held_after(conversion, held, first + second) == held_after(conversion, between, second)
@@ -62,7 +62,7 @@ proof fn runs_join(conversion: Conversion, held: Held, first: [Char], second: [C
   }
 }
 
-proof fn same_code_points(a: [Char], b: [Char]) {
+internal proof fn same_code_points(a: [Char], b: [Char]) {
   require code_points(a) == code_points(b)
 
   claim a == b

@@ -60,12 +60,13 @@ const keys_chart = """
   ー -
   """
 
-type Chart = Map<List<Char>, List<Char>>
+pub type Letters = List<Char> where 1 <= it.size <= 4
+pub type Chart = Map<List<Char>, Letters>
 
 const hepburn: Chart = read_charts([shared_chart, hepburn_chart])
 const kunrei: Chart = read_charts([shared_chart, hepburn_chart, kunrei_chart])
 const nihon: Chart = read_charts([shared_chart, hepburn_chart, kunrei_chart, nihon_chart])
-const keys: Chart = with_katakana(read_charts([shared_chart, keys_chart]))
+pub const keys: Chart = with_katakana(read_charts([shared_chart, keys_chart]))
 
 const pair_starts: Set<Char> =
   Set.of(keys.keys().filter(kana => kana.size == 2).map(kana => kana[0]))
@@ -73,7 +74,7 @@ const pair_starts: Set<Char> =
 pub type System = hepburn | kunrei | nihon
 
 // Returns the letters for a syllable of one or two hiragana, or none if it isn't one.
-pub fn letters_for(system: System, syllable: [Char]) -> List<Char>? {
+pub fn letters_for(system: System, syllable: [Char]) -> Letters? {
   match system {
     :hepburn => copy try hepburn.get(syllable)
     :kunrei => copy try kunrei.get(syllable)
@@ -82,7 +83,7 @@ pub fn letters_for(system: System, syllable: [Char]) -> List<Char>? {
 }
 
 // Returns the keys that type one or two kana as a syllable. They're capitals for katakana.
-pub fn keys_for(syllable: [Char]) -> List<Char>? { copy try keys.get(syllable) }
+pub fn keys_for(syllable: [Char]) -> Letters? { copy try keys.get(syllable) }
 
 // Whether `keys_for` has a syllable of two kana that starts with this one.
 pub fn begins_pair(kana: Char) -> Bool { pair_starts.has(kana) }

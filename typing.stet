@@ -42,6 +42,8 @@ fn press_second(script: Script, held: Held, letter: Char, key: Char) -> Step? {
       settled: release(script, held),
       held: Held { chars: [key], follows_n: not held.follows_n },
     }
+    ('n', second) if is_consonant(second) and second != 'y' =>
+      hold([key]).after(release(script, held))
     ('m', 'b' | 'm' | 'p') => hold([key]).after(in_script(script, [letter], ['ん']))
     (first, second) if first == second or (first == 't' and second == 'c') =>
       hold([key]).after(in_script(script, [letter], ['っ']))
@@ -77,7 +79,7 @@ fn add_vowel(script: Script, held: Held, key: Char) -> Step? {
 fn lower_case(letters: [Char]) -> List<Char> { letters.map(letter => letter.lower_ascii()) }
 
 // Returns the plain vowel under a macron or a circumflex, or none if the letter has neither.
-table without_length_mark(letter: Char) -> Char? {
+pub table without_length_mark(letter: Char) -> Char? {
   'ā' or 'â' => 'a'
   'ī' or 'î' => 'i'
   'ū' or 'û' => 'u'
