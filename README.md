@@ -69,3 +69,15 @@ takes the おう of おもう for a long vowel. `to_hiragana` and `to_katakana` 
 - Feeding a converter one character at a time and then finishing gives the same text as converting
   the whole string, in every conversion. Cutting the text anywhere else makes no difference either.
 - `to_kana` turns the lossless style back into the text that it came from, for any text at all.
+- An `n` that isn't escaped is pending after it's typed. It becomes ん when you finish, or when the
+  next key is anything but a vowel or `y`. The second `n` of `nn` is only proved to be pending.
+- A kana that's changed to the other set and back is the same kana, and any other character is left
+  alone. This is proved of one character.
+
+The proofs are about calls that return. That no text makes one panic is only tested.
+
+## What's only tested
+- That the charts have the right spellings, and each style's rules for ん, っ and long vowels.
+- That what doesn't spell kana comes out as it was typed, and that at most four characters are pending.
+- Widening, against Unicode's NFKC for every pair of half-width characters.
+- `backspace` and `preview`, and a megabyte of text through each conversion.

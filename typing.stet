@@ -10,6 +10,15 @@ import ./step { Held, Step, hold, settle }
 pub type Script = by_case | hiragana | katakana
 
 pub fn press(script: Script, held: Held, key: Char) -> Step {
+  // An n is held, unless it's escaped. By itself it settles nothing.
+  claim if key is 'n' | 'N' and held.chars is not ['\\'] { result.held.chars.last() == key }
+  claim if key is 'n' | 'N' and held.chars.is_empty() { result.settled.is_empty() }
+
+  // It's ん as soon as a key comes that can't make a syllable of it.
+  claim if held.chars is ['n' | 'N'] and not held.follows_n and not can_follow_n(key) {
+    result.settled is ['ん' | 'ン', ..]
+  }
+
   if held.chars.is_empty() { return begin(script, key) }
   if held.chars is ['\\'] and needs_escape(key) { return settle([key]) }
   if held.chars is [letter] and press_second(script, held, letter, key) is some(next) {
@@ -22,6 +31,8 @@ pub fn press(script: Script, held: Held, key: Char) -> Step {
 
 // Returns what the held letters come to when nothing completes them.
 pub fn release(script: Script, held: Held) -> List<Char> {
+  claim if held.chars is ['n' | 'N'] and not held.follows_n { result is ['ん' | 'ン'] }
+
   if held.chars is not ['n' | 'N', ..] { return held.chars }
   if held.follows_n { return copy held.chars[1..] }
   in_script(script, held.chars[..1], ['ん']) + held.chars[1..]
@@ -112,4 +123,8 @@ fn is_for_katakana(script: Script, letters: [Char]) -> Bool {
     :hiragana => false
     :katakana => true
   }
+}
+
+spec fn can_follow_n(key: Char) -> Bool {
+  key is 'y' | 'Y' or is_vowel(key) or without_length_mark(key) is not none
 }
