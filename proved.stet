@@ -41,10 +41,7 @@ pub fn cut_in_two(converter: Converter, first: Str, second: Str) -> Bool {
   at_once = whole.feed(both)
   early = cut.feed(first)
   late = cut.feed(second)
-  proof utf8_chars_join(first, second)
-  proof same_code_points(both.char_list(), first.char_list() + second.char_list())
   proof runs_join(converter.conversion, converter.held, first.char_list(), second.char_list())
-  proof utf8_chars_join(early.settled, late.settled)
   settled = early.settled + late.settled
   proof utf8_back(at_once.settled, settled)
   at_once.settled == settled and whole == cut

@@ -19,7 +19,6 @@ pub fn converts_back(text: Str) -> Bool {
 
   letters = kana.romanize(text, :lossless)
   back = kana.to_kana(letters)
-  proof same_code_points(letters.char_list(), spelled(text.char_list()))
   proof typing_undoes_spelling(text.char_list())
   proof utf8_back(back, text)
   back == text
@@ -46,7 +45,6 @@ proof fn typing_undoes_spelling(text: [Char]) {
     syllable_is_typed([first, rest[0]], keys, spelled(rest[1..]))
   } else {
     start_of_spelling(rest[0], rest[1..])
-    prove rest == [rest[0]] + rest[1..]
     neighbor_is_typed(first, rest[0], spelled(rest))
   }
 }
@@ -98,6 +96,7 @@ proof fn character_is_typed(char: Char, rest: [Char]) {
   claim typed(spell(char) + rest) == [char] + typed(rest)
 
   if is_n(char) {
+    // This ん is the last character, so finishing settles it.
     first_step(:to_kana(:by_case), Held {}, in_case_of(char, 'n'), rest)
   } else if keys_for([char]) is some(keys) {
     syllable_is_typed([char], keys, rest)
@@ -212,7 +211,6 @@ fn check_entry(syllable: [Char], keys: [Char]) -> Bool {
   text = Text.from_chars(keys)
   settled = converter.feed(text).settled.char_list()
   proof same_code_points(text.char_list(), keys)
-  proof same_code_points(settled, settled_by(:to_kana(:by_case), Held {}, keys))
   first = syllable[0]
   settled == syllable
     and converter.held == Held {}
