@@ -94,8 +94,9 @@ fn read_long_syllable(rules: Rules, kana: [Char]) -> Reading? {
   last = syllable.letters.size - 1
   vowel = syllable.letters[last]
 
-  // を is a word by itself, so a vowel after it starts the next one.
-  if is_length_mark(vowel, next) or (kana[0] != 'を' and merges(rules, vowel, next)) {
+  // を is a word by itself, and the ウ of ハロウィン starts a syllable of two kana.
+  is_apart = kana[0] == 'を' or read_syllable(rules.system, kana[syllable.size..])?.size == 2
+  if is_length_mark(vowel, next) or (merges(rules, vowel, next) and not is_apart) {
     syllable.letters[last] = long_vowel(rules, vowel)
     syllable.size += 1
   }

@@ -81,3 +81,10 @@ test "an iteration mark repeats the kana before it" {
   expect hepburn("こゝろ いすゞ じゞ づゝ バナヽ") == "kokoro isuzu jiji zutsu banana"
   expect hepburn("ゝ 時ゞ") == "ゝ 時ゞ"
 }
+
+test "a ウ that starts a syllable doesn't lengthen the vowel before it" {
+  expect hepburn("ハロウィン ソフトウェア ノルウェー ストップウォッチ")
+    == "harowin sofutowea noruwē sutoppuwotchi"
+  expect romanize("イイェ", :kunrei) == "iye"
+  expect answers(:romanize(:hepburn), "ロウィン") == "|ロ |ロウ ro|ウィ wi|ン n|"
+}
