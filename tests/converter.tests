@@ -31,7 +31,7 @@ test "what's pending in typing is the last letters that were typed" (picks: List
   expect text.ends_with(converter.feed(text).pending)
 }
 
-test "without vowels, only n, m and doubled consonants become kana" {
+test "consonants that spell nothing come out as they were typed" {
   consonants = "bcdfghjklpqrstvwxyz".char_list()
   for first in consonants {
     for second in consonants {

@@ -1,4 +1,4 @@
-import kana { Style, romanize, to_katakana }
+import kana { Style, romanize, to_kana, to_katakana }
 import ./helpers { answers }
 
 const styles: List<Style> = [:hepburn, :passport, :kunrei, :nihon]
@@ -87,4 +87,22 @@ test "a ウ that starts a syllable doesn't lengthen the vowel before it" {
     == "harowin sofutowea noruwē sutoppuwotchi"
   expect romanize("イイェ", :kunrei) == "iye"
   expect answers(:romanize(:hepburn), "ロウィン") == "|ロ |ロウ ro|ウィ wi|ン n|"
+}
+
+test "each native syllable types back from its Nihon spelling, and from the others that tell it apart" {
+  plain =
+    "あいうえおかきくけこさしすせそたちつてとなにぬねのはひふへほまみむめもやゆよらりるれろわをん"
+  voiced = "がぎぐげござじずぜぞだぢづでどばびぶべぼぱぴぷぺぽ"
+  var syllables = (plain + voiced).chars.map(char => "{char}")
+  for base in "きぎしじちぢにひびぴみり".chars {
+    for small in "ゃゅょ".chars { syllables.push("{base}{small}") }
+  }
+
+  for syllable in syllables {
+    expect to_kana(romanize(syllable, :nihon)) == syllable
+
+    same_sound = syllable.replace("ぢ", "じ").replace("づ", "ず").replace("を", "お")
+    expect to_kana(romanize(syllable, :hepburn)) == same_sound
+    expect to_kana(romanize(syllable, :kunrei)) == same_sound
+  }
 }

@@ -23,3 +23,8 @@ test "every pair of half-width characters widens as Unicode's NFKC does" {
     }
   }
 }
+
+test "text with no half-width forms is left alone" (chars: List<Char>) {
+  text = Text.from_chars(chars.filter(char => char is not '｡'..='ﾟ'))
+  expect widen(text) == text
+}
