@@ -41,7 +41,7 @@ demo/main.stet shows each keystroke. Run it with `stet run demo/main.stet -- kon
 |-|-|
 | A syllable | Hepburn, Kunrei or Nihon: `shi` or `si`, `cha` or `tya`. keyboard.stet has the chart. |
 | Katakana | The whole syllable in capitals. With the script `:hiragana` or `:katakana`, case is ignored. |
-| ん | `n` or `nn` before a consonant or at the end, and `n'` anywhere. `onna` and `onnna` are both おんな. `m` works before b, m and p. |
+| ん | `n` or `nn` before any consonant but y, or at the end, and `n'` anywhere. `onna` and `onnna` are both おんな. `m` works before b, m and p. |
 | っ | A doubled consonant, `tch`, or `xtsu`. |
 | A long vowel | Its kana (`ou`), a hyphen for ー, or a macron or a circumflex. `ō` is おう, and `Ō` is オー. |
 | A small kana | `x` or `l` first: `xa`, `lya`. |
