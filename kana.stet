@@ -3,6 +3,10 @@
 
 pub module
 
+// No text may crash or hang a conversion. These cover every module that this one imports.
+must not panic
+must terminate
+
 import ./kana_sets
 import ./lossless
 import ./reading

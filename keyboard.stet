@@ -69,7 +69,7 @@ const chart = """
 
 pub type Kana = List<Char> where it.size <= 2
 
-const syllables: Map<List<Char>, Kana> = read_chart()
+const syllables: Map<List<Char>, Kana> = read_chart() else panic("the chart has a bad row")
 const beginnings: Set<List<Char>> = Set.of(syllables.keys().flat_map(prefixes))
 
 // Returns the hiragana that some lower-case letters spell.
@@ -78,14 +78,16 @@ pub fn kana_for(letters: [Char]) -> Kana? { copy try syllables.get(letters) }
 // Whether more letters could make these lower-case ones into a syllable.
 pub fn begins_syllable(letters: [Char]) -> Bool { beginnings.has(letters) }
 
-fn read_chart() -> Map<List<Char>, Kana> {
+fn read_chart() -> Map<List<Char>, Kana>? {
   var found = Map<List<Char>, Kana>()
   for row in chart.lines() {
     cells = row.words().list()
-    consonants = cells[0].trim_prefix("_").char_list()
+    consonants = (try cells.first()).trim_prefix("_").char_list()
     for column, vowel in "aiueo".char_list() {
-      kana = cells[column + 1]
-      if kana != "_" { found[(copy consonants) + [vowel]] = kana.char_list() }
+      kana = try cells.get(column + 1)
+      if kana != "_" {
+        found[(copy consonants) + [vowel]] = try Kana.of(kana.char_list())
+      }
     }
   }
 
@@ -93,5 +95,7 @@ fn read_chart() -> Map<List<Char>, Kana> {
 }
 
 fn prefixes(letters: [Char]) -> List<List<Char>> {
-  List.filled_by(letters.size - 1, last => copy letters[..last + 1])
+  var found = List<List<Char>>()
+  for size in 1..letters.size { found.push(copy letters[..size]) }
+  found
 }

@@ -5,23 +5,23 @@
 
 import ./kana_sets
 import ./latin { is_consonant }
-import ./spellings { System }
+import ./spellings { Sound, System, Vowel }
 import ./step { Held, Step, hold, settle }
 import ./voicing
 import ./width
 
-// `long_vowels` has the long a, i, u, e and o. `merges` has the vowels that are written as one long
-// vowel when kana repeat them. `assimilates` says whether ん is m before b, m and p.
-pub table Rules | system: System | long_vowels: Str | merges: Str | apostrophe: Str
-    | assimilates: Bool {
-  hepburn  | :hepburn | "āīūēō" | "aueo"  | "'" | false
-  passport | :hepburn | "aiueo" | "uo"    | ""  | true
-  kunrei   | :kunrei  | "âîûêô" | "aiueo" | "'" | false
-  nihon    | :nihon   | "âîûêô" | "aiueo" | "'" | false
+// `merges` has the vowels that are written as one long vowel when kana repeat them. `assimilates`
+// says whether ん is m before b, m and p.
+pub table Rules | system: System | merges: Str | apostrophe: Str | assimilates: Bool {
+  hepburn       | :hepburn       | "aueo"      | "'"             | false
+  passport      | :hepburn       | "uo"        | ""              | true
+  kunrei        | :kunrei        | "aiueo"     | "'"             | false
+  nihon         | :nihon         | "aiueo"     | "'"             | false
 }
 
 // The letters for the start of some kana, and how many of the kana they stand for.
 data Reading { letters: List<Char>, size: Size }
+data Syllable { letters: Sound, size: Size }
 
 pub fn advance(rules: Rules, held: Held, char: Char) -> Step {
   chars = with_next(held.chars, width.full_width(char))
@@ -89,25 +89,24 @@ fn small_tsu(rules: Rules, next: [Char]) -> List<Char> {
 
 // Reads a syllable, and the kana after it too if that makes its vowel long.
 fn read_long_syllable(rules: Rules, kana: [Char]) -> Reading? {
-  var syllable = try read_syllable(rules.system, kana)
-  next = kana.get(syllable.size) else return syllable
-  last = syllable.letters.size - 1
-  vowel = syllable.letters[last]
+  Syllable { letters, size } = try read_syllable(rules.system, kana)
+  next = kana.get(size) else return Reading { letters, size }
+  last = letters.size - 1
+  vowel = letters[last]
 
   // を is a word by itself, and the ウ of ハロウィン starts a syllable of two kana.
-  is_apart = kana[0] == 'を' or read_syllable(rules.system, kana[syllable.size..])?.size == 2
+  is_apart = kana[0] == 'を' or read_syllable(rules.system, kana[size..])?.size == 2
   if is_length_mark(vowel, next) or (merges(rules, vowel, next) and not is_apart) {
-    syllable.letters[last] = long_vowel(rules, vowel)
-    syllable.size += 1
+    return Reading { letters: letters[..last] + [long_vowel(rules, vowel)], size: size + 1 }
   }
 
-  syllable
+  Reading { letters, size }
 }
 
-fn read_syllable(system: System, kana: [Char]) -> Reading? {
+fn read_syllable(system: System, kana: [Char]) -> Syllable? {
   for size in reverse 1..=min(kana.size, 2) {
     if spellings.letters_for(system, kana[..size]) is some(letters) {
-      return Reading { letters, size }
+      return Syllable { letters, size }
     }
   }
 
@@ -123,7 +122,16 @@ fn merges(rules: Rules, vowel: Char, next: Char) -> Bool {
     and (vowel, next) is ('a', 'あ') | ('i', 'い') | ('u', 'う') | ('e', 'え') | ('o', 'う' | 'お')
 }
 
-fn long_vowel(rules: Rules, vowel: Char) -> Char {
-  position = "aiueo".char_list().find(vowel) else panic("every syllable ends in a vowel")
-  rules.long_vowels.char_list()[position]
+table long_vowel(rules: Rules, vowel: Vowel) -> Char {
+  :passport         | _   => vowel
+  :hepburn          | 'a' => 'ā'
+  :hepburn          | 'i' => 'ī'
+  :hepburn          | 'u' => 'ū'
+  :hepburn          | 'e' => 'ē'
+  :hepburn          | 'o' => 'ō'
+  :kunrei or :nihon | 'a' => 'â'
+  :kunrei or :nihon | 'i' => 'î'
+  :kunrei or :nihon | 'u' => 'û'
+  :kunrei or :nihon | 'e' => 'ê'
+  :kunrei or :nihon | 'o' => 'ô'
 }

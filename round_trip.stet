@@ -65,12 +65,33 @@ proof fn spelling_of_first(first: Char, rest: [Char]) {
       spell_before(first, rest[0]) + spelled(rest)
     }
 
-  first_step(:romanize(:lossless), Held {}, first, rest)
-  if rest.size > 0 {
+  spelling_starts(first, rest)
+  if rest.size > 0 and is_held(first) {
     prove rest == [rest[0]] + rest[1..]
-    first_step(:romanize(:lossless), Held { chars: [first] }, rest[0], rest[1..])
-    first_step(:romanize(:lossless), Held {}, rest[0], rest[1..])
+    spelling_goes_on(first, rest[0], rest[1..])
   }
+}
+
+spec fn spelled_after(kana: Char, rest: [Char]) -> [Char] {
+  converted(:romanize(:lossless), Held { chars: [kana] }, rest)
+}
+
+proof fn spelling_starts(first: Char, rest: [Char]) {
+  claim if is_held(first) { spelled([first] + rest) == spelled_after(first, rest) }
+  claim if not is_held(first) { spelled([first] + rest) == spell(first) + spelled(rest) }
+
+  first_step(:romanize(:lossless), Held {}, first, rest)
+}
+
+proof fn spelling_goes_on(kana: Char, next: Char, rest: [Char]) {
+  claim if keys_for([kana, next]) is some(keys) {
+    spelled_after(kana, [next] + rest) == keys + spelled(rest)
+  } else {
+    spelled_after(kana, [next] + rest) == spell_before(kana, next) + spelled([next] + rest)
+  }
+
+  first_step(:romanize(:lossless), Held { chars: [kana] }, next, rest)
+  first_step(:romanize(:lossless), Held {}, next, rest)
 }
 
 // ん and っ are spelled from the next character alone. This says that what's written for that

@@ -63,10 +63,22 @@ const keys_chart = """
 pub type Letters = List<Char> where 1 <= it.size <= 4
 pub type Chart = Map<List<Char>, Letters>
 
-const hepburn: Chart = read_charts([shared_chart, hepburn_chart])
-const kunrei: Chart = read_charts([shared_chart, hepburn_chart, kunrei_chart])
-const nihon: Chart = read_charts([shared_chart, hepburn_chart, kunrei_chart, nihon_chart])
-pub const keys: Chart = with_katakana(read_charts([shared_chart, keys_chart]))
+pub type Vowel = Char where it is 'a' | 'i' | 'u' | 'e' | 'o'
+
+// A syllable that's spelled for reading ends in its vowel.
+pub type Sound = Letters where it[it.size - 1] is 'a' | 'i' | 'u' | 'e' | 'o'
+type Sounds = Map<List<Char>, Sound>
+
+const hepburn: Sounds = read_sounds([shared_chart, hepburn_chart]) else panic("bad Hepburn chart")
+
+const kunrei: Sounds =
+  read_sounds([shared_chart, hepburn_chart, kunrei_chart]) else panic("bad Kunrei chart")
+
+const nihon: Sounds = read_sounds([shared_chart, hepburn_chart, kunrei_chart, nihon_chart])
+  else panic("bad Nihon chart")
+
+pub const keys: Chart =
+  with_katakana(read_charts([shared_chart, keys_chart]) else panic("bad chart of keys"))
 
 const pair_starts: Set<Char> =
   Set.of(keys.keys().filter(kana => kana.size == 2).map(kana => kana[0]))
@@ -74,7 +86,7 @@ const pair_starts: Set<Char> =
 pub type System = hepburn | kunrei | nihon
 
 // Returns the letters for a syllable of one or two hiragana, or none if it isn't one.
-pub fn letters_for(system: System, syllable: [Char]) -> Letters? {
+pub fn letters_for(system: System, syllable: [Char]) -> Sound? {
   match system {
     :hepburn => copy try hepburn.get(syllable)
     :kunrei => copy try kunrei.get(syllable)
@@ -97,12 +109,19 @@ fn with_katakana(chart: Chart) -> Chart {
   both
 }
 
-// A later chart overrides an earlier one.
-fn read_charts(charts: [Str]) -> Chart {
+fn read_sounds(charts: [Str]) -> Sounds? {
+  var found = Sounds()
+  for kana, letters in try read_charts(charts) { found[kana] = try Sound.of(letters) }
+  found
+}
+
+// A later chart overrides an earlier one. Returns none if an entry is malformed.
+fn read_charts(charts: [Str]) -> Chart? {
   var found = Chart()
   for chart in charts {
     for entry in chart.words().list().chunks(2) {
-      found[entry[0].char_list()] = entry[1].char_list()
+      [kana, letters] = entry else return none
+      found[kana.char_list()] = try Letters.of(letters.char_list())
     }
   }
 

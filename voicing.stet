@@ -3,11 +3,12 @@
 const voiced_kana: Map<Char, Char> = pair_up(
   "かきくけこさしすせそたちつてとはひふへほうゝカキクケコサシスセソタチツテトハヒフヘホウヽワヰヱヲ",
   "がぎぐげござじずぜぞだぢづでどばびぶべぼゔゞガギグゲゴザジズゼゾダヂヅデドバビブベボヴヾヷヸヹヺ",
-)
+) else panic("the rows differ in length")
 
 const unvoiced_kana: Map<Char, Char> = Map.of_pairs(voiced_kana.map((plain, kana) => (kana, plain)))
 
-const semi_voiced_kana: Map<Char, Char> = pair_up("はひふへほハヒフヘホ", "ぱぴぷぺぽパピプペポ")
+const semi_voiced_kana: Map<Char, Char> =
+  pair_up("はひふへほハヒフヘホ", "ぱぴぷぺぽパピプペポ") else panic("the rows differ in length")
 
 // Returns none if the kana has no voiced form.
 pub fn voiced(kana: Char) -> Char? { try voiced_kana.get(kana) }
@@ -25,9 +26,11 @@ pub fn with_mark(kana: Char, mark: Char) -> Char? {
   }
 }
 
-fn pair_up(from: Str, to: Str) -> Map<Char, Char> {
+fn pair_up(from: Str, to: Str) -> Map<Char, Char>? {
+  (sources, targets) = (from.char_list(), to.char_list())
+  if sources.size != targets.size { return none }
+
   var pairs = Map<Char, Char>()
-  targets = to.char_list()
-  for at, char in from.char_list() { pairs[char] = targets[at] }
+  for at, char in sources { pairs[char] = targets[at] }
   pairs
 }
