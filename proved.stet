@@ -1,6 +1,9 @@
 // The package's laws. Each makes the calls that a user would, and is only here for its proof.
+// They belong here because `stet add` gives users this file and all that it imports.
 
 import ./kana { Conversion, Converter, code_points, convert, held_after, settled_by }
+import ./round_trip { typing_undoes_spelling }
+import ./runs { runs_join }
 import ./step { Held }
 
 // Feeding in one character at a time and then finishing gives the same text as converting the
@@ -47,20 +50,13 @@ pub fn cut_in_two(converter: Converter, first: Str, second: Str) -> Bool {
   at_once.settled == settled and whole == cut
 }
 
-internal proof fn runs_join(conversion: Conversion, held: Held, first: [Char], second: [Char]) {
-  spec between = held_after(conversion, held, first)
+// In the lossless style, any text converts back to itself.
+pub fn converts_back(text: Str) -> Bool {
+  claim result
 
-  claim held_after(conversion, held, first + second) == held_after(conversion, between, second)
-  claim settled_by(conversion, held, first + second)
-    == settled_by(conversion, held, first) + settled_by(conversion, between, second)
-
-  if second.size > 0 {
-    runs_join(conversion, held, first, second[..second.size - 1])
-  }
-}
-
-internal proof fn same_code_points(a: [Char], b: [Char]) {
-  require code_points(a) == code_points(b)
-
-  claim a == b
+  letters = kana.romanize(text, :lossless)
+  back = kana.to_kana(letters)
+  proof typing_undoes_spelling(text.char_list())
+  proof utf8_back(back, text)
+  back == text
 }

@@ -3,32 +3,21 @@
 // The constant `checked` types every syllable in the lossless chart, and doesn't compile if one
 // comes out wrong. The lemmas carry that over to any text, one syllable at a time.
 
-import ./kana { Conversion, Converter, advance, code_points, converted, held_after, settled_by }
+import ./kana { Converter, code_points, converted, held_after, settled_by }
 import ./latin { is_consonant, is_vowel }
 import ./lossless {
   could_join_n, doubling_letter, first_letter, in_case_of, is_n, is_small_tsu, spell, spell_before,
 }
-import ./proved { runs_join, same_code_points }
+import ./runs { first_step, runs_join, same_code_points }
 import ./spellings { Chart, keys_for }
 import ./step { Held }
 import ./typing
 
-// In the lossless style, any text converts back to itself.
-pub fn converts_back(text: Str) -> Bool {
-  claim result
+internal spec fn typed(keys: [Char]) -> [Char] { converted(:to_kana(:by_case), Held {}, keys) }
 
-  letters = kana.romanize(text, :lossless)
-  back = kana.to_kana(letters)
-  proof typing_undoes_spelling(text.char_list())
-  proof utf8_back(back, text)
-  back == text
-}
+internal spec fn spelled(text: [Char]) -> [Char] { converted(:romanize(:lossless), Held {}, text) }
 
-spec fn typed(keys: [Char]) -> [Char] { converted(:to_kana(:by_case), Held {}, keys) }
-
-spec fn spelled(text: [Char]) -> [Char] { converted(:romanize(:lossless), Held {}, text) }
-
-proof fn typing_undoes_spelling(text: [Char]) {
+internal proof fn typing_undoes_spelling(text: [Char]) {
   decreases text.size
   claim typed(spelled(text)) == text
 
@@ -185,15 +174,6 @@ proof fn two_keys(first: Char, second: Char, rest: [Char]) {
   first_step(:to_kana(:by_case), Held { chars: [first] }, second, rest)
 }
 
-proof fn first_step(conversion: Conversion, held: Held, char: Char, rest: [Char]) {
-  spec next = advance(conversion, held, char)
-
-  claim converted(conversion, held, [char] + rest)
-    == next.settled + converted(conversion, next.held, rest)
-
-  runs_join(conversion, held, [char], rest)
-}
-
 // # The chart
 
 // The keys type the syllable and leave nothing pending, and they start as ん and っ expect.
@@ -215,11 +195,12 @@ proof fn chart_is_right(syllable: [Char], keys: [Char]) {
 type CheckedChart { entries: Chart }
   claim every syllable, keys in @entries { is_right(syllable, keys) }
 
-const checked: CheckedChart = check_chart(spellings.keys)
+const checked: CheckedChart =
+  check_chart(spellings.keys) else panic("some keys don't type their kana")
 
-fn check_chart(chart: Chart) -> CheckedChart {
+fn check_chart(chart: Chart) -> CheckedChart? {
   for syllable, keys in chart {
-    if not check_entry(syllable, keys) { panic("wrong keys for {Text.from_chars(syllable)}") }
+    if not check_entry(syllable, keys) { return none }
   }
 
   CheckedChart { entries: chart }
@@ -232,9 +213,9 @@ fn check_entry(syllable: [Char], keys: [Char]) -> Bool {
   text = Text.from_chars(keys)
   settled = converter.feed(text).settled.char_list()
   proof same_code_points(text.char_list(), keys)
-  first = syllable[0]
+  ([first, ..], [key, ..]) = (syllable, keys) else return false
   settled == syllable
     and converter.held == Held {}
-    and typing.without_length_mark(keys[0]) is none
-    and (is_vowel(first_letter(first)) or keys[0] == spell(first)[0])
+    and typing.without_length_mark(key) is none
+    and (is_vowel(first_letter(first)) or key == spell(first)[0])
 }
