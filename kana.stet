@@ -54,13 +54,16 @@ pub fn convert(conversion: Conversion, text: Str) -> Text {
 }
 
 // Converts text as it arrives, and holds whatever could still become several things.
-pub type Converter { internal conversion: Conversion, internal held: Held }
+pub type Converter { internal readonly conversion: Conversion, internal readonly held: Held }
+  claim can_hold(@conversion, @held)
 
 // `settled` is new with this call and won't change, so add it to what you have. `pending` is all
 // that's now held, so show it in place of the last call's.
 pub data Progress { settled: Text, pending: Text }
 
 pub fn Converter.new(conversion: Conversion = :to_kana(:by_case)) -> Converter {
+  claim result.conversion == conversion and result.held == Held {}
+
   Converter { conversion, held: Held {} }
 }
 
@@ -70,11 +73,13 @@ pub fn Converter.feed(edit self, text: Str) -> Progress {
   claim @held == held_after(@conversion, old @held, text.char_list())
   claim utf8_chars(result.settled)
     == code_points(settled_by(@conversion, old @held, text.char_list()))
+  claim result.pending == @pending()
 
   var settled = List<Char>()
   chars = text.char_list()
   for at, char in chars {
     invariant @held == held_after(@conversion, old @held, chars[..at])
+    invariant can_hold(@conversion, @held)
     invariant settled == settled_by(@conversion, old @held, chars[..at])
 
     next = advance(@conversion, @held, char)
@@ -87,6 +92,9 @@ pub fn Converter.feed(edit self, text: Str) -> Progress {
 
 // Settles what's pending, since nothing more will follow it. The converter can then be used again.
 pub fn Converter.finish(edit self) -> Progress {
+  claim result.settled == (old self).preview() and result.pending == ""
+  claim self == Converter.new(old @conversion)
+
   settled = @preview()
   @held = Held {}
   Progress { settled, pending: "" }
@@ -95,6 +103,16 @@ pub fn Converter.finish(edit self) -> Progress {
 // Takes back the last pending character. Returns none if there isn't one, and then it's for the
 // caller to delete from the settled text.
 pub fn Converter.backspace(edit self) -> Progress? {
+  claim @conversion == old @conversion
+  claim if old @held.chars.is_empty() {
+    result is none and self == old self
+  } else {
+    result is some(progress)
+      and progress.settled == ""
+      and progress.pending == @pending()
+      and @held.chars == (old @held.chars)[..old @held.chars.size - 1]
+  }
+
   _ = try @held.chars.pop()
   if @held.chars.is_empty() { @held = Held {} }
   Progress { settled: "", pending: @pending() }
@@ -104,9 +122,16 @@ pub fn Converter.backspace(edit self) -> Progress? {
 // being typed.
 pub fn Converter.preview(self) -> Text { Text.from_chars(release(@conversion, @held)) }
 
-pub fn Converter.pending(self) -> Text { Text.from_chars(@held.chars) }
+pub fn Converter.pending(self) -> Text {
+  claim result.char_list() == @held.chars
+  claim result.char_list().size <= 4
+
+  Text.from_chars(@held.chars)
+}
 
 internal fn advance(conversion: Conversion, held: Held, char: Char) -> Step {
+  claim if can_hold(conversion, held) { can_hold(conversion, result.held) }
+
   match conversion {
     :to_kana(script) => typing.press(script, held, char)
     :romanize(style) => match reading_rules(style) {
@@ -140,6 +165,11 @@ table reading_rules(style: Style) -> reading.Rules? {
 }
 
 // The rest of this file is for the claims. It describes a run of `advance` over many characters.
+
+// What a conversion can have pending.
+internal spec fn can_hold(conversion: Conversion, held: Held) -> Bool {
+  if conversion is :to_kana(_) { typing.is_unfinished(held) } else { held.chars.size <= 4 }
+}
 
 // What's held once the characters have been read.
 internal spec fn held_after(conversion: Conversion, held: Held, chars: [Char]) -> Held {

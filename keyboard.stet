@@ -1,6 +1,8 @@
 // Which letters spell which kana. It takes the Hepburn, Kunrei and Nihon spellings, and those that
 // Japanese keyboards add for small kana and foreign sounds.
 
+import ./latin { is_consonant }
+
 // Each row has some consonants, and then their kana with a, i, u, e and o. A _ stands for nothing.
 const chart = """
   _     あ    い    う    え    お
@@ -68,15 +70,36 @@ const chart = """
   """
 
 pub type Kana = List<Char> where it.size <= 2
+type Beginnings = Set<List<Char>> where every letters in it { is_beginning(letters) }
 
 const syllables: Map<List<Char>, Kana> = read_chart() else panic("the chart has a bad row")
-const beginnings: Set<List<Char>> = Set.of(syllables.keys().flat_map(prefixes))
+
+const beginnings: Beginnings = Beginnings.of(Set.of(syllables.keys().flat_map(prefixes)))
+  else panic("the chart has odd consonants")
 
 // Returns the hiragana that some lower-case letters spell.
 pub fn kana_for(letters: [Char]) -> Kana? { copy try syllables.get(letters) }
 
 // Whether more letters could make these lower-case ones into a syllable.
-pub fn begins_syllable(letters: [Char]) -> Bool { beginnings.has(letters) }
+pub fn begins_syllable(letters: [Char]) -> Bool {
+  claim if result { is_beginning(letters) }
+
+  beginnings.has(letters)
+}
+
+// The shape of every run of consonants in the chart, in either case. An n only ever comes first,
+// and only y can follow it.
+pub fn is_beginning(letters: [Char]) -> Bool {
+  match letters {
+    [first] => is_consonant(first)
+    ['n' | 'N', second] => second is 'y' | 'Y'
+    [first, second] => is_plain(first) and is_plain(second)
+    [first, second, third] => is_plain(first) and is_plain(second) and is_plain(third)
+    else => false
+  }
+}
+
+fn is_plain(letter: Char) -> Bool { is_consonant(letter) and letter is not ('n' | 'N') }
 
 fn read_chart() -> Map<List<Char>, Kana>? {
   var found = Map<List<Char>, Kana>()

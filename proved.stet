@@ -34,7 +34,7 @@ pub fn one_at_a_time(conversion: Conversion, text: Str) -> Bool {
   settled == at_once
 }
 
-// Cutting a text in two changes neither what's settled nor what's held afterward, whatever the
+// Cutting a text in two changes neither what's settled nor what's pending afterward, whatever the
 // converter has been fed before. So it can be cut any number of times.
 pub fn cut_in_two(converter: Converter, first: Str, second: Str) -> Bool {
   claim result
@@ -47,7 +47,7 @@ pub fn cut_in_two(converter: Converter, first: Str, second: Str) -> Bool {
   proof runs_join(converter.conversion, converter.held, first.char_list(), second.char_list())
   settled = early.settled + late.settled
   proof utf8_back(at_once.settled, settled)
-  at_once.settled == settled and whole == cut
+  at_once.settled == settled and at_once.pending == late.pending and whole == cut
 }
 
 // In the lossless style, any text converts back to itself.

@@ -24,6 +24,8 @@ data Reading { letters: List<Char>, size: Size }
 data Syllable { letters: Sound, size: Size }
 
 pub fn advance(rules: Rules, held: Held, char: Char) -> Step {
+  claim if held.chars.size <= 4 { result.held.chars.size <= 4 }
+
   chars = with_next(held.chars, width.full_width(char))
   group = read_group(rules, chars) else return settle(chars)
   if group.size == chars.size { return hold(chars) }
@@ -54,6 +56,8 @@ fn with_next(kana: [Char], next: Char) -> List<Char> {
 
 // Reads the first group, or returns none if the characters don't start with kana.
 fn read_group(rules: Rules, chars: [Char]) -> Reading? {
+  claim if result is some(group) { 1 <= group.size <= min(chars.size, 4) }
+
   kana = chars.map(kana_sets.hiragana)
   first = try kana.first()
   if first == 'ー' { return Reading { letters: ['-'], size: 1 } }

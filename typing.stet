@@ -10,6 +10,8 @@ import ./step { Held, Step, hold, settle }
 pub type Script = by_case | hiragana | katakana
 
 pub fn press(script: Script, held: Held, key: Char) -> Step {
+  claim if is_unfinished(held) { is_unfinished(result.held) }
+
   // An n is held, unless it's escaped. By itself it settles nothing.
   claim if key is 'n' | 'N' and held.chars is not ['\\'] { result.held.chars.last() == key }
   claim if key is 'n' | 'N' and held.chars.is_empty() { result.settled.is_empty() }
@@ -122,6 +124,15 @@ fn is_for_katakana(script: Script, letters: [Char]) -> Bool {
     :by_case => letters.all(letter => letter is 'A'..='Z')
     :hiragana => false
     :katakana => true
+  }
+}
+
+// Typing holds nothing but a backslash, or the consonants that a syllable starts with.
+pub spec fn is_unfinished(held: Held) -> Bool {
+  if held.follows_n {
+    held.chars is ['n' | 'N'] | ['n' | 'N', 'y' | 'Y']
+  } else {
+    held.chars is [] | ['\\'] or keyboard.is_beginning(held.chars)
   }
 }
 
