@@ -144,7 +144,7 @@ internal fn advance(conversion: Conversion, held: Held, char: Char) -> Step {
   }
 }
 
-fn release(conversion: Conversion, held: Held) -> List<Char> {
+internal fn release(conversion: Conversion, held: Held) -> List<Char> {
   match conversion {
     :to_kana(script) => typing.release(script, held)
     :romanize(style) => match reading_rules(style) {

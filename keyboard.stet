@@ -70,9 +70,20 @@ const chart = """
   """
 
 pub type Kana = List<Char> where it.size <= 2
-type Beginnings = Set<List<Char>> where every letters in it { is_beginning(letters) }
 
-const syllables: Map<List<Char>, Kana> = read_chart() else panic("the chart has a bad row")
+// A proof can't read the chart, so these types say what the proofs need of it, and the build
+// checks.
+type Syllables = Map<List<Char>, Kana>
+  where has_n_row(it, 'a', 'な')
+    and has_n_row(it, 'i', 'に')
+    and has_n_row(it, 'u', 'ぬ')
+    and has_n_row(it, 'e', 'ね')
+    and has_n_row(it, 'o', 'の')
+
+type Beginnings = Set<List<Char>>
+  where it.has(['n', 'y']) and every letters in it { is_beginning(letters) }
+
+const syllables: Syllables = read_chart() else panic("the chart has a bad row")
 
 const beginnings: Beginnings = Beginnings.of(Set.of(syllables.keys().flat_map(prefixes)))
   else panic("the chart has odd consonants")
@@ -101,7 +112,13 @@ pub fn is_beginning(letters: [Char]) -> Bool {
 
 fn is_plain(letter: Char) -> Bool { is_consonant(letter) and letter is not ('n' | 'N') }
 
-fn read_chart() -> Map<List<Char>, Kana>? {
+fn has_n_row(found: Map<List<Char>, Kana>, vowel: Char, kana: Char) -> Bool {
+  found.get(['n', vowel]) is some([only])
+    and only == kana
+    and found.get(['n', 'y', vowel]) is some(['に', _])
+}
+
+fn read_chart() -> Syllables? {
   var found = Map<List<Char>, Kana>()
   for row in chart.lines() {
     cells = row.words().list()
@@ -114,7 +131,7 @@ fn read_chart() -> Map<List<Char>, Kana>? {
     }
   }
 
-  found
+  Syllables.of(found)
 }
 
 fn prefixes(letters: [Char]) -> List<List<Char>> {

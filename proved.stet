@@ -1,10 +1,17 @@
 // The package's laws. Each makes the calls that a user would, and is only here for its proof.
 // They belong here because `stet add` gives users this file and all that it imports.
 
-import ./kana { Conversion, Converter, code_points, convert, held_after, settled_by }
+import ./kana {
+  Conversion, Converter, release, Script, advance, code_points, convert, held_after, settled_by,
+}
+import ./kana_sets { hiragana }
 import ./round_trip { typing_undoes_spelling }
-import ./runs { runs_join }
+import ./runs { one_step, runs_join, same_code_points }
 import ./step { Held }
+import ./syllabic_n {
+  is_n_or_ny, n_is_held, n_is_released, na_row, other_key_after_n, vowel_after_n, y_is_held,
+}
+import ./typing
 
 // Feeding in one character at a time and then finishing gives the same text as converting the
 // whole string.
@@ -48,6 +55,111 @@ pub fn cut_in_two(converter: Converter, first: Str, second: Str) -> Bool {
   settled = early.settled + late.settled
   proof utf8_back(at_once.settled, settled)
   at_once.settled == settled and at_once.pending == late.pending and whole == cut
+}
+
+// Typing an n settles what was pending before it and no more, and leaves the n pending.
+pub proof fn n_is_pending(converter: Converter, script: Script, n: Char) {
+  spec now = seen(converter)
+  spec next = seen_after(converter, n)
+
+  require converter.conversion == :to_kana(script), n is 'n' | 'N', now.pending != ['\\']
+
+  claim next.settled == now.preview and next.pending == [n]
+
+  // Finishing would make it ん, unless it's the second n of "nn", whose ん has just been settled.
+  claim next.preview
+    == if now.pending is ['n' | 'N'] and not now.preview.is_empty() {
+      []
+    } else if script == :katakana or (script == :by_case and n == 'N') {
+      ['ン']
+    } else {
+      ['ん']
+    }
+
+  n_is_held(script, converter.held, n)
+  n_is_released(script, converter.held)
+  n_is_released(script, typing.press(script, converter.held, n).held)
+}
+
+// A y leaves a pending n as it was.
+pub proof fn y_keeps_n_pending(converter: Converter, script: Script, y: Char) {
+  spec now = seen(converter)
+  spec next = seen_after(converter, y)
+
+  require converter.conversion == :to_kana(script), now.pending is ['n' | 'N'], y is 'y' | 'Y'
+
+  claim next.settled == [] and next.pending == now.pending + [y]
+  claim next.preview == now.preview + [y]
+
+  y_is_held(script, converter.held, y)
+}
+
+// A vowel makes a syllable of a pending "n" or "ny".
+pub proof fn vowel_settles_n(converter: Converter, script: Script, vowel: Char) {
+  spec now = seen(converter)
+  spec next = seen_after(converter, vowel)
+
+  require converter.conversion == :to_kana(script),
+    is_n_or_ny(now.pending),
+    na_row(vowel) is not none
+
+  claim next.settled is [first, ..]
+    and hiragana(first) == if now.pending.size == 1 { na_row(vowel) } else { 'に' }
+  claim next.pending == []
+
+  vowel_after_n(script, converter.held, vowel)
+}
+
+// Any other key settles it as finishing would. An apostrophe just after the n does nothing more,
+// and the rest start afresh.
+pub proof fn other_keys_settle_n(converter: Converter, script: Script, key: Char) {
+  spec now = seen(converter)
+  spec next = seen_after(converter, key)
+  spec afresh = seen_after(Converter.new(:to_kana(script)), key)
+
+  require converter.conversion == :to_kana(script), is_n_or_ny(now.pending), na_row(key) is none
+  require now.pending.size == 2 or key is not ('y' | 'Y')
+
+  claim if now.pending.size == 1 and key is '\'' | '’' {
+    next.settled == now.preview and next.pending == []
+  } else {
+    next.settled == now.preview + afresh.settled and next.pending == afresh.pending
+  }
+
+  other_key_after_n(script, converter.held, key)
+}
+
+// The answer to a call of `feed`, and then to one of `preview`.
+data Seen { settled: List<Char>, pending: List<Char>, preview: List<Char> }
+
+fn seen(converter: Converter) -> Seen {
+  claim result.pending == converter.held.chars
+  claim result.preview == release(converter.conversion, converter.held)
+
+  Seen {
+    settled: [],
+    pending: converter.pending().char_list(),
+    preview: converter.preview().char_list(),
+  }
+}
+
+fn seen_after(converter: Converter, key: Char) -> Seen {
+  spec next = advance(converter.conversion, converter.held, key)
+
+  claim result.settled == next.settled and result.pending == next.held.chars
+  claim result.preview == release(converter.conversion, next.held)
+
+  var fed = copy converter
+  piece = Text.from_chars([key])
+  prove piece.char_list() == [key]
+  progress = fed.feed(piece)
+  proof one_step(converter.conversion, converter.held, key)
+  proof same_code_points(progress.settled.char_list(), next.settled)
+  Seen {
+    settled: progress.settled.char_list(),
+    pending: progress.pending.char_list(),
+    preview: fed.preview().char_list(),
+  }
 }
 
 // In the lossless style, any text converts back to itself.

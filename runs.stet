@@ -15,6 +15,11 @@ internal proof fn runs_join(conversion: Conversion, held: Held, first: [Char], s
   }
 }
 
+internal proof fn one_step(conversion: Conversion, held: Held, char: Char) {
+  claim held_after(conversion, held, [char]) == advance(conversion, held, char).held
+  claim settled_by(conversion, held, [char]) == advance(conversion, held, char).settled
+}
+
 internal proof fn first_step(conversion: Conversion, held: Held, char: Char, rest: [Char]) {
   spec next = advance(conversion, held, char)
 

@@ -79,7 +79,7 @@ fn add_consonant(held: Held, key: Char) -> Step? {
 }
 
 // Settles the held letters and the key, if that's a vowel which makes a syllable of them.
-fn add_vowel(script: Script, held: Held, key: Char) -> Step? {
+internal fn add_vowel(script: Script, held: Held, key: Char) -> Step? {
   vowel = without_length_mark(key) else key
   if not is_vowel(vowel) { return none }
 
@@ -89,7 +89,9 @@ fn add_vowel(script: Script, held: Held, key: Char) -> Step? {
   settle(syllable + [lengthener(vowel, is_for_katakana(script, letters))])
 }
 
-fn lower_case(letters: [Char]) -> List<Char> { letters.map(letter => letter.lower_ascii()) }
+internal fn lower_case(letters: [Char]) -> List<Char> {
+  letters.map(letter => letter.lower_ascii())
+}
 
 // Returns the plain vowel under a macron or a circumflex, or none if the letter has neither.
 pub table without_length_mark(letter: Char) -> Char? {
