@@ -2,9 +2,11 @@
 // They belong here because `stet add` gives users this file and all that it imports.
 
 import ./kana {
-  Conversion, Converter, release, Script, advance, code_points, convert, held_after, settled_by,
+  Conversion, Converter, release, Script, advance, code_points, convert, converted, held_after,
+  settled_by,
 }
-import ./kana_sets { hiragana }
+import ./kana_sets { hiragana, katakana }
+import ./left_alone { each_is_changed, nothing_to_widen, widening_splits }
 import ./round_trip { typing_undoes_spelling }
 import ./runs { one_step, runs_join, same_code_points }
 import ./step { Held }
@@ -12,6 +14,15 @@ import ./syllabic_n {
   is_n_or_ny, n_is_held, n_is_released, na_row, other_key_after_n, vowel_after_n, y_is_held,
 }
 import ./typing
+
+// Each function for a whole string is the conversion of the same name, so the laws cover it.
+pub proof fn functions_are_conversions(text: Str, script: Script, style: kana.Style) {
+  claim kana.to_kana(text, script) == convert(:to_kana(script), text)
+  claim kana.romanize(text, style) == convert(:romanize(style), text)
+  claim kana.to_hiragana(text) == convert(:to_hiragana, text)
+  claim kana.to_katakana(text) == convert(:to_katakana, text)
+  claim kana.widen(text) == convert(:widen, text)
+}
 
 // Feeding in one character at a time and then finishing gives the same text as converting the
 // whole string.
@@ -160,6 +171,48 @@ fn seen_after(converter: Converter, key: Char) -> Seen {
     pending: progress.pending.char_list(),
     preview: fed.preview().char_list(),
   }
+}
+
+// Changing the kana set changes each character by itself, and adds, drops and moves none.
+pub proof fn sets_change_each_character(text: Str) {
+  claim kana.to_hiragana(text).char_list() == text.char_list().map(hiragana)
+  claim kana.to_katakana(text).char_list() == text.char_list().map(katakana)
+
+  each_is_changed(text.char_list())
+  same_code_points(kana.to_hiragana(text).char_list(), text.char_list().map(hiragana))
+  same_code_points(kana.to_katakana(text).char_list(), text.char_list().map(katakana))
+}
+
+// Widening leaves each character that isn't half-width in its place, and it has no effect on the
+// text around it. The one exception is a voicing mark just after a half-width character.
+pub proof fn widening_leaves_the_rest(text: [Char], at: Size) {
+  require at < text.size, text[at] is not '｡'..='ﾟ'
+  require text[at] is not '\u{3099}'..='゜' or at == 0 or text[at - 1] is not '｡'..='ﾟ'
+
+  claim widened(text) == widened(text[..at]) + [text[at]] + widened(text[at + 1..])
+
+  prove text == text[..at] + [text[at]] + text[at + 1..]
+
+  widening_splits(text[..at], text[at], text[at + 1..])
+}
+
+// So text with no half-width forms doesn't change at all.
+pub proof fn wide_text_is_unchanged(text: [Char]) {
+  require every char in text { char is not '｡'..='ﾟ' }
+
+  claim widened(text) == text
+
+  nothing_to_widen(text)
+}
+
+fn widened(chars: [Char]) -> List<Char> {
+  claim result == converted(:widen, Held {}, chars)
+
+  text = Text.from_chars(chars)
+  wide = kana.widen(text).char_list()
+  proof same_code_points(text.char_list(), chars)
+  proof same_code_points(wide, converted(:widen, Held {}, chars))
+  wide
 }
 
 // In the lossless style, any text converts back to itself.
