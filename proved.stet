@@ -1,6 +1,7 @@
 // The package's laws. Each makes the calls that a user would, and is only here for its proof.
 // They belong here because `stet add` gives users this file and all that it imports.
 
+import ./accounting { accounts_for, typing_accounts }
 import ./kana {
   Conversion, Converter, release, Script, advance, code_points, convert, converted, held_after,
   settled_by,
@@ -171,6 +172,17 @@ fn seen_after(converter: Converter, key: Char) -> Seen {
     pending: progress.pending.char_list(),
     preview: fed.preview().char_list(),
   }
+}
+
+// Nothing that's typed vanishes. Every key comes out in order, as itself or in the kana that it
+// helps to spell, or else is the backslash that escapes another.
+pub proof fn nothing_vanishes(text: Str, script: Script) {
+  spec typed = kana.to_kana(text, script).char_list()
+
+  claim accounts_for(text.char_list(), typed)
+
+  typing_accounts(script, Held {}, text.char_list())
+  same_code_points(typed, converted(:to_kana(script), Held {}, text.char_list()))
 }
 
 // Changing the kana set changes each character by itself, and adds, drops and moves none.
