@@ -109,9 +109,11 @@ proof fn press_accounts(script: Script, held: Held, key: Char, keys: [Char], tex
   if held.chars.is_empty() {
     first_key_accounts(script, key, keys, text)
   } else if next.settled == [] and next.held == Held { ..held, chars: held.chars + [key] } {
-    holding_accounts(held, key, keys, text)
+    // The key is only held, so the same keys are still to be accounted for.
+    prove next.held.chars + keys == held.chars + ([key] + keys)
   } else if held.chars is ['n' | 'N'] and held.follows_n and key is '\'' | '’' {
-    prove ([key] + keys)[1..] == keys
+    // The apostrophe of "nn'" belongs to the ん that's already settled.
+    prove accounts_for(keys, next.settled + text)
   } else if next.held.follows_n {
     double_n_accounts(held.chars[0], key, next.settled[0], keys, text)
   } else if next.held == Held {} and is_piece(held.chars + [key], none, next.settled) {
@@ -119,6 +121,7 @@ proof fn press_accounts(script: Script, held: Held, key: Char, keys: [Char], tex
   } else if next.held == Held { chars: [key] } and is_piece(held.chars, key, next.settled) {
     add_piece(held.chars, key, next.settled, [key] + keys, text)
   } else {
+    // The key breaks off the held letters, and starts afresh.
     first_key_accounts(script, key, keys, text)
     release_accounts(script, held, [key] + keys, afresh.settled + text)
   }
@@ -157,11 +160,6 @@ proof fn syllable_is_piece(script: Script, held: Held, key: Char) {
   claim if typing.add_vowel(script, held, key) is some(next) {
     next.held == Held {} and is_piece(held.chars + [key], none, next.settled)
   }
-
-  prove (held.chars + [key])[..held.chars.size] == held.chars
-  prove if typing.add_vowel(script, held, key) is some(next) {
-    spells_syllable(held.chars + [key], next.settled)
-  }
 }
 
 proof fn first_key_accounts(script: Script, key: Char, keys: [Char], text: [Char]) {
@@ -171,18 +169,7 @@ proof fn first_key_accounts(script: Script, key: Char, keys: [Char], text: [Char
 
   claim accounts_for([key] + keys, next.settled + text)
 
-  syllable_is_piece(script, Held {}, key)
   if next.held.chars.is_empty() { add_piece([key], none, next.settled, keys, text) }
-}
-
-proof fn holding_accounts(held: Held, key: Char, keys: [Char], text: [Char]) {
-  require held.chars.size == 1 or held.chars.size == 2 or held.chars.size == 3
-  require accounts_from(Held { ..held, chars: held.chars + [key] }, keys, text)
-
-  claim accounts_from(held, [key] + keys, text)
-
-  prove (held.chars + [key]) + keys == held.chars + ([key] + keys)
-  prove (held.chars + [key])[1..] + keys == held.chars[1..] + ([key] + keys)
 }
 
 proof fn double_n_accounts(first: Char, second: Char, n: Char, keys: [Char], text: [Char]) {
@@ -196,7 +183,6 @@ proof fn double_n_accounts(first: Char, second: Char, n: Char, keys: [Char], tex
   } else if accounts_for(keys, text) {
     add_piece([first, second], none, [n], keys, text)
   } else {
-    prove [first, second] + keys == [first, second, keys[0]] + keys[1..]
     add_piece([first, second, keys[0]], none, [n], keys[1..], text)
   }
 }
@@ -239,6 +225,5 @@ proof fn add_piece(typed: [Char], next: Char?, written: [Char], keys: [Char], te
   claim accounts_for(typed + keys, written + text)
 
   prove comes_out_as(typed, keys.first(), written)
-  prove (typed + keys)[..typed.size] == typed and (typed + keys)[typed.size..] == keys
   prove (written + text)[..written.size] == written and (written + text)[written.size..] == text
 }

@@ -79,7 +79,6 @@ pub fn Converter.feed(edit self, text: Str) -> Progress {
   chars = text.char_list()
   for at, char in chars {
     invariant @held == held_after(@conversion, old @held, chars[..at])
-    invariant can_hold(@conversion, @held)
     invariant settled == settled_by(@conversion, old @held, chars[..at])
 
     next = advance(@conversion, @held, char)

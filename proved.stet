@@ -90,7 +90,6 @@ pub proof fn n_is_pending(converter: Converter, script: Script, n: Char) {
 
   n_is_held(script, converter.held, n)
   n_is_released(script, converter.held)
-  n_is_released(script, typing.press(script, converter.held, n).held)
 }
 
 // A y leaves a pending n as it was.
@@ -182,7 +181,6 @@ pub proof fn nothing_vanishes(text: Str, script: Script) {
   claim accounts_for(text.char_list(), typed)
 
   typing_accounts(script, Held {}, text.char_list())
-  same_code_points(typed, converted(:to_kana(script), Held {}, text.char_list()))
 }
 
 // Changing the kana set changes each character by itself, and adds, drops and moves none.
@@ -191,8 +189,6 @@ pub proof fn sets_change_each_character(text: Str) {
   claim kana.to_katakana(text).char_list() == text.char_list().map(katakana)
 
   each_is_changed(text.char_list())
-  same_code_points(kana.to_hiragana(text).char_list(), text.char_list().map(hiragana))
-  same_code_points(kana.to_katakana(text).char_list(), text.char_list().map(katakana))
 }
 
 // Widening leaves each character that isn't half-width in its place, and it has no effect on the
@@ -202,8 +198,6 @@ pub proof fn widening_leaves_the_rest(text: [Char], at: Size) {
   require text[at] is not '\u{3099}'..='゜' or at == 0 or text[at - 1] is not '｡'..='ﾟ'
 
   claim widened(text) == widened(text[..at]) + [text[at]] + widened(text[at + 1..])
-
-  prove text == text[..at] + [text[at]] + text[at + 1..]
 
   widening_splits(text[..at], text[at], text[at + 1..])
 }
@@ -222,8 +216,6 @@ fn widened(chars: [Char]) -> List<Char> {
 
   text = Text.from_chars(chars)
   wide = kana.widen(text).char_list()
-  proof same_code_points(text.char_list(), chars)
-  proof same_code_points(wide, converted(:widen, Held {}, chars))
   wide
 }
 

@@ -55,10 +55,7 @@ proof fn spelling_of_first(first: Char, rest: [Char]) {
     }
 
   spelling_starts(first, rest)
-  if rest.size > 0 and is_held(first) {
-    prove rest == [rest[0]] + rest[1..]
-    spelling_goes_on(first, rest[0], rest[1..])
-  }
+  if rest.size > 0 and is_held(first) { spelling_goes_on(first, rest[0], rest[1..]) }
 }
 
 spec fn spelled_after(kana: Char, rest: [Char]) -> [Char] {
@@ -212,7 +209,6 @@ fn check_entry(syllable: [Char], keys: [Char]) -> Bool {
   var converter = Converter.new()
   text = Text.from_chars(keys)
   settled = converter.feed(text).settled.char_list()
-  proof same_code_points(text.char_list(), keys)
   ([first, ..], [key, ..]) = (syllable, keys) else return false
   settled == syllable
     and converter.held == Held {}
