@@ -163,3 +163,13 @@ test "the lossless style writes ん and っ by the one kana that follows" {
     expect romanize("っ{syllable}", :lossless) == small_tsu + keys
   }
 }
+
+test "the lossless style spells any other two kana one at a time" {
+  for first, _ in syllables {
+    for second, _ in syllables {
+      pair = first + second
+      if pair.char_count() > 2 or syllables.has(pair) { continue }
+      expect romanize(pair, :lossless) == romanize(first, :lossless) + romanize(second, :lossless)
+    }
+  }
+}
