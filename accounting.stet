@@ -57,6 +57,7 @@ spec fn spells_syllable(keys: [Char], text: [Char]) -> Bool {
   syllable = kana_for(typing.lower_case(consonants + [vowel])) else return false
   text.size == syllable.size + (if vowel == last { 0 } else { 1 })
     and (text[..syllable.size] == syllable or text[..syllable.size] == syllable.map(katakana))
+    and (vowel == last or text[syllable.size] is 'あ' | 'い' | 'う' | 'え' | 'ー')
 }
 
 // # The proof

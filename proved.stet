@@ -3,7 +3,7 @@
 
 import ./accounting { accounts_for, typing_accounts }
 import ./kana {
-  Conversion, Converter, release, Script, advance, code_points, convert, converted, held_after,
+  Conversion, Converter, Script, advance, code_points, convert, converted, held_after, release,
   settled_by,
 }
 import ./kana_sets { hiragana, katakana }
@@ -214,9 +214,7 @@ pub proof fn wide_text_is_unchanged(text: [Char]) {
 fn widened(chars: [Char]) -> List<Char> {
   claim result == converted(:widen, Held {}, chars)
 
-  text = Text.from_chars(chars)
-  wide = kana.widen(text).char_list()
-  wide
+  kana.widen(Text.from_chars(chars)).char_list()
 }
 
 // In the lossless style, any text converts back to itself.
