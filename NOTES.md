@@ -26,7 +26,8 @@
 - Letters that can't be completed come out together, and the key that broke them off starts afresh,
   so "tsha" is "tsは". An n at their start is still ん, so "ny" is "んy".
 - In `:by_case`, ん and っ go by the case of their own letter.
-- Widening joins a voicing mark only to a half-width kana. Any other ﾞ or ﾟ becomes ゛ or ゜.
+- Widening joins a voicing mark only to a half-width kana, and does so even if the mark itself is
+  full-width or combining. Any other ﾞ or ﾟ becomes ゛ or ゜.
 - Outside the lossless style:
   - A っ with no consonant to double is an apostrophe (nothing in `:passport`), and a ー with no
     vowel to lengthen is a hyphen.
@@ -36,5 +37,5 @@
   - Half-width forms are widened first. ゝ and ゞ repeat the kana before them, and stay as they are
     if there's none.
 - The lossless style writes "n'" before another n, as in "on'na", so that keyboards which read "nn"
-  as ん agree with it.
+  as ん agree with it. It spells ん and っ by the one kana that follows, so っいぇ is "xtsuye".
 - A backslash that isn't before a letter, a hyphen or another backslash is typed as itself.

@@ -66,18 +66,37 @@ The package has no dictionary. It leaves kanji as they are, writes the particle 
 takes the おう of おもう for a long vowel. `to_hiragana` and `to_katakana` don't widen.
 
 ## What's proved
-- Feeding a converter one character at a time and then finishing gives the same text as converting
-  the whole string, in every conversion. Cutting the text anywhere else makes no difference either.
-- `to_kana` turns the lossless style back into the text that it came from, for any text at all.
-- An `n` that isn't escaped is pending after it's typed. It becomes ん when you finish, or when the
-  next key is anything but a vowel or `y`. The second `n` of `nn` is only proved to be pending.
-- A kana that's changed to the other set and back is the same kana, and any other character is left
-  alone. This is proved of one character.
+The claims are in kana.stet and proved.stet, and are about the calls that you make. `stet add` copies
+them with their proofs, and `stet prove deps` checks your copy.
 
-The proofs are about calls that return. That no text makes one panic is only tested.
+- **Cutting.** Feeding a converter one character at a time and then finishing gives the same text as
+  converting the whole string, in every conversion. Cutting the text anywhere else changes neither
+  what's settled nor what's pending.
+- **The lossless style.** `to_kana` turns it back into the text that it came from, for any text at
+  all. That it writes kana in letters is only tested.
+- **A pending n.** When you feed an `n` that isn't escaped, `pending` is that `n`, and only what was
+  pending before it is settled. A `y` leaves it pending. A vowel then makes a syllable that starts
+  with な, に, ぬ, ね or の, and any other key, or finishing, makes it ん. The second `n` of `nn` is the
+  same, except that it adds no second ん. The rest of such a syllable, and its set, are only tested.
+- **Nothing typed vanishes.** Every key comes out in order, as itself or in the kana that it helps
+  to spell, unless it's a backslash that escapes the next one. accounting.stet lists the ways to
+  spell kana. It takes the chart and the lists of long vowels and escapes as they are, and it would
+  let letters that spell kana stay as letters. That they don't is only tested.
+- **The kana sets.** `to_hiragana` and `to_katakana` change each kana that has a counterpart in the
+  other set to that counterpart, and leave every other character as it is and where it is.
+- **Widening** leaves every character that isn't half-width as it is and in order, apart from a
+  voicing mark just after a half-width one. What the half-width ones become is only tested.
+- **The converter.** At most four characters are ever pending. `finish` settles what `preview`
+  returned, and leaves the converter as new. `backspace` takes back just the last pending character,
+  and returns none just when there isn't one.
+- **No text makes a call panic or hang.** It can still run out of memory.
 
 ## What's only tested
-- That the charts have the right spellings, and each style's rules for ん, っ and long vowels.
-- That what doesn't spell kana comes out as it was typed, and that at most four characters are pending.
+- Every spelling that can be typed, against a separate list. Typing as a whole is compared with a
+  model, on any three letters and on longer text.
+- Every syllable in every style, against a separate list, and each style's rules for ん, っ and long
+  vowels. Both lists were written for this package, and weren't checked against a standard's text.
+- Voicing and iteration marks, against Unicode's composition, and that romanizing leaves other text
+  alone.
 - Widening, against Unicode's NFKC for every pair of half-width characters.
-- `backspace` and `preview`, and a megabyte of text through each conversion.
+- A megabyte of text through each conversion, and that `stet add` warns of no panics.
