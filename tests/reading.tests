@@ -89,6 +89,13 @@ test "a ウ that starts a syllable doesn't lengthen the vowel before it" {
   expect answers(:romanize(:hepburn), "ロウィン") == "|ロ |ロウ ro|ウィ wi|ン n|"
 }
 
+test "a vowel with its own length mark doesn't lengthen the vowel before it" {
+  expect in_each_style("メリノウール") == "merinoūru merinouru merinoûru merinoûru"
+  expect hepburn("ビジネスウーマン メディアアート このオーブン ﾒﾘﾉｳｰﾙ そうぅ")
+    == "bijinesuūman mediaāto konoōbun merinoūru soū"
+  expect answers(:romanize(:hepburn), "ノウール") == "|ノ |ノウ no|ウー ū|ル ru|"
+}
+
 test "each native syllable types back from its Nihon spelling, and from the others that tell it apart" {
   plain =
     "あいうえおかきくけこさしすせそたちつてとなにぬねのはひふへほまみむめもやゆよらりるれろわをん"
