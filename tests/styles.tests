@@ -82,9 +82,9 @@ fn model(style: Style, text: Str) -> Text {
     at += 1
     if spelling(style, unit) is some(short) {
       vowel = short.last_bytes(1)
-      is_long = next == "ー"
-        or "{vowel}{next}" is "aぁ" | "iぃ" | "uぅ" | "eぇ" | "oぉ"
-        or (unit != "を" and merges(style, "{vowel}{next}"))
+      next_is_long = marks_length(initial, all.get(at + 1) else "")
+      is_long = marks_length(vowel, next)
+        or (unit != "を" and merges(style, "{vowel}{next}") and not next_is_long)
       letters += if is_long { short.trim_suffix(vowel) + long_vowel(style, vowel) } else { short }
       if is_long { at += 1 }
     } else {
@@ -102,6 +102,10 @@ fn model(style: Style, text: Str) -> Text {
   }
 
   letters
+}
+
+fn marks_length(vowel: Str, kana: Str) -> Bool {
+  kana == "ー" or "{vowel}{kana}" is "aぁ" | "iぃ" | "uぅ" | "eぇ" | "oぉ"
 }
 
 table merges(style: Style, vowel_and_kana: Str) -> Bool {
@@ -144,6 +148,38 @@ test "longer text reads as the model says" (picks: List<u8>) {
   for style in reading_styles {
     expect_as_model(style, text)
     expect romanize(to_katakana(text), style) == romanize(text, style)
+  }
+}
+
+// Each syllable that's written with more than one character: two kana, or a length mark. A small
+// kana can't start one, since it belongs to what's before it.
+const wholes: List<Text> = list_wholes()
+
+fn list_wholes() -> List<Text> {
+  var found = List<Text>()
+  for syllable, spellings in syllables {
+    if "ぁぃぅぇぉゃゅょゎ".contains(syllable) { continue }
+    if syllable.char_count() == 2 { found.push(syllable) }
+    for mark in "ーぁぃぅぇぉ".chars {
+      if marks_length(spellings[0].last_bytes(1), "{mark}") { found.push("{syllable}{mark}") }
+    }
+  }
+
+  found
+}
+
+// This doesn't use the model, so it holds even if that shares a mistake with the package.
+test "no text before a syllable takes part of it, or parts it from its length mark" (
+  picks: List<u8>,
+) {
+  chars = "んっーあいうえおをぁぅぉゃょかきくけこ 東".char_list()
+  text = Text.from_chars(picks.last_items(4).map(pick => chars[Int(pick) % chars.size]))
+  before = if text.ends_with("ん") or text.ends_with("っ") { text + "と" } else { text }
+  for whole in wholes {
+    for style in reading_styles {
+      expect (before + whole, romanize(before + whole, style))
+        == (before + whole, romanize(before, style) + romanize(whole, style))
+    }
   }
 }
 
