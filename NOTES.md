@@ -29,9 +29,11 @@
 - Widening joins a voicing mark only to a half-width kana, and does so even if the mark itself is
   full-width or combining. Any other ﾞ or ﾟ becomes ゛ or ゜.
 - Outside the lossless style:
-  - A っ with no consonant to double is an apostrophe (nothing in `:passport`), and a ー with no
-    vowel to lengthen is a hyphen.
+  - A っ with no consonant to double is an apostrophe (nothing in `:passport`). A ー with no
+    vowel to lengthen is a hyphen, and so is one after another length mark, as in ねぇー, "nē-".
   - A small vowel that repeats the one before it makes that long, as ー does.
+  - A vowel that has its own length mark doesn't lengthen the one before it, so メリノウール is
+    "merinoūru".
   - を is nearly always a word by itself, so it doesn't join the vowel on either side.
   - Kunrei and Nihon have no spellings for foreign sounds such as ファ and ティ, and use Hepburn's.
   - Half-width forms are widened first. ゝ and ゞ repeat the kana before them, and stay as they are

@@ -98,13 +98,19 @@ fn read_long_syllable(rules: Rules, kana: [Char]) -> Reading? {
   last = letters.size - 1
   vowel = letters[last]
 
-  // を is a word by itself, and the ウ of ハロウィン starts a syllable of two kana.
-  is_apart = kana[0] == 'を' or read_syllable(rules.system, kana[size..])?.size == 2
+  // を is a word by itself.
+  is_apart = kana[0] == 'を' or joins_next(rules.system, kana[size..])
   if is_length_mark(vowel, next) or (merges(rules, vowel, next) and not is_apart) {
     return Reading { letters: letters[..last] + [long_vowel(rules, vowel)], size: size + 1 }
   }
 
   Reading { letters, size }
+}
+
+// Whether the first kana belongs with the second, as the ウ of ハロウィン and of メリノウール does.
+fn joins_next(system: System, kana: [Char]) -> Bool {
+  Syllable { letters, size } = read_syllable(system, kana) else return false
+  size == 2 or (kana is [_, next, ..] and is_length_mark(letters[letters.size - 1], next))
 }
 
 fn read_syllable(system: System, kana: [Char]) -> Syllable? {
