@@ -1,4 +1,4 @@
-import kana { romanize, to_kana }
+import kana { Converter, romanize, to_kana }
 import ./helpers { answers }
 
 fn lossless(text: Str) -> Text { romanize(text, :lossless) }
@@ -48,3 +48,12 @@ test "any two characters of the kana blocks convert back, alone and after ん or
 }
 
 test "any text converts back" (text: Text) { expect to_kana(lossless(text)) == text }
+
+test "text converts back when the kana after ん or っ is taken back and replaced" {
+  (start, replacement) = (each("ほん", "あっ"), each("あ", "た", ""))
+  var converter = Converter.new(:romanize(:lossless))
+  var letters = converter.feed("{start}き").settled
+  expect converter.backspace() is not none
+  letters += converter.feed(replacement).settled + converter.finish().settled
+  expect to_kana(letters) == start + replacement
+}
