@@ -227,3 +227,18 @@ pub fn converts_back(text: Str) -> Bool {
   proof utf8_back(back, text)
   back == text
 }
+
+// In the lossless style, what a call settles converts back to just the characters that have stopped
+// being pending, whatever is written after it. So taking back a pending one can't change its
+// meaning.
+pub fn settled_converts_back(converter: Converter, text: Str, later: Str) -> Bool {
+  require converter.conversion == :romanize(:lossless)
+
+  claim result
+
+  var fed = copy converter
+  progress = fed.feed(text)
+  back = kana.to_kana(progress.settled)
+  back + progress.pending == converter.pending() + text
+    and kana.to_kana(progress.settled + later) == back + kana.to_kana(later)
+}

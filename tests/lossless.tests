@@ -57,3 +57,22 @@ test "text converts back when the kana after ん or っ is taken back and replac
   letters += converter.feed(replacement).settled + converter.finish().settled
   expect to_kana(letters) == start + replacement
 }
+
+type Edit = enter(u8) | backspace
+
+test "what's shown converts back after any run of characters and backspaces" (edits: List<Edit>) {
+  chars = `んンっッきキちいうゃぇあなまー n'\`.char_list()
+  var converter = Converter.new(:romanize(:lossless)), text = "", letters = ""
+  for change in edits {
+    match change {
+      :enter(pick) => {
+        char = chars[Int(pick) % chars.size]
+        text.push_char(char)
+        letters += converter.feed("{char}").settled
+      }
+      :backspace => if converter.backspace() is not none { _ = text.pop() }
+    }
+
+    expect to_kana(letters + converter.preview()) == text
+  }
+}
