@@ -17,7 +17,8 @@
 1. Typing one letter at a time and then finishing gives the same kana as converting the whole
    string. The same goes for any other way of cutting the text up, and for every conversion.
 2. An "n" stays pending until what follows settles it.
-3. In the lossless style, romanized kana always converts back to the same kana.
+3. In the lossless style, romanized kana always converts back to the same kana, even if `backspace`
+   took some back along the way.
 4. Nothing that I type vanishes. What doesn't spell kana comes out as I typed it.
 5. Changing the kana set or widening leaves the rest of my text alone.
 6. No text crashes a conversion, and only a few characters are ever pending.

@@ -73,7 +73,9 @@ them with their proofs, and `stet prove deps` checks your copy.
   converting the whole string, in every conversion. Cutting the text anywhere else changes neither
   what's settled nor what's pending.
 - **The lossless style.** `to_kana` turns it back into the text that it came from, for any text at
-  all. That it writes kana in letters is only tested.
+  all. In a converter, what's settled converts back whatever is written after it, so a `backspace`
+  can't change its meaning, and `preview` converts back to what's pending. That the style writes kana
+  in letters is only tested.
 - **A pending n.** When you feed an `n` that isn't escaped, `pending` is that `n`, and only what was
   pending before it is settled. A `y` leaves it pending. A vowel then makes a syllable that starts
   with な, に, ぬ, ね or の, and any other key, or finishing, makes it ん. The second `n` of `nn` is the

@@ -167,7 +167,11 @@ table reading_rules(style: Style) -> reading.Rules? {
 
 // What a conversion can have pending.
 internal spec fn can_hold(conversion: Conversion, held: Held) -> Bool {
-  if conversion is :to_kana(_) { typing.is_unfinished(held) } else { held.chars.size <= 4 }
+  match conversion {
+    :to_kana(_) => typing.is_unfinished(held)
+    :romanize(:lossless) => held.chars.size <= 2
+    else => held.chars.size <= 4
+  }
 }
 
 // What's held once the characters have been read.

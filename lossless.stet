@@ -6,22 +6,33 @@ import ./step { Held, Step, hold, settle }
 import ./typing
 
 pub fn advance(held: Held, char: Char) -> Step {
-  [kana] = held.chars else return begin(char)
-  if spellings.keys_for([kana, char]) is some(keys) { return settle(keys) }
-  begin(char).after(spell_before(kana, char))
+  match held.chars {
+    [kana] => follow(kana, char)
+    [lead, kana] => follow(kana, char).after(spell_before(lead, kana))
+    else => begin(char)
+  }
 }
 
 pub fn release(held: Held) -> List<Char> {
-  if held.chars is [kana] { spell(kana) } else { [] }
+  match held.chars {
+    [kana] => spell(kana)
+    [lead, kana] => spell_before(lead, kana) + spell(kana)
+    else => []
+  }
+}
+
+// Handles the character after a held kana.
+internal fn follow(kana: Char, char: Char) -> Step {
+  if spellings.keys_for([kana, char]) is some(keys) { return settle(keys) }
+
+  // ん and っ wait for the syllable that they're spelled by, since a backspace could still take it.
+  if is_lead(kana) and spellings.begins_pair(char) { return hold([kana, char]) }
+  begin(char).after(spell_before(kana, char))
 }
 
 // Holds a kana whose spelling depends on what follows it.
-fn begin(char: Char) -> Step {
-  if is_n(char) or is_small_tsu(char) or spellings.begins_pair(char) {
-    hold([char])
-  } else {
-    settle(spell(char))
-  }
+internal fn begin(char: Char) -> Step {
+  if is_lead(char) or spellings.begins_pair(char) { hold([char]) } else { settle(spell(char)) }
 }
 
 // Spells a character by itself. One that typing would turn into kana is escaped.
@@ -63,6 +74,8 @@ internal fn first_letter(char: Char) -> Char { spell(char)[0].lower_ascii() }
 internal fn in_case_of(kana: Char, letter: Char) -> Char {
   if kana is 'ン' | 'ッ' { letter.upper_ascii() } else { letter }
 }
+
+internal fn is_lead(char: Char) -> Bool { is_n(char) or is_small_tsu(char) }
 
 internal fn is_n(char: Char) -> Bool { char is 'ん' | 'ン' }
 

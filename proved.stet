@@ -8,7 +8,7 @@ import ./kana {
 }
 import ./kana_sets { hiragana, katakana }
 import ./left_alone { each_is_changed, nothing_to_widen, widening_splits }
-import ./round_trip { typing_undoes_spelling }
+import ./round_trip { release_is_typed, settled_is_typed }
 import ./runs { one_step, runs_join, same_code_points }
 import ./step { Held }
 import ./syllabic_n {
@@ -223,7 +223,9 @@ pub fn converts_back(text: Str) -> Bool {
 
   letters = kana.romanize(text, :lossless)
   back = kana.to_kana(letters)
-  proof typing_undoes_spelling(text.char_list())
+  spec held = held_after(:romanize(:lossless), Held {}, text.char_list())
+  proof settled_is_typed(Held {}, text.char_list(), release(:romanize(:lossless), held))
+  proof release_is_typed(held)
   proof utf8_back(back, text)
   back == text
 }
@@ -231,14 +233,38 @@ pub fn converts_back(text: Str) -> Bool {
 // In the lossless style, what a call settles converts back to just the characters that have stopped
 // being pending, whatever is written after it. So taking back a pending one can't change its
 // meaning.
-pub fn settled_converts_back(converter: Converter, text: Str, later: Str) -> Bool {
+pub fn settled_converts_back(converter: Converter, text: Str, later: [Char]) -> Bool {
   require converter.conversion == :romanize(:lossless)
 
   claim result
 
   var fed = copy converter
   progress = fed.feed(text)
-  back = kana.to_kana(progress.settled)
-  back + progress.pending == converter.pending() + text
-    and kana.to_kana(progress.settled + later) == back + kana.to_kana(later)
+  (settled, pending) = (progress.settled.char_list(), progress.pending.char_list())
+  proof same_code_points(
+    settled,
+    settled_by(converter.conversion, converter.held, text.char_list()),
+  )
+  proof settled_is_typed(converter.held, text.char_list(), later)
+  back = typed_back(settled)
+  back + pending == converter.pending().char_list() + text.char_list()
+    and typed_back(settled + later) == back + typed_back(later)
+}
+
+// And what's pending converts back from what `finish` would settle.
+pub fn pending_converts_back(converter: Converter) -> Bool {
+  require converter.conversion == :romanize(:lossless)
+
+  claim result
+
+  (back, pending) = (kana.to_kana(converter.preview()), converter.pending())
+  proof release_is_typed(converter.held)
+  proof utf8_back(back, pending)
+  back == pending
+}
+
+fn typed_back(keys: [Char]) -> List<Char> {
+  claim result == converted(:to_kana(:by_case), Held {}, keys)
+
+  kana.to_kana(Text.from_chars(keys)).char_list()
 }

@@ -1,99 +1,123 @@
 // The proof that `to_kana` undoes the lossless style.
 //
 // The constant `checked` types every syllable in the lossless chart, and doesn't compile if one
-// comes out wrong. The lemmas carry that over to any text, one syllable at a time.
+// comes out wrong. The lemmas carry that over to any text, one character at a time.
 
 import ./kana { Converter, code_points, converted, held_after, settled_by }
 import ./latin { is_consonant, is_vowel }
 import ./lossless {
-  could_join_n, doubling_letter, first_letter, in_case_of, is_n, is_small_tsu, spell, spell_before,
+  begin, could_join_n, doubling_letter, first_letter, follow, in_case_of, is_lead, is_n,
+  is_small_tsu, spell, spell_before,
 }
 import ./runs { first_step, runs_join, same_code_points }
 import ./spellings { Chart, keys_for }
-import ./step { Held }
+import ./step { Held, Step }
 import ./typing
 
 internal spec fn typed(keys: [Char]) -> [Char] { converted(:to_kana(:by_case), Held {}, keys) }
 
-internal spec fn spelled(text: [Char]) -> [Char] { converted(:romanize(:lossless), Held {}, text) }
-
-internal proof fn typing_undoes_spelling(text: [Char]) {
+// What a text settles types back to all that's no longer held, whatever keys come after it.
+internal proof fn settled_is_typed(held: Held, text: [Char], rest: [Char]) {
+  require held.chars.size <= 2
   decreases text.size
-  claim typed(spelled(text)) == text
 
-  if text.size == 0 { return }
-  first = text[0]
-  rest = text[1..]
-  prove text == [first] + rest
-  typing_undoes_spelling(rest)
-  spelling_of_first(first, rest)
-  if rest.size == 0 or not is_held(first) {
-    character_is_typed(first, spelled(rest))
-  } else if keys_for([first, rest[0]]) is some(keys) {
-    typing_undoes_spelling(rest[1..])
-    syllable_is_typed([first, rest[0]], keys, spelled(rest[1..]))
-  } else {
-    start_of_spelling(rest[0], rest[1..])
-    neighbor_is_typed(first, rest[0], spelled(rest))
+  spec keys = settled_by(:romanize(:lossless), held, text)
+  spec after = held_after(:romanize(:lossless), held, text)
+
+  claim after.chars.size <= 2 and typed(keys) + after.chars == held.chars + text
+  claim typed(keys + rest) == typed(keys) + typed(rest)
+
+  last = text.last() else return
+  earlier = text[..text.size - 1]
+  between = held_after(:romanize(:lossless), held, earlier)
+  next = lossless.advance(between, last)
+  early_keys = settled_by(:romanize(:lossless), held, earlier)
+  prove keys == early_keys + next.settled and after == next.held
+  prove keys + rest == early_keys + (next.settled + rest)
+  prove text == earlier + [last]
+  settled_is_typed(held, earlier, next.settled)
+  settled_is_typed(held, earlier, next.settled + rest)
+  step_converts_back(between, last, rest)
+  prove typed(keys) == typed(early_keys) + typed(next.settled)
+  prove typed(keys) + after.chars == typed(early_keys) + (typed(next.settled) + after.chars)
+  prove typed(keys) + after.chars == (typed(early_keys) + between.chars) + [last]
+}
+
+internal proof fn release_is_typed(held: Held) {
+  require held.chars.size <= 2
+
+  claim typed(lossless.release(held)) == held.chars
+
+  if held.chars.last() is some(kana) { character_is_typed(kana, []) }
+  if held.chars is [lead, kana] { neighbor_is_typed(lead, kana, spell(kana)) }
+}
+
+// # One character
+
+proof fn step_converts_back(held: Held, char: Char, rest: [Char]) {
+  require held.chars.size <= 2
+
+  spec next = lossless.advance(held, char)
+
+  claim next.held.chars.size <= 2 and typed(next.settled) + next.held.chars == held.chars + [char]
+  claim typed(next.settled + rest) == typed(next.settled) + typed(rest)
+
+  prove next.settled + [] == next.settled and typed([]) == []
+  step_is_typed(held, char, [])
+  step_is_typed(held, char, rest)
+}
+
+// The step holds the last of the characters, and what it settles types the others.
+spec fn step_is_right(chars: [Char], step: Step, rest: [Char]) -> Bool {
+  size = chars.size - step.held.chars.size
+  size >= 0
+    and chars[size..] == step.held.chars
+    and typed(step.settled + rest) == chars[..size] + typed(rest)
+}
+
+proof fn step_is_typed(held: Held, char: Char, rest: [Char]) {
+  require held.chars.size <= 2
+
+  claim step_is_right(held.chars + [char], lossless.advance(held, char), rest)
+
+  kana = held.chars.last() else {
+    begin_is_typed(char, rest)
+    return
+  }
+
+  follow_is_typed(kana, char, rest)
+  if held.chars is [lead, _] {
+    keys = follow(kana, char).settled
+    prove (spell_before(lead, kana) + keys) + rest == spell_before(lead, kana) + (keys + rest)
+    neighbor_is_typed(lead, kana, keys + rest)
   }
 }
 
-// # What the lossless style writes
+proof fn begin_is_typed(char: Char, rest: [Char]) {
+  claim step_is_right([char], begin(char), rest)
 
-spec fn is_held(char: Char) -> Bool {
-  is_n(char) or is_small_tsu(char) or spellings.begins_pair(char)
+  if not is_n(char) { character_is_typed(char, rest) }
 }
 
-proof fn spelling_of_first(first: Char, rest: [Char]) {
-  claim spelled([first] + rest)
-    == if rest.size == 0 or not is_held(first) {
-      spell(first) + spelled(rest)
-    } else if keys_for([first, rest[0]]) is some(keys) {
-      keys + spelled(rest[1..])
-    } else {
-      spell_before(first, rest[0]) + spelled(rest)
-    }
+proof fn follow_is_typed(kana: Char, char: Char, rest: [Char]) {
+  claim step_is_right([kana, char], follow(kana, char), rest)
+  claim is_lead(kana) or starts_as_expected(follow(kana, char).settled, kana)
 
-  spelling_starts(first, rest)
-  if rest.size > 0 and is_held(first) { spelling_goes_on(first, rest[0], rest[1..]) }
-}
-
-spec fn spelled_after(kana: Char, rest: [Char]) -> [Char] {
-  converted(:romanize(:lossless), Held { chars: [kana] }, rest)
-}
-
-proof fn spelling_starts(first: Char, rest: [Char]) {
-  claim if is_held(first) { spelled([first] + rest) == spelled_after(first, rest) }
-  claim if not is_held(first) { spelled([first] + rest) == spell(first) + spelled(rest) }
-
-  first_step(:romanize(:lossless), Held {}, first, rest)
-}
-
-proof fn spelling_goes_on(kana: Char, next: Char, rest: [Char]) {
-  claim if keys_for([kana, next]) is some(keys) {
-    spelled_after(kana, [next] + rest) == keys + spelled(rest)
-  } else {
-    spelled_after(kana, [next] + rest) == spell_before(kana, next) + spelled([next] + rest)
+  if keys_for([kana, char]) is some(keys) {
+    chart_is_right([kana, char], keys)
+    syllable_is_typed([kana, char], keys, rest)
+  } else if not (is_lead(kana) and spellings.begins_pair(char)) {
+    keys = begin(char).settled
+    prove (spell_before(kana, char) + keys) + rest == spell_before(kana, char) + (keys + rest)
+    begin_is_typed(char, rest)
+    neighbor_is_typed(kana, char, keys + rest)
   }
-
-  first_step(:romanize(:lossless), Held { chars: [kana] }, next, rest)
-  first_step(:romanize(:lossless), Held {}, next, rest)
 }
 
 // ん and っ are spelled from the next character alone. This says that what's written for that
-// character starts as they expect, whatever comes after it.
+// character starts as they expect.
 spec fn starts_as_expected(keys: [Char], char: Char) -> Bool {
-  keys.size > 0
-    and (is_small_tsu(char) or is_vowel(first_letter(char)) or keys[0] == spell(char)[0])
-}
-
-proof fn start_of_spelling(first: Char, rest: [Char]) {
-  claim starts_as_expected(spelled([first] + rest), first)
-
-  spelling_of_first(first, rest)
-  if rest.size > 0 and keys_for([first, rest[0]]) is some(keys) {
-    chart_is_right([first, rest[0]], keys)
-  }
+  keys.size > 0 and (is_vowel(first_letter(char)) or keys[0] == spell(char)[0])
 }
 
 // # What typing makes of it
@@ -115,10 +139,10 @@ proof fn character_is_typed(char: Char, rest: [Char]) {
 }
 
 proof fn neighbor_is_typed(char: Char, next: Char, rest: [Char]) {
-  require starts_as_expected(rest, next)
+  require not is_lead(char) or is_lead(next) or starts_as_expected(rest, next)
   claim typed(spell_before(char, next) + rest) == [char] + typed(rest)
 
-  prove rest == [rest[0]] + rest[1..]
+  prove rest.size == 0 or rest == [rest[0]] + rest[1..]
 
   if is_n(char) and could_join_n(next) {
     two_keys(in_case_of(char, 'n'), '\'', rest)

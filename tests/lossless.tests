@@ -14,8 +14,9 @@ test lossless {
   "東京、いすゞ ｶﾅ ヷ"                      => "東京、isuゞ ｶﾅ ヷ"
 }
 
-test "a kana is pending only if its spelling depends on the next one" {
-  expect answers(:romanize(:lossless), "かんきょっ") == "ka| |ん n|き kyo| |っ xtsu|"
+test "a kana is pending only if its spelling depends on what may come next" {
+  expect answers(:romanize(:lossless), "かんきょっ") == "ka| |ん |んき nkyo| |っ xtsu|"
+  expect answers(:romanize(:lossless), "っかんんっき") == "|っ kka| |ん n'|ん n'|っ |っき kki|"
 }
 
 test "every kana of either set is spelled in ASCII" {
