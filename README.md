@@ -90,7 +90,8 @@ them with their proofs, and `stet prove deps` checks your copy.
   voicing mark just after a half-width one. What the half-width ones become is only tested.
 - **The converter.** At most four characters are ever pending. `finish` settles what `preview`
   returned, and leaves the converter as new. `backspace` takes back just the last pending character,
-  and returns none just when there isn't one.
+  and returns none just when there isn't one. In typing, it undoes a key that only added to what's
+  pending.
 - **No text makes a call panic or hang.** It can still run out of memory.
 
 ## What's only tested

@@ -140,6 +140,23 @@ pub proof fn other_keys_settle_n(converter: Converter, script: Script, key: Char
   other_key_after_n(script, converter.held, key)
 }
 
+// In typing, a backspace undoes a key that only added to what's pending. So the n of "ny" is as it
+// was before the y.
+pub fn backspace_undoes_key(converter: Converter, key: Char) -> Bool {
+  require converter.conversion is :to_kana(_)
+
+  claim result
+
+  var fed = copy converter
+  piece = Text.from_chars([key])
+  prove piece.char_list() == [key]
+  progress = fed.feed(piece)
+  proof one_step(converter.conversion, converter.held, key)
+  was_only_held = progress.settled == ""
+    and progress.pending.char_list() == converter.pending().char_list() + [key]
+  not was_only_held or (fed.backspace() is not none and fed == converter)
+}
+
 // The answer to a call of `feed`, and then to one of `preview`.
 data Seen { settled: List<Char>, pending: List<Char>, preview: List<Char> }
 

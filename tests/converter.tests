@@ -53,6 +53,13 @@ test "backspace takes back pending letters, and then leaves it to the caller" {
   expect converter.backspace() is none
 }
 
+test "an n is still ん when the y after it is taken back" {
+  var converter = Converter.new()
+  expect converter.feed("hony").pending == "ny"
+  expect converter.backspace()?.pending == "n"
+  expect converter.finish().settled == "ん"
+}
+
 test "backspace in and after a double n" {
   var converter = Converter.new()
   expect converter.feed("nny").settled == "ん"
