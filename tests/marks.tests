@@ -72,3 +72,11 @@ test "no other character of the Basic Multilingual Plane changes, or changes the
     expect romanize("き{char}", :lossless) == if is_escaped { "ki\\{char}" } else { "ki{char}" }
   }
 }
+
+test "a character beyond that plane comes out in its place, in every style" {
+  style = each(Style.all)
+  for code in 0x10000..=0x10ffff by 251 {
+    char = Char(u32(code))
+    expect romanize("{char}か{char}ん{char}{char}", style) == "{char}ka{char}n{char}{char}"
+  }
+}
