@@ -34,7 +34,6 @@ internal proof fn settled_is_typed(held: Held, text: [Char], rest: [Char]) {
   early_keys = settled_by(:romanize(:lossless), held, earlier)
   prove keys == early_keys + next.settled and after == next.held
   prove keys + rest == early_keys + (next.settled + rest)
-  prove text == earlier + [last]
   settled_is_typed(held, earlier, next.settled)
   settled_is_typed(held, earlier, next.settled + rest)
   step_converts_back(between, last, rest)
@@ -88,7 +87,6 @@ proof fn step_is_typed(held: Held, char: Char, rest: [Char]) {
   follow_is_typed(kana, char, rest)
   if held.chars is [lead, _] {
     keys = follow(kana, char).settled
-    prove (spell_before(lead, kana) + keys) + rest == spell_before(lead, kana) + (keys + rest)
     neighbor_is_typed(lead, kana, keys + rest)
   }
 }
@@ -108,7 +106,6 @@ proof fn follow_is_typed(kana: Char, char: Char, rest: [Char]) {
     syllable_is_typed([kana, char], keys, rest)
   } else if not (is_lead(kana) and spellings.begins_pair(char)) {
     keys = begin(char).settled
-    prove (spell_before(kana, char) + keys) + rest == spell_before(kana, char) + (keys + rest)
     begin_is_typed(char, rest)
     neighbor_is_typed(kana, char, keys + rest)
   }
