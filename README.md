@@ -1,6 +1,7 @@
 # kana
 A Stet package that converts romanized Japanese to kana as it's typed, and romanizes kana in five
-styles. It also converts between hiragana and katakana, and widens half-width forms.
+styles. It also converts between hiragana and katakana, and widens half-width katakana and
+punctuation.
 
 Add it with `stet add DIR you/kana`, where DIR is this folder, and write `import you/kana`.
 
@@ -39,10 +40,10 @@ demo/main.stet shows each keystroke. Run it with `stet run demo/main.stet -- kon
 ## What you can type
 | For | Type |
 |-|-|
-| A syllable | Hepburn, Kunrei or Nihon: `shi` or `si`, `cha` or `tya`. keyboard.stet has the chart. |
+| A syllable | Hepburn, Kunrei or Nihon: `shi` or `si`, `cha` or `tya`. Where a style and a keyboard disagree, the keyboard wins, so `ti` is ち and `wi` is うぃ. keyboard.stet has the chart. |
 | Katakana | The whole syllable in capitals. With the script `:hiragana` or `:katakana`, case is ignored. |
 | ん | `n` or `nn` before any consonant but y, or at the end, and `n'` anywhere. `onna` and `onnna` are both おんな. `m` works before b, m and p. |
-| っ | A doubled consonant, `tch`, or `xtsu`. |
+| っ | A doubled consonant, `t` before `c` as in `matcha`, or `xtsu`. |
 | A long vowel | Its kana (`ou`), a hyphen for ー, or a macron or a circumflex. `ō` is おう, and `Ō` is オー. |
 | A small kana | `x` or `l` first: `xa`, `lya`. |
 | A letter or a hyphen as itself | A backslash first: `\TSHATSU` is Tシャツ. |
@@ -87,7 +88,8 @@ them with their proofs, and `stet prove deps` checks your copy.
 - **The kana sets.** `to_hiragana` and `to_katakana` change each kana that has a counterpart in the
   other set to that counterpart, and leave every other character as it is and where it is.
 - **Widening** leaves every character that isn't half-width as it is and in order, apart from a
-  voicing mark just after a half-width one. What the half-width ones become is only tested.
+  voicing mark just after a half-width one. What becomes of that mark, and of the half-width ones, is
+  only tested.
 - **The converter.** At most four characters are ever pending. `finish` settles what `preview`
   returned, and leaves the converter as new. `backspace` takes back just the last pending character,
   and returns none just when there isn't one. In typing, it undoes a key that only added to what's
@@ -101,5 +103,5 @@ them with their proofs, and `stet prove deps` checks your copy.
   vowels. Both lists were written for this package, and weren't checked against a standard's text.
 - Voicing and iteration marks, against Unicode's composition, and that romanizing leaves other text
   alone.
-- Widening, against Unicode's NFKC for every pair of half-width characters.
+- Widening, against Unicode's NFKC for every pair of half-width kana and punctuation marks.
 - A megabyte of text through each conversion, and that `stet add` warns of no panics.
