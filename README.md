@@ -48,7 +48,16 @@ demo/main.stet shows each keystroke. Run it with `stet run demo/main.stet -- kon
 | A small kana | `x` or `l` first: `xa`, `lya`. |
 | A letter or a hyphen as itself | A backslash first: `\TSHATSU` is Tシャツ. |
 
-Everything else, including digits and punctuation, comes out as it was typed.
+Everything else, including digits and punctuation, comes out as it was typed. So do full-width
+letters and combining accents, which aren't typed as kana.
+
+A lone capital vowel is a whole syllable in capitals, so by default it's katakana. A search box
+should choose `:hiragana`, or for a converter, `:to_kana(:hiragana)`.
+
+```stet
+expect kana.to_kana("Ōsaka") == "オーさか"
+expect kana.to_kana("Ōsaka", :hiragana) == "おうさか"
+```
 
 ## Styles
 | Style | とうきょう | まっちゃ | しんぶん | きんえん | つづく | を | コーヒー |

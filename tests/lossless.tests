@@ -10,6 +10,7 @@ test lossless {
   "しんぶん きんえん こんや おんな ほん"    => "shinbun kin'en kon'ya on'na hon"
   "きって まっちゃ ベッド あっ っま っっか" => "kitte matcha BEDDO axtsu xtsuma xtsukka"
   "パーティー ふぁ ねぇ きャ"               => "PA-THI- fa nexe kiXYA"
+  "っいぇ"                                  => "xtsuye"
   "Tシャツ 3-2"                             => `\TSHATSU 3\-2`
   "東京、いすゞ ｶﾅ ヷ"                      => "東京、isuゞ ｶﾅ ヷ"
 }

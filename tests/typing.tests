@@ -40,6 +40,15 @@ test "capitals choose katakana, unless a script is chosen" {
   expect to_kana("Kyouto no HOTERU", :katakana) == "キョウト ノ ホテル"
 }
 
+test "a lone capital vowel is katakana by default" {
+  expect to_kana("Ōsaka Kyōto") == "オーさか きょうと"
+  expect to_kana("Ōsaka", :hiragana) == "おうさか"
+}
+
+test "full-width letters and combining accents aren't typed as kana" {
+  expect typed("ｋａ ＫＡ ko\u{304} ko\u{302}") == "ｋａ ＫＡ こ\u{304} こ\u{302}"
+}
+
 test "a converter starts afresh after it finishes" {
   var converter = Converter.new()
   expect converter.feed("sak") == Progress { settled: "さ", pending: "k" }
@@ -83,6 +92,11 @@ test "a doubled consonant is a small tsu" {
   expect typed("BEDDO BAGGU SUTAFFU Kitte") == "ベッド バッグ スタッフ きって"
   expect keystrokes("kkka") == "|k っ|k っ|k か| |"
   expect typed("aa 11 !!") == "ああ 11 !!"
+}
+
+test "the t of tc is a small tsu at once" {
+  expect keystrokes("tca") == "|t っ|c か| |"
+  expect typed("etc.") == "えっc."
 }
 
 test "a long vowel is typed in full, or with a hyphen, a macron or a circumflex" {
