@@ -6,6 +6,7 @@ fn lossless(text: Str) -> Text { romanize(text, :lossless) }
 test lossless {
   "とうきょう おおさか"                     => "toukyou oosaka"
   "ラーメンをたべる"                        => "RA-MENwotaberu"
+  "このオレンジ"                            => "konoORENJI"
   "じぢずづおをいゐえゑ"                    => "jidizuduowoiwyiewye"
   "しんぶん きんえん こんや おんな ほん"    => "shinbun kin'en kon'ya on'na hon"
   "きって まっちゃ ベッド あっ っま っっか" => "kitte matcha BEDDO axtsu xtsuma xtsukka"

@@ -96,6 +96,24 @@ test "a vowel with its own length mark doesn't lengthen the vowel before it" {
   expect answers(:romanize(:hepburn), "ノウール") == "|ノ |ノウ no|ウー ū|ル ru|"
 }
 
+test "a full-size vowel doesn't lengthen a kana of the other set" {
+  expect hepburn("わたしはアメリカじんです") == "watashihaamerikajindesu"
+  expect hepburn("いえでエアコン ココアあります のｵﾚﾝｼﾞ") == "iedeeakon kokoaarimasu noorenji"
+  expect in_each_style("あのウイルス") == "anouirusu anouirusu anouirusu anouirusu"
+  expect romanize("このオレンジ", :passport) == "konoorenji"
+  expect romanize("ともだちにインタビュー", :kunrei) == "tomodatiniintabyû"
+  expect answers(:romanize(:hepburn), "のオウ") == "|の no|オ |オウ ō|"
+
+  // Of a syllable that mixes the sets, it's the last kana that counts.
+  expect hepburn("キょう きョう") == "kyō kyou"
+}
+
+test "length marks, ん, っ and iteration marks work across the sets" {
+  expect hepburn("トウキョウ らーめん ヤダぁ サボった オゝ おヽ") == "tōkyō rāmen yadā sabotta ō ō"
+  expect in_each_style("ほんヤ パンぶん")
+    == "hon'ya panbun honya pambun hon'ya panbun hon'ya panbun"
+}
+
 test "each native syllable types back from its Nihon spelling, and from the others that tell it apart" {
   plain =
     "あいうえおかきくけこさしすせそたちつてとなにぬねのはひふへほまみむめもやゆよらりるれろわをん"
