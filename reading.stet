@@ -58,6 +58,14 @@ fn with_next(kana: [Char], next: Char) -> List<Char> {
 fn read_group(rules: Rules, chars: [Char]) -> Reading? {
   claim if result is some(group) { 1 <= group.size <= min(chars.size, 4) }
 
+  // A full-size vowel never merges into a kana of the other set. ん and っ only go by it.
+  claim if result is some(group) {
+    every at in 1..group.size {
+      chars[at - 1] is 'ん' | 'ン' | 'っ' | 'ッ'
+        or not is_vowel_of_other_set(chars[at - 1], chars[at])
+    }
+  }
+
   kana = chars.map(kana_sets.hiragana)
   first = try kana.first()
   if first == 'ー' { return Reading { letters: ['-'], size: 1 } }
@@ -144,4 +152,9 @@ table long_vowel(rules: Rules, vowel: Vowel) -> Char {
   :kunrei or :nihon | 'u' => 'û'
   :kunrei or :nihon | 'e' => 'ê'
   :kunrei or :nihon | 'o' => 'ô'
+}
+
+spec fn is_vowel_of_other_set(kana: Char, next: Char) -> Bool {
+  (kana is 'ぁ'..='ゖ' and next is 'ア' | 'イ' | 'ウ' | 'エ' | 'オ')
+    or (kana is 'ァ'..='ヺ' and next is 'あ' | 'い' | 'う' | 'え' | 'お')
 }

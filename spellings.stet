@@ -67,7 +67,13 @@ pub type Vowel = Char where it is 'a' | 'i' | 'u' | 'e' | 'o'
 
 // A syllable that's spelled for reading ends in its vowel.
 pub type Sound = Letters where it[it.size - 1] is 'a' | 'i' | 'u' | 'e' | 'o'
-type Sounds = Map<List<Char>, Sound>
+
+// A proof can't read the charts, so this type says that a syllable's second kana is a small one,
+// and the build checks.
+type Spelled = List<Char>
+  where it is [_] | [_, 'ぁ' | 'ぃ' | 'ぅ' | 'ぇ' | 'ぉ' | 'ゃ' | 'ゅ' | 'ょ' | 'ゎ']
+
+type Sounds = Map<Spelled, Sound>
 
 const hepburn: Sounds = read_sounds([shared_chart, hepburn_chart]) else panic("bad Hepburn chart")
 
@@ -111,7 +117,10 @@ fn with_katakana(chart: Chart) -> Chart {
 
 fn read_sounds(charts: [Str]) -> Sounds? {
   var found = Sounds()
-  for kana, letters in try read_charts(charts) { found[kana] = try Sound.of(letters) }
+  for kana, letters in try read_charts(charts) {
+    found[try Spelled.of(kana)] = try Sound.of(letters)
+  }
+
   found
 }
 

@@ -1,7 +1,7 @@
 // Compares each style with a list of every syllable, and with a model of its rules that's written
 // from README.md and NOTES.md.
 
-import kana { Style, romanize, to_katakana }
+import kana { Style, romanize, to_hiragana, to_katakana }
 import unicode
 
 // Each syllable has its Hepburn, Kunrei, Nihon and lossless spellings, or just one if they agree.
@@ -61,7 +61,7 @@ fn spelling(style: Style, syllable: Str) -> Text? {
 fn units(text: Str) -> List<Text> {
   var found = List<Text>()
   for char in text.chars {
-    if found.last() is some(last) and syllables.has("{last}{char}") {
+    if found.last() is some(last) and syllables.has(to_hiragana("{last}{char}")) {
       found[found.size - 1].push_char(char)
     } else {
       found.push("{char}")
@@ -71,9 +71,10 @@ fn units(text: Str) -> List<Text> {
   found
 }
 
-// Romanizes hiragana in any style but the lossless one.
+// Romanizes full-width kana in any style but the lossless one.
 fn model(style: Style, text: Str) -> Text {
-  all = units(text)
+  written = units(text)
+  all = written.map(unit => to_hiragana(unit))
   apostrophe = if style == :passport { "" } else { "'" }
   var letters = "", at = 0
   while at < all.size {
@@ -83,8 +84,9 @@ fn model(style: Style, text: Str) -> Text {
     if spelling(style, unit) is some(short) {
       vowel = short.last_bytes(1)
       next_is_long = marks_length(initial, all.get(at + 1) else "")
+      same_set = ends_in_katakana(written[at - 1]) == ends_in_katakana(written.get(at) else "")
       is_long = marks_length(vowel, next)
-        or (unit != "を" and merges(style, "{vowel}{next}") and not next_is_long)
+        or (unit != "を" and merges(style, "{vowel}{next}") and same_set and not next_is_long)
       letters += if is_long { short.trim_suffix(vowel) + long_vowel(style, vowel) } else { short }
       if is_long { at += 1 }
     } else {
@@ -103,6 +105,8 @@ fn model(style: Style, text: Str) -> Text {
 
   letters
 }
+
+fn ends_in_katakana(unit: Str) -> Bool { unit.char_list().last() is some('ァ'..='ヺ') }
 
 fn marks_length(vowel: Str, kana: Str) -> Bool {
   kana == "ー" or "{vowel}{kana}" is "aぁ" | "iぃ" | "uぅ" | "eぇ" | "oぉ"
@@ -142,12 +146,66 @@ test "every syllable reads as the model says, after ん or っ and before any ka
   }
 }
 
+const alphabet: List<Char> =
+  "んんっっーーあいううえおをぁぃぅぇぉゃょきしちてとふぱばまやな 東a".char_list()
+
+fn spelled(picks: [u8]) -> Text {
+  Text.from_chars(picks.map(pick => alphabet[Int(pick) % alphabet.size]))
+}
+
 test "longer text reads as the model says" (picks: List<u8>) {
-  chars = "んんっっーーあいううえおをぁぃぅぇぉゃょきしちてとふぱばまやな 東a".char_list()
-  text = Text.from_chars(picks.map(pick => chars[Int(pick) % chars.size]))
+  text = spelled(picks)
   for style in reading_styles {
     expect_as_model(style, text)
     expect romanize(to_katakana(text), style) == romanize(text, style)
+  }
+}
+
+test "text that mixes the sets reads as the model says" (picks: List<(u8, Bool)>) {
+  var text = ""
+  for (pick, in_katakana) in picks {
+    text += if in_katakana { to_katakana(spelled([pick])) } else { spelled([pick]) }
+  }
+
+  for style in reading_styles { expect_as_model(style, text) }
+}
+
+// A word that starts with a vowel has to read as it does alone. This doesn't use the model.
+fn expect_own_vowel(style: Style, before: Str, word: Str) {
+  text = before + word
+  expect (text, romanize(text, style))
+    == (text, romanize(before + "と", style).trim_suffix("to") + romanize(word, style))
+}
+
+test "no syllable takes a full-size vowel of the other set" {
+  (style, mark) = (each(reading_styles), each("", "ー", "ゝ", "ヾ"))
+  for syllable, _ in syllables {
+    for vowel in "あいうえお".chars {
+      expect_own_vowel(style, to_katakana(syllable) + mark, "{vowel}")
+    }
+
+    if ends_in_katakana(syllable) { continue }
+    for vowel in "アイウエオｱｲｳｴｵ".chars { expect_own_vowel(style, syllable + mark, "{vowel}") }
+  }
+
+  for half in "ｶｷｸｹｺｧｮ".chars {
+    for vowel in "あいうえお".chars { expect_own_vowel(style, "{half}{mark}", "{vowel}") }
+  }
+}
+
+test "a word in the other set keeps its first vowel, whatever is around it" (
+  first: List<u8>,
+  second: List<u8>,
+) {
+  for last in "かきくけこょあいうえお".chars {
+    for vowel in "あいうえお".chars {
+      (before, word) =
+        ("{spelled(first.last_items(4))}{last}", "{vowel}{spelled(second.first_items(4))}")
+      for style in reading_styles {
+        expect_own_vowel(style, before, to_katakana(word))
+        expect_own_vowel(style, to_katakana(before), word)
+      }
+    }
   }
 }
 
