@@ -3,8 +3,6 @@
 ## Open questions about the spec
 - **Which foreign sounds are one syllable?** Those that have no spelling here are read as two, so
   ミェ is "mie", though ニェ is "nye".
-- **Does a change of kana set end a long vowel?** It doesn't, so このオレンジ is "konōrenji". Taking
-  it for the start of a word would give "konoorenji", and split a word that mixes the sets.
 
 ## Rules that must always hold
 1. Typing one letter at a time and then finishing gives the same kana as converting the whole
@@ -16,6 +14,7 @@
 5. Changing the kana set or widening leaves the rest of my text alone. The one exception is a voicing
    mark that joins a half-width kana.
 6. No text crashes a conversion, and only a few characters are ever pending.
+7. In the styles for readers, a full-size vowel never merges into a kana of the other set.
 
 ## Other rules
 - A `Converter` runs any of the conversions. The functions that convert a whole string leave nothing
@@ -43,10 +42,13 @@
   - A small vowel that repeats the one before it makes that long, as ー does.
   - A vowel that has its own length mark doesn't lengthen the one before it, so メリノウール is
     "merinoūru".
+  - A full-size vowel doesn't lengthen a syllable if it and the kana just before it are from different
+    sets, and nothing is put between the two vowels. Half-width kana count as katakana. ー and a small
+    vowel lengthen a syllable of either set, and ん and っ go by what follows in either set.
   - を is nearly always a word by itself, so it doesn't join the vowel on either side.
   - Kunrei and Nihon have no spellings for foreign sounds such as ファ and ティ, and use Hepburn's.
-  - Half-width forms are widened first. ゝ and ゞ repeat the kana before them, and stay as they are
-    if there's none.
+  - Half-width forms are widened first. An iteration mark repeats the kana before it, in that kana's
+    own set, and stays as it is if there's none.
 - The lossless style writes "n'" before another n, as in "on'na", so that keyboards which read "nn"
   as ん agree with it. It spells ん and っ by the one kana that follows, so っいぇ is "xtsuye".
 - A backslash that isn't before a letter, a hyphen or another backslash is typed as itself.

@@ -68,6 +68,9 @@ expect kana.to_kana("Ōsaka", :hiragana) == "おうさか"
 | `:nihon` | tôkyô | mattya | sinbun | kin'en | tuduku | wo | kôhî |
 | `:lossless` | toukyou | matcha | shinbun | kin'en | tsuduku | wo | KO-HI- |
 
+The first four styles are for readers. In them, a full-size vowel doesn't lengthen a kana of the other
+set, so このオレンジ is `konoorenji`. ー and a small vowel lengthen a syllable of either set.
+
 `to_kana`, with its default script, turns the lossless style back into exactly the text that it came
 from. That style leaves alone the kana that no keys type, such as ゞ, ヷ and half-width forms, so
 widen half-width text first if you want it in letters.
@@ -76,8 +79,8 @@ The package has no dictionary. It leaves kanji as they are, writes the particle 
 takes the おう of おもう for a long vowel. `to_hiragana` and `to_katakana` don't widen.
 
 ## What's proved
-The claims are in kana.stet and proved.stet, and are about the calls that you make. `stet add` copies
-them with their proofs, and `stet prove deps` checks your copy.
+The claims are in kana.stet and proved.stet, and are about the calls that you make, except for one in
+reading.stet. `stet add` copies them with their proofs, and `stet prove deps` checks your copy.
 
 - **Cutting.** Feeding a converter one character at a time and then finishing gives the same text as
   converting the whole string, in every conversion. Cutting the text anywhere else changes neither
@@ -99,6 +102,9 @@ them with their proofs, and `stet prove deps` checks your copy.
 - **Widening** leaves every character that isn't half-width as it is and in order, apart from a
   voicing mark just after a half-width one. What becomes of that mark, and of the half-width ones, is
   only tested.
+- **A vowel of the other set.** The function that cuts kana into syllables for the readers' styles
+  never counts a full-size vowel as part of a syllable that ends in a kana of the other set. The
+  letters that `romanize` then writes for them are only tested.
 - **The converter.** At most four characters are ever pending. `finish` settles what `preview`
   returned, and leaves the converter as new. `backspace` takes back just the last pending character,
   and returns none just when there isn't one. In typing, it undoes a key that only added to what's
@@ -109,7 +115,8 @@ them with their proofs, and `stet prove deps` checks your copy.
 - Every spelling that can be typed, against a separate list. Typing as a whole is compared with a
   model, on any three letters and on longer text.
 - Every syllable in every style, against a separate list, and each style's rules for ん, っ and long
-  vowels. Both lists were written for this package, and weren't checked against a standard's text.
+  vowels, in either set and in text that mixes them. Both lists were written for this package, and
+  weren't checked against a standard's text.
 - Voicing and iteration marks, against Unicode's composition, and that romanizing leaves other text
   alone.
 - Widening, against Unicode's NFKC for every pair of half-width kana and punctuation marks.

@@ -66,12 +66,11 @@ fn read_group(rules: Rules, chars: [Char]) -> Reading? {
     }
   }
 
-  kana = chars.map(kana_sets.hiragana)
-  first = try kana.first()
+  first = kana_sets.hiragana(try chars.first())
   if first == 'ー' { return Reading { letters: ['-'], size: 1 } }
-  if first is not ('ん' | 'っ') { return read_long_syllable(rules, kana) }
+  if first is not ('ん' | 'っ') { return read_long_syllable(rules, chars) }
 
-  next = read_long_syllable(rules, kana[1..]) else Reading { letters: [], size: 0 }
+  next = read_long_syllable(rules, chars[1..]) else Reading { letters: [], size: 0 }
   lead = if first == 'ん' {
     syllabic_n(rules, next.letters)
   } else {
@@ -100,14 +99,16 @@ fn small_tsu(rules: Rules, next: [Char]) -> List<Char> {
 }
 
 // Reads a syllable, and the kana after it too if that makes its vowel long.
-fn read_long_syllable(rules: Rules, kana: [Char]) -> Reading? {
+fn read_long_syllable(rules: Rules, chars: [Char]) -> Reading? {
+  kana = chars.map(kana_sets.hiragana)
   Syllable { letters, size } = try read_syllable(rules.system, kana)
   next = kana.get(size) else return Reading { letters, size }
   last = letters.size - 1
   vowel = letters[last]
 
-  // を is a word by itself.
-  is_apart = kana[0] == 'を' or joins_next(rules.system, kana[size..])
+  // を is a word by itself, and a change of set is taken to start one.
+  changes_set = kana_sets.is_hiragana(chars[size - 1]) != kana_sets.is_hiragana(chars[size])
+  is_apart = kana[0] == 'を' or changes_set or joins_next(rules.system, kana[size..])
   if is_length_mark(vowel, next) or (merges(rules, vowel, next) and not is_apart) {
     return Reading { letters: letters[..last] + [long_vowel(rules, vowel)], size: size + 1 }
   }
