@@ -1,4 +1,4 @@
-import kana { Style, romanize, to_kana, to_katakana }
+import kana { Converter, Progress, Style, romanize, to_kana, to_katakana }
 import ./helpers { answers }
 
 const styles: List<Style> = [:hepburn, :passport, :kunrei, :nihon]
@@ -112,6 +112,37 @@ test "length marks, ん, っ and iteration marks work across the sets" {
   expect hepburn("トウキョウ らーめん ヤダぁ サボった オゝ おヽ") == "tōkyō rāmen yadā sabotta ō ō"
   expect in_each_style("ほんヤ パンぶん")
     == "hon'ya panbun honya pambun hon'ya panbun hon'ya panbun"
+}
+
+fn passport(text: Str) -> Text { romanize(text, :passport) }
+
+test "passport style writes an お that no kana follows" {
+  expect passport("よこお") == "yokoo"
+  expect passport("ヨコオ") == "yokoo"
+  expect passport("ﾖｺｵ") == "yokoo"
+  expect passport("せのお たろう") == "senoo taro"
+  expect passport("ヨコオ・タロウ よこお様 いっこお。 おお おゝ")
+    == "yokoo・taro yokoo様 ikkoo。 oo oo"
+}
+
+test "other long vowels are written as one" {
+  expect passport("おおの さとう よこおさん よこぉ ヨコー") == "ono sato yokosan yoko yoko"
+  expect in_each_style("よこおん") == "yokōn yokon yokôn yokôn"
+  expect hepburn("よこお") == "yokō"
+
+  // These end in a second o only because the お has a length mark, or is repeated.
+  expect passport("よこおー よこおゝ") == "yokoo yokoo"
+}
+
+test "a passport お is pending until it's known whether a kana follows" {
+  var converter = Converter.new(:romanize(:passport))
+  expect converter.feed("よ").settled + converter.feed("こ").settled == "yo"
+  expect converter.feed("お") == Progress { settled: "", pending: "こお" }
+  expect converter.preview() == "koo"
+  expect converter.finish().settled == "koo"
+
+  expect answers(:romanize(:passport), "よこおか") == "|よ yo|こ |こお ko|か ka|"
+  expect answers(:romanize(:passport), "よこお、") == "|よ yo|こ |こお koo、| |"
 }
 
 test "each native syllable types back from its Nihon spelling, and from the others that tell it apart" {
