@@ -73,6 +73,19 @@ test "no other character of the Basic Multilingual Plane changes, or changes the
   }
 }
 
+test "in passport style, an お ends a name before any character but a kana" {
+  for char in between('\u{0}', '\u{D7FF}') + between('\u{E000}', '\u{FFFF}') + ['𠮷', '🗼'] {
+    expected = match char {
+      // These lengthen or repeat the お, which gives a second o and no third.
+      'ー' | 'ｰ' | 'ぉ' | 'ォ' | 'ｫ' | 'ゝ' | 'ゞ' | 'ヽ' | 'ヾ' => "koo"
+      'ぁ'..='ゖ' | 'ァ'..='ヺ' | 'ｦ'..='ﾝ' => "ko" + romanize("{char}", :passport)
+      else => "koo" + widen("{char}")
+    }
+
+    expect (char, romanize("こお{char}", :passport)) == (char, expected)
+  }
+}
+
 test "a character beyond that plane comes out in its place, in every style" {
   style = each(Style.all)
   for code in 0x10000..=0x10ffff by 251 {

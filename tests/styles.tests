@@ -85,8 +85,9 @@ fn model(style: Style, text: Str) -> Text {
       vowel = short.last_bytes(1)
       next_is_long = marks_length(initial, all.get(at + 1) else "")
       same_set = ends_in_katakana(written[at - 1]) == ends_in_katakana(written.get(at) else "")
-      is_long = marks_length(vowel, next)
-        or (unit != "を" and merges(style, "{vowel}{next}") and same_set and not next_is_long)
+      ends_name = style == :passport and next == "お" and not is_kana(all.get(at + 1) else "")
+      is_apart = unit == "を" or not same_set or next_is_long or ends_name
+      is_long = marks_length(vowel, next) or (merges(style, "{vowel}{next}") and not is_apart)
       letters += if is_long { short.trim_suffix(vowel) + long_vowel(style, vowel) } else { short }
       if is_long { at += 1 }
     } else {
@@ -105,6 +106,8 @@ fn model(style: Style, text: Str) -> Text {
 
   letters
 }
+
+fn is_kana(unit: Str) -> Bool { syllables.has(unit) or unit is "ん" | "っ" | "ー" }
 
 fn ends_in_katakana(unit: Str) -> Bool { unit.char_list().last() is some('ァ'..='ヺ') }
 
@@ -170,11 +173,13 @@ test "text that mixes the sets reads as the model says" (picks: List<(u8, Bool)>
   for style in reading_styles { expect_as_model(style, text) }
 }
 
+// How some text reads when it's followed by a kana that has nothing to do with it.
+fn before_kana(style: Style, text: Str) -> Text { romanize(text + "と", style).trim_suffix("to") }
+
 // A word that starts with a vowel has to read as it does alone. This doesn't use the model.
 fn expect_own_vowel(style: Style, before: Str, word: Str) {
   text = before + word
-  expect (text, romanize(text, style))
-    == (text, romanize(before + "と", style).trim_suffix("to") + romanize(word, style))
+  expect (text, romanize(text, style)) == (text, before_kana(style, before) + romanize(word, style))
 }
 
 test "no syllable takes a full-size vowel of the other set" {
@@ -209,6 +214,19 @@ test "a word in the other set keeps its first vowel, whatever is around it" (
   }
 }
 
+test "in passport style, a last お adds an o to whatever is before it" (
+  first: List<u8>,
+  second: List<u8>,
+) {
+  (start, rest) = (spelled(first.last_items(4)), spelled(second.first_items(4)))
+  for syllable, _ in syllables {
+    for after in ["", " {rest}"] {
+      expect_own_vowel(:passport, start + syllable, "お{after}")
+      expect_own_vowel(:passport, to_katakana(start + syllable), "オ{after}")
+    }
+  }
+}
+
 // Each syllable that's written with more than one character: two kana, or a length mark. A small
 // kana can't start one, since it belongs to what's before it.
 const wholes: List<Text> = list_wholes()
@@ -233,10 +251,11 @@ test "no text before a syllable takes part of it, or parts it from its length ma
   chars = "んっーあいうえおをぁぅぉゃょかきくけこ 東".char_list()
   text = Text.from_chars(picks.last_items(4).map(pick => chars[Int(pick) % chars.size]))
   before = if text.ends_with("ん") or text.ends_with("っ") { text + "と" } else { text }
-  for whole in wholes {
-    for style in reading_styles {
+  for style in reading_styles {
+    start = if style == :passport { before_kana(style, before) } else { romanize(before, style) }
+    for whole in wholes {
       expect (before + whole, romanize(before + whole, style))
-        == (before + whole, romanize(before, style) + romanize(whole, style))
+        == (before + whole, start + romanize(whole, style))
     }
   }
 }
