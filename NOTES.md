@@ -45,6 +45,9 @@
   - A full-size vowel doesn't lengthen a syllable if it and the kana just before it are from different
     sets, and nothing is put between the two vowels. Half-width kana count as katakana. ー and a small
     vowel lengthen a syllable of either set, and ん and っ go by what follows in either set.
+  - In `:passport` alone, a full-size お or オ that no kana follows is its own "o". Kana here are those
+    that the package romanizes, with ー and the iteration marks, and not rare ones such as ㇰ. An お
+    that an iteration mark stands for is like any other, so おゝ is "oo", as おお is.
   - を is nearly always a word by itself, so it doesn't join the vowel on either side.
   - Kunrei and Nihon have no spellings for foreign sounds such as ファ and ティ, and use Hepburn's.
   - Half-width forms are widened first. An iteration mark repeats the kana before it, in that kana's

@@ -71,12 +71,16 @@ expect kana.to_kana("Ōsaka", :hiragana) == "おうさか"
 The first four styles are for readers. In them, a full-size vowel doesn't lengthen a kana of the other
 set, so このオレンジ is `konoorenji`. ー and a small vowel lengthen a syllable of either set.
 
+`:passport` writes a long vowel as a short one, but a full-size お or オ that no kana follows is its
+own `o`. So よこお is `yokoo`, while おおの is `ono` and さとう is `sato`.
+
 `to_kana`, with its default script, turns the lossless style back into exactly the text that it came
 from. That style leaves alone the kana that no keys type, such as ゞ, ヷ and half-width forms, so
 widen half-width text first if you want it in letters.
 
 The package has no dictionary. It leaves kanji as they are, writes the particle は as `ha`, and
-takes the おう of おもう for a long vowel. `to_hiragana` and `to_katakana` don't widen.
+takes the おう of おもう for a long vowel. Nor can it see that a name ends inside よこおさん, which is
+`yokosan` in passport style. `to_hiragana` and `to_katakana` don't widen.
 
 ## What's proved
 The claims are in kana.stet and proved.stet, and are about the calls that you make, except for one in
@@ -117,6 +121,8 @@ reading.stet. `stet add` copies them with their proofs, and `stet prove deps` ch
 - Every syllable in every style, against a separate list, and each style's rules for ん, っ and long
   vowels, in either set and in text that mixes them. Both lists were written for this package, and
   weren't checked against a standard's text.
+- A last お in passport style, after every syllable and before every character of the Basic
+  Multilingual Plane.
 - Voicing and iteration marks, against Unicode's composition, and that romanizing leaves other text
   alone.
 - Widening, against Unicode's NFKC for every pair of half-width kana and punctuation marks.

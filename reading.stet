@@ -109,11 +109,20 @@ fn read_long_syllable(rules: Rules, chars: [Char]) -> Reading? {
   // を is a word by itself, and a change of set is taken to start one.
   changes_set = kana_sets.is_hiragana(chars[size - 1]) != kana_sets.is_hiragana(chars[size])
   is_apart = kana[0] == 'を' or changes_set or joins_next(rules.system, kana[size..])
-  if is_length_mark(vowel, next) or (merges(rules, vowel, next) and not is_apart) {
-    return Reading { letters: letters[..last] + [long_vowel(rules, vowel)], size: size + 1 }
+  is_long = is_length_mark(vowel, next) or (merges(rules, vowel, next) and not is_apart)
+  if not is_long { return Reading { letters, size } }
+
+  // The お of よこお has its own letter, but stays in the group, since a kana may yet follow it.
+  if rules == :passport and is_last_o(kana[size..]) {
+    return Reading { letters: letters + ['o'], size: size + 1 }
   }
 
-  Reading { letters, size }
+  Reading { letters: letters[..last] + [long_vowel(rules, vowel)], size: size + 1 }
+}
+
+// Whether the first kana is an お that no kana follows.
+fn is_last_o(kana: [Char]) -> Bool {
+  kana is ['お', ..] and kana.get(1) is not some('ぁ'..='ゖ' | 'ヷ'..='ヺ' | 'ー')
 }
 
 // Whether the first kana belongs with the second, as the ウ of ハロウィン and of メリノウール does.
