@@ -12,6 +12,7 @@ test lossless {
   "きって まっちゃ ベッド あっ っま っっか" => "kitte matcha BEDDO axtsu xtsuma xtsukka"
   "パーティー ふぁ ねぇ きャ"               => "PA-THI- fa nexe kiXYA"
   "っいぇ"                                  => "xtsuye"
+  "ミェ デャ"                               => "MIXE DEXYA"
   "Tシャツ 3-2"                             => `\TSHATSU 3\-2`
   "東京、いすゞ ｶﾅ ヷ"                      => "東京、isuゞ ｶﾅ ヷ"
 }

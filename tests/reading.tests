@@ -145,6 +145,17 @@ test "a passport お is pending until it's known whether a kana follows" {
   expect answers(:romanize(:passport), "よこお、") == "|よ yo|こ |こお koo、| |"
 }
 
+test "ミェ, デャ and their like are one syllable" {
+  for style in styles {
+    expect romanize("ミェ ッピェ でゃ テョ ミエ", style) == "mye ppye dya tyo mie"
+    expect romanize("ギェ びぇ ﾘｪ てゃ デョ", style) == "gye bye rye tya dyo"
+  }
+
+  expect in_each_style("ミェー") == "myē mye myê myê"
+  expect in_each_style("ンビェ") == "nbye mbye nbye nbye"
+  expect in_each_style("ってょう") == "ttyō ttyo ttyô ttyô"
+}
+
 test "each native syllable types back from its Nihon spelling, and from the others that tell it apart" {
   plain =
     "あいうえおかきくけこさしすせそたちつてとなにぬねのはひふへほまみむめもやゆよらりるれろわをん"
