@@ -156,6 +156,27 @@ test "ミェ, デャ and their like are one syllable" {
   expect in_each_style("ってょう") == "ttyō ttyo ttyô ttyô"
 }
 
+fn count_vowels(letters: Str) -> Int {
+  letters.char_list().count(letter => "aiueoāīūēōâîûêô".chars.has(letter))
+}
+
+// This uses no list of syllables, so it finds a gap that the tests' list shares with the chart.
+test "a kana that makes one syllable with a small ya, yu or yo does so with each, and with ぇ" {
+  style = each(styles)
+  for code in 0x3041..=0x3096 {
+    kana = Char(u32(code))
+    if kana is 'ん' | 'っ' { continue }
+    if not "ゃゅょ".chars.any(small => count_vowels(romanize("{kana}{small}", style)) == 1) {
+      continue
+    }
+
+    for small in "ゃゅょぇ".chars {
+      pair = "{kana}{small}"
+      expect count_vowels(romanize(pair, style)) == 1
+    }
+  }
+}
+
 test "each native syllable types back from its Nihon spelling, and from the others that tell it apart" {
   plain =
     "あいうえおかきくけこさしすせそたちつてとなにぬねのはひふへほまみむめもやゆよらりるれろわをん"

@@ -9,7 +9,7 @@ const listing = """
   あ a; い i; う u; え e; お o; いぇ ye; うぃ wi; うぇ we; うぉ wo wo wo who
   か ka; き ki; く ku; け ke; こ ko; きゃ kya; きゅ kyu; きぇ kye; きょ kyo
   くぁ kwa; くぃ kwi; くぇ kwe; くぉ kwo; くゎ kwa kwa kwa kuxwa
-  が ga; ぎ gi; ぐ gu; げ ge; ご go; ぎゃ gya; ぎゅ gyu; ぎょ gyo
+  が ga; ぎ gi; ぐ gu; げ ge; ご go; ぎゃ gya; ぎゅ gyu; ぎょ gyo; ぎぇ gye gye gye gixe
   ぐぁ gwa; ぐぃ gwi; ぐぇ gwe; ぐぉ gwo; ぐゎ gwa gwa gwa guxwa
   さ sa; し shi si si shi; す su; せ se; そ so; すぃ si si si suxi
   しゃ sha sya sya sha; しゅ shu syu syu shu; しぇ she sye sye she; しょ sho syo syo sho
@@ -18,16 +18,19 @@ const listing = """
   た ta; ち chi ti ti chi; つ tsu tu tu tsu; て te; と to; つぁ tsa; つぃ tsi; つぇ tse; つぉ tso
   ちゃ cha tya tya cha; ちゅ chu tyu tyu chu; ちぇ che tye tye che; ちょ cho tyo tyo cho
   てぃ ti ti ti thi; てゅ tyu tyu tyu thu; とぅ tu tu tu twu
+  てゃ tya tya tya texya; てょ tyo tyo tyo texyo
   だ da; ぢ ji zi di di; づ zu zu du du; で de; ど do
   ぢゃ ja zya dya dya; ぢゅ ju zyu dyu dyu; ぢぇ je zye dye dye; ぢょ jo zyo dyo dyo
   でぃ di di di dhi; でゅ dyu dyu dyu dhu; どぅ du du du dwu
+  でゃ dya dya dya dexya; でょ dyo dyo dyo dexyo
   な na; に ni; ぬ nu; ね ne; の no; にゃ nya; にゅ nyu; にぇ nye; にょ nyo
   は ha; ひ hi; ふ fu hu hu fu; へ he; ほ ho; ひゃ hya; ひゅ hyu; ひぇ hye; ひょ hyo
   ふぁ fa; ふぃ fi; ふぇ fe; ふぉ fo; ふゃ fya; ふゅ fyu; ふょ fyo
-  ば ba; び bi; ぶ bu; べ be; ぼ bo; びゃ bya; びゅ byu; びょ byo
-  ぱ pa; ぴ pi; ぷ pu; ぺ pe; ぽ po; ぴゃ pya; ぴゅ pyu; ぴょ pyo
-  ま ma; み mi; む mu; め me; も mo; みゃ mya; みゅ myu; みょ myo; や ya; ゆ yu; よ yo
-  ら ra; り ri; る ru; れ re; ろ ro; りゃ rya; りゅ ryu; りょ ryo
+  ば ba; び bi; ぶ bu; べ be; ぼ bo; びゃ bya; びゅ byu; びょ byo; びぇ bye bye bye bixe
+  ぱ pa; ぴ pi; ぷ pu; ぺ pe; ぽ po; ぴゃ pya; ぴゅ pyu; ぴょ pyo; ぴぇ pye pye pye pixe
+  ま ma; み mi; む mu; め me; も mo; みゃ mya; みゅ myu; みょ myo; みぇ mye mye mye mixe
+  や ya; ゆ yu; よ yo
+  ら ra; り ri; る ru; れ re; ろ ro; りゃ rya; りゅ ryu; りょ ryo; りぇ rye rye rye rixe
   わ wa; ゐ i i wi wyi; ゑ e e we wye; を o o wo wo
   ゔぁ va; ゔぃ vi; ゔ vu; ゔぇ ve; ゔぉ vo; ゔゃ vya; ゔゅ vyu; ゔょ vyo
   ヷ va va va ヷ; ヸ vi vi vi ヸ; ヹ ve ve ve ヹ; ヺ vo vo vo ヺ
