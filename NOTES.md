@@ -1,8 +1,7 @@
 # Notes
 
 ## Open questions about the spec
-- **Which foreign sounds are one syllable?** Those that have no spelling here are read as two, so
-  ミェ is "mie", though ニェ is "nye".
+None.
 
 ## Rules that must always hold
 1. Typing one letter at a time and then finishing gives the same kana as converting the whole
@@ -49,6 +48,8 @@
     that the package romanizes, with ー and the iteration marks, and not rare ones such as ㇰ. An お
     that an iteration mark stands for is like any other, so おゝ is "oo", as おお is.
   - を is nearly always a word by itself, so it doesn't join the vowel on either side.
+  - ギェ, ビェ, ピェ, ミェ and リェ are gye, bye, pye, mye and rye, and テャ, テョ, デャ and デョ are tya, tyo,
+    dya and dyo. Each is one syllable. A pair that has no spelling in spellings.stet is read as two.
   - Kunrei and Nihon have no spellings for foreign sounds such as ファ and ティ, and use Hepburn's.
   - Half-width forms are widened first. An iteration mark repeats the kana before it, in that kana's
     own set, and stays as it is if there's none.

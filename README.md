@@ -69,7 +69,8 @@ expect kana.to_kana("Ōsaka", :hiragana) == "おうさか"
 | `:lossless` | toukyou | matcha | shinbun | kin'en | tsuduku | wo | KO-HI- |
 
 The first four styles are for readers. In them, a full-size vowel doesn't lengthen a kana of the other
-set, so このオレンジ is `konoorenji`. ー and a small vowel lengthen a syllable of either set.
+set, so このオレンジ is `konoorenji`. ー and a small vowel lengthen a syllable of either set. Foreign
+sounds such as ミェ and デャ are one syllable, `mye` and `dya`. spellings.stet has the charts.
 
 `:passport` writes a long vowel as a short one, but a full-size お or オ that no kana follows is its
 own `o`. So よこお is `yokoo`, while おおの is `ono` and さとう is `sato`.

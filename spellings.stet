@@ -25,11 +25,14 @@ const shared_chart = """
   いぇ ye    うぃ wi    うぇ we    きぇ kye   にぇ nye   ひぇ hye
   """
 
-// Hepburn goes by sound, so these are spelled like other kana that sound the same.
+// Hepburn goes by sound, and the lossless style has other keys for these, or spells them a kana at
+// a time.
 const hepburn_chart = """
   ぢ ji      づ zu      ぢゃ ja    ぢゅ ju    ぢぇ je    ぢょ jo
   ゐ i       ゑ e       を o       ヷ va      ヸ vi      ヹ ve      ヺ vo
   てぃ ti    でぃ di    とぅ tu    どぅ du    てゅ tyu   でゅ dyu
+  てゃ tya   てょ tyo   でゃ dya   でょ dyo
+  ぎぇ gye   びぇ bye   ぴぇ pye   みぇ mye   りぇ rye
   うぉ wo    すぃ si    ずぃ zi    くゎ kwa   ぐゎ gwa
   ぁ a       ぃ i       ぅ u       ぇ e       ぉ o
   ゃ ya      ゅ yu      ょ yo      ゎ wa      ゕ ka      ゖ ke
