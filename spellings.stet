@@ -73,10 +73,10 @@ pub type Sound = Letters where it[it.size - 1] is 'a' | 'i' | 'u' | 'e' | 'o'
 
 // A proof can't read the charts, so this type says that a syllable's second kana is a small one,
 // and the build checks.
-type Spelled = List<Char>
-  where it is [_] | [_, 'ぁ' | 'ぃ' | 'ぅ' | 'ぇ' | 'ぉ' | 'ゃ' | 'ゅ' | 'ょ' | 'ゎ']
-
-type Sounds = Map<Spelled, Sound>
+type Sounds = Map<List<Char>, Sound>
+  where every kana, _ in it {
+    kana is [_] | [_, 'ぁ' | 'ぃ' | 'ぅ' | 'ぇ' | 'ぉ' | 'ゃ' | 'ゅ' | 'ょ' | 'ゎ']
+  }
 
 const hepburn: Sounds = read_sounds([shared_chart, hepburn_chart]) else panic("bad Hepburn chart")
 
@@ -119,12 +119,9 @@ fn with_katakana(chart: Chart) -> Chart {
 }
 
 fn read_sounds(charts: [Str]) -> Sounds? {
-  var found = Sounds()
-  for kana, letters in try read_charts(charts) {
-    found[try Spelled.of(kana)] = try Sound.of(letters)
-  }
-
-  found
+  var found = Map<List<Char>, Sound>()
+  for kana, letters in try read_charts(charts) { found[kana] = try Sound.of(letters) }
+  Sounds.of(found)
 }
 
 // A later chart overrides an earlier one. Returns none if an entry is malformed.
