@@ -20,6 +20,7 @@ fn main() {
   )
   check("a run of n", :to_kana(:by_case), "nnnnnnnnnnnnnnnnnnnn", "んんんんんんんんんん")
   check("hepburn", :romanize(:hepburn), "きんようにラーメン ", "kin'yōnirāmen ")
+  check("passport", :romanize(:passport), "このオレンジ ミェ よこお ", "konoorenji mye yokoo ")
   check("a run of っ", :romanize(:hepburn), "っっっっっっっ", "'''''''")
   check("lossless", :romanize(:lossless), "きんようにラーメン ", "kin'youniRA-MEN ")
   check("hiragana", :to_hiragana, "ラーメンと抹茶", "らーめんと抹茶")
