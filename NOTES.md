@@ -1,7 +1,14 @@
 # Notes
 
 ## Open questions about the spec
-None.
+1. Should a voicing mark or an iteration mark be read in the letters too, and not just in the text?
+   For now it isn't, so "か゛" is wrong for が. If it matched, rule 9 would make a search for か find
+   every が. "ｶﾞ" does match が, as its counterpart, so a search for ｶ finds が.
+2. Is it all right that "ka" finds a が that's written as a full-width か and a separate mark? The
+   lossless style writes that as "ka゛", so rules 8 and 9 leave no choice. It doesn't find ｶﾞ or が.
+3. When a found part starts at a kana that lengthens the one before it, which vowels are long? For
+   now, those that Kunrei writes long in the text from there on. So "ōkina" finds おおきな in
+   このおおきな, though the whole is "konôokina".
 
 ## Rules that must always hold
 1. Typing one letter at a time and then finishing gives the same kana as converting the whole
@@ -14,6 +21,11 @@ None.
    mark that joins a half-width kana.
 6. No text crashes a conversion, and only a few characters are ever pending.
 7. In the styles for readers, a full-size vowel never merges into a kana of the other set.
+8. Whatever any of the five styles writes for a text matches it loosely. Except for passport style,
+   it matches strictly too.
+9. While letters that match are typed one at a time, `check` never says `:wrong`, and `search` never
+   finds nothing.
+10. A search's three parts join into exactly the text that it was given.
 
 ## Other rules
 - A `Converter` runs any of the conversions. The functions that convert a whole string leave nothing
@@ -56,3 +68,21 @@ None.
 - The lossless style writes "n'" before another n, as in "on'na", so that keyboards which read "nn"
   as ん agree with it. It spells ん and っ by the one kana that follows, so っいぇ is "xtsuye".
 - A backslash that isn't before a letter, a hyphen or another backslash is typed as itself.
+- In `check` and `search`:
+  - The syllables are those of the styles for readers. ん, っ, ー and a kana that lengthens a vowel
+    each count as one, so a space may go on either side, and a found part may start or end there.
+    "kit" finds きっ in きって. A search never starts inside one, so "xyo" finds nothing in きょう.
+  - A pair that only a keyboard has, such as すぁ, is two syllables, but its keys, "swa", spell both.
+  - A kana at a time means by its keys or as itself, so "kiyo" is wrong for きょ.
+  - The consonant that っ doubles, or that makes ん an m, is the next one in the letters. So "waffuru"
+    and "wahhuru" match ワッフル, and "wahfuru" doesn't.
+  - A っ has no consonant to double unless a syllable comes straight after it that starts with one in
+    every style. So "a te" and "atte" both match あっ て.
+  - A space in the text keeps a vowel from being long, as it does in Kunrei. A ー that Kunrei writes
+    as a hyphen has to be typed, even loosely.
+  - は and へ are first if nothing before them took a letter, as after an opening space.
+  - An apostrophe is ' or ’, a hyphen is the ASCII one, and ･ is ignored as ・ is. A macron or a
+    circumflex has to be built into its vowel, as in typing.
+  - Case is ignored in every alphabet, but a full-width letter doesn't match an ASCII one.
+  - Loosely, a hyphen may still stand for ー or for itself, so "-men" finds ーメン in ラーメン.
+  - Whatever matches strictly matches loosely.
