@@ -9,6 +9,7 @@ must terminate
 
 import ./kana_sets
 import ./lossless
+import ./matching
 import ./reading
 import ./step { Held, Step, settle }
 import ./typing
@@ -41,6 +42,12 @@ pub fn to_katakana(text: Str) -> Text { convert(:to_katakana, text) }
 
 // Turns half-width katakana and punctuation into their usual forms, as in ｶﾞｲﾄﾞ to ガイド.
 pub fn widen(text: Str) -> Text { convert(:widen, text) }
+
+// What `check` says of some letters: `:match`, `:unfinished` or `:wrong`.
+pub type Verdict = matching.Verdict
+
+// Says whether the letters spell the whole text, or else whether more letters could make them.
+pub fn check(letters: Str, text: Str) -> Verdict { matching.check(letters, text) }
 
 // What a Converter does. Each case is named after the function that does it to a whole string.
 pub type Conversion = to_kana(Script) | romanize(Style) | to_hiragana | to_katakana | widen

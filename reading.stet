@@ -41,7 +41,7 @@ pub fn release(rules: Rules, held: Held) -> List<Char> {
 
 // Adds a character to the held kana. A voicing mark changes the last one, and an iteration mark
 // repeats it, as in こゝろ and いすゞ.
-fn with_next(kana: [Char], next: Char) -> List<Char> {
+pub fn with_next(kana: [Char], next: Char) -> List<Char> {
   [.., last] = kana else return [next]
   if voicing.with_mark(last, next) is some(voiced) { return kana[..kana.size - 1] + [voiced] }
 
@@ -124,6 +124,9 @@ fn read_long_syllable(rules: Rules, chars: [Char]) -> Reading? {
 fn is_last_o(kana: [Char]) -> Bool {
   kana is ['お', ..] and kana.get(1) is not some('ぁ'..='ゖ' | 'ヷ'..='ヺ' | 'ー')
 }
+
+// Whether a group can start with this character. A mark after any other stays as it is.
+pub fn is_kana(char: Char) -> Bool { char is 'ぁ'..='ゖ' | 'ァ'..='ヺ' | 'ー' }
 
 // Whether the first kana belongs with the second, as the ウ of ハロウィン and of メリノウール does.
 fn joins_next(system: System, kana: [Char]) -> Bool {
