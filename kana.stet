@@ -13,6 +13,7 @@ import ./matching
 import ./reading
 import ./step { Held, Step, settle }
 import ./typing
+import ./ways
 import ./width
 
 // Which kana set typing writes: `:hiragana`, `:katakana` or `:by_case`, in which a syllable that's
@@ -43,11 +44,16 @@ pub fn to_katakana(text: Str) -> Text { convert(:to_katakana, text) }
 // Turns half-width katakana and punctuation into their usual forms, as in ｶﾞｲﾄﾞ to ガイド.
 pub fn widen(text: Str) -> Text { convert(:widen, text) }
 
+// How closely letters have to spell a text: `:strict` for a quiz, or `:loose` for a search box.
+pub type Strictness = ways.Strictness
+
 // What `check` says of some letters: `:match`, `:unfinished` or `:wrong`.
 pub type Verdict = matching.Verdict
 
 // Says whether the letters spell the whole text, or else whether more letters could make them.
-pub fn check(letters: Str, text: Str) -> Verdict { matching.check(letters, text) }
+pub fn check(letters: Str, text: Str, strictness: Strictness) -> Verdict {
+  matching.check(letters, text, strictness)
+}
 
 // What a Converter does. Each case is named after the function that does it to a whole string.
 pub type Conversion = to_kana(Script) | romanize(Style) | to_hiragana | to_katakana | widen

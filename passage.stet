@@ -13,9 +13,35 @@ pub data Unit {
   char: Char,
   // Whether it's the second kana of a syllable, as the ょ of きょ is.
   ends_pair: Bool = false,
+  // If it ends a syllable that the next kana can lengthen, that syllable's vowel.
+  long_vowel: Char? = none,
+}
+
+// A place between two units. `lengthens` says that the next unit makes the vowel before it long.
+// That depends on how the place was reached, since the second お of おおお does, and so the third
+// doesn't.
+pub data Place { at: Size, lengthens: Bool = false }
+
+// The place one unit further on.
+pub fn Place.next(self, units: [Unit]) -> Place {
+  unit = units.get(@at) else return self
+  Place { at: @at + 1, lengthens: not @lengthens and unit.long_vowel is not none }
 }
 
 pub fn read_units(chars: [Char]) -> List<Unit> {
+  var units = join_marks(chars)
+  as_read = units.map(unit => unit.char)
+  for at in 1..units.size {
+    // A syllable ends just before any unit but the second of a pair.
+    if units[at].ends_pair { continue }
+    start = if at >= 2 and units[at - 1].ends_pair { at - 2 } else { at - 1 }
+    units[at - 1].long_vowel = reading.lengthened_vowel(as_read[start..])
+  }
+
+  units
+}
+
+fn join_marks(chars: [Char]) -> List<Unit> {
   var units = List<Unit>()
   for written in chars {
     char = width.full_width(written)

@@ -7,6 +7,7 @@ import ./kana_sets
 import ./latin { is_consonant }
 import ./spellings { Sound, System, Vowel }
 import ./step { Held, Step, hold, settle }
+import ./typing
 import ./voicing
 import ./width
 
@@ -120,6 +121,12 @@ fn read_long_syllable(rules: Rules, chars: [Char]) -> Reading? {
   Reading { letters: letters[..last] + [long_vowel(rules, vowel)], size: size + 1 }
 }
 
+// Returns the vowel of the syllable that starts the characters, if Kunrei writes it long.
+pub fn lengthened_vowel(chars: [Char]) -> Char? {
+  syllable = try read_long_syllable(:kunrei, chars.first_items(4))
+  typing.without_length_mark(try syllable.letters.last())
+}
+
 // Whether the first kana is an お that no kana follows.
 fn is_last_o(kana: [Char]) -> Bool {
   kana is ['お', ..] and kana.get(1) is not some('ぁ'..='ゖ' | 'ヷ'..='ヺ' | 'ー')
@@ -153,7 +160,7 @@ fn merges(rules: Rules, vowel: Char, next: Char) -> Bool {
     and (vowel, next) is ('a', 'あ') | ('i', 'い') | ('u', 'う') | ('e', 'え') | ('o', 'う' | 'お')
 }
 
-table long_vowel(rules: Rules, vowel: Vowel) -> Char {
+pub table long_vowel(rules: Rules, vowel: Vowel) -> Char {
   :passport         | _   => vowel
   :hepburn          | 'a' => 'ā'
   :hepburn          | 'i' => 'ī'

@@ -3,38 +3,73 @@
 import unicode
 import ./kana_sets
 import ./keyboard
-import ./passage { Unit }
-import ./spellings { System }
+import ./passage { Place, Unit }
+import ./reading { Rules }
+import ./spellings { System, Vowel }
 import ./typing
 import ./width
 
-// Some folded letters, and the unit that's next once they've been typed.
-pub data Way { letters: List<Char>, to: Size }
+pub type Strictness = strict | loose
+
+// Some folded letters, and the place that typing them leads to. There may be no letters.
+pub data Way { letters: List<Char>, to: Place }
 
 // Drops the differences that matching ignores, which are case and kana set.
 pub fn fold(char: Char) -> Char { kana_sets.hiragana(unicode.fold_char(char)) }
 
-// Every way to go on from the unit at this index.
-pub fn ways_from(units: [Unit], at: Size) -> List<Way> {
-  unit = units.get(at) else return []
+// Every way to go on from a place.
+pub fn ways_from(units: [Unit], place: Place, strictness: Strictness) -> List<Way> {
+  var ways = syllables(units, place)
+  ways.append(ways.flat_map(way => with_length_marks(units, way)))
+
+  to = place.next(units)
+  if place.lengthens and units.get(place.at - 1)?.long_vowel is some(vowel) {
+    for letters in take lengtheners(vowel, strictness) { ways.push(Way { letters, to }) }
+  }
+
+  ways
+}
+
+// The ways to spell the next unit, or the next two together, whatever the vowel's length.
+fn syllables(units: [Unit], place: Place) -> List<Way> {
+  unit = units.get(place.at) else return []
+  to = place.next(units)
   var ways = List<Way>()
-  for letters in take alone(unit) { ways.push(Way { letters, to: at + 1 }) }
+  for letters in take alone(unit) { ways.push(Way { letters, to }) }
 
   kana = fold(unit.char)
-  next = units.get(at + 1)
+  next = units.get(to.at)
   if next is some(second) {
     pair = [kana, fold(second.char)]
     for letters in take keyboard.keys_for(pair) + in_styles(pair) {
-      ways.push(Way { letters, to: at + 2 })
+      ways.push(Way { letters, to: to.next(units) })
     }
   }
 
   // The styles spell a whole syllable, so "yo" is no way to spell the ょ of きょ.
   if not unit.ends_pair and not (next?.ends_pair else false) {
-    for letters in take in_styles([kana]) { ways.push(Way { letters, to: at + 1 }) }
+    for letters in take in_styles([kana]) { ways.push(Way { letters, to }) }
   }
 
   ways
+}
+
+// If a way ends in a long vowel, a macron or a circumflex on that spells the next kana too.
+fn with_length_marks(units: [Unit], way: Way) -> List<Way> {
+  if not way.to.lengthens { return [] }
+  [.., last] = way.letters else return []
+  vowel = Vowel.of(last) else return []
+  [Rules.hepburn, :kunrei].map(rules => Way {
+    letters: way.letters[..way.letters.size - 1] + [reading.long_vowel(rules, vowel)],
+    to: way.to.next(units),
+  })
+}
+
+// What may stand for the kana that lengthens a vowel, besides that kana's own spellings.
+table lengtheners(vowel: Char, strictness: Strictness) -> List<List<Char>> {
+  _   | :strict => [[vowel]]
+  'o' | :loose  => [['o'], [], ['u'], ['h']]
+  _   | :loose  => [[vowel], []]
 }
 
 // The ways to spell a unit that don't depend on what's around it.

@@ -1,7 +1,19 @@
-import kana { check, to_katakana }
+import kana { Verdict, check, to_katakana }
 import ./keyboard { syllables }
 
-test check {
+fn strictly(letters: Str, text: Str) -> Verdict { check(letters, text, :strict) }
+
+fn strictly_and_loosely(letters: Str, text: Str) -> (Verdict, Verdict) {
+  (check(letters, text, :strict), check(letters, text, :loose))
+}
+
+// Returns none if it matters how strict the check is.
+fn either_way(letters: Str, text: Str) -> Verdict? {
+  (strict, loose) = strictly_and_loosely(letters, text)
+  if strict == loose { strict } else { none }
+}
+
+test either_way {
   // A syllable is its keys, whole or a kana at a time, or its spelling in any style.
   "tsuzuku", "つづく"          => :match
   "tuduku", "つづく"           => :match
@@ -21,9 +33,31 @@ test check {
   "", "とうきょう"             => :unfinished
   "touky", "とうきょう"        => :unfinished
   "touki", "とうきょう"        => :unfinished
-  "toukyo", "とうきょう"       => :unfinished
   "toukyou", "とうきょう"      => :match
   "toukyouto", "とうきょう"    => :wrong
+
+  // A long vowel is its kana, or doubled, or has a macron or a circumflex.
+  "Tōkyô", "とうきょう"        => :match
+  "tookyoo", "とうきょう"      => :match
+  "TŌKIXYÔ", "とうきょう"      => :match
+  "pātī", "パーティー"         => :match
+  "paatii", "パーティー"       => :match
+  "nīgata", "にいがた"         => :match
+  "swā", "すぁー"              => :match
+  "towha", "とうぁ"            => :match
+  "東京tawā", "東京タワー"     => :match
+  "tōkyōtawā", "東京タワー"    => :wrong
+
+  // It's long just where Kunrei writes it so.
+  "obāsa", "おばさん"          => :wrong
+  "konore", "このオレ"         => :wrong
+  "sē", "せい"                 => :wrong
+  "wō", "をう"                 => :wrong
+  "ōu", "おおう"               => :match
+  "oō", "おおう"               => :wrong
+  "nē-", "ねぇー"              => :match
+  "merinoūru", "メリノウール"  => :match
+  "merinō-ru", "メリノウール"  => :wrong
 
   // Marks and half-width forms.
   "gaido", "ｶﾞｲﾄﾞ"             => :match
@@ -53,9 +87,19 @@ test check {
   "toukyoutawa-", "東京タワー" => :wrong
 }
 
+test strictly_and_loosely {
+  "tokyo", "とうきょう"   => (:wrong, :match)
+  "tohkyoh", "とうきょう" => (:wrong, :match)
+  "toukyo", "とうきょう"  => (:unfinished, :match)
+  "kouhi", "コーヒー"     => (:wrong, :match)
+  "ousaka", "おおさか"    => (:wrong, :match)
+  "kuhki", "くうき"       => (:wrong, :wrong)
+  "ne", "ねぇー"          => (:unfinished, :unfinished)
+}
+
 test "all the keys that type a syllable match it, in either set" {
   for letters, hiragana in syllables {
-    expect (letters, check(letters, hiragana)) == (letters, :match)
-    expect (letters, check(letters, to_katakana(hiragana))) == (letters, :match)
+    expect (letters, strictly(letters, hiragana)) == (letters, :match)
+    expect (letters, strictly(letters, to_katakana(hiragana))) == (letters, :match)
   }
 }
