@@ -5,33 +5,42 @@
 // the text times that of the letters.
 
 import ./passage { Place }
-import ./ways { Strictness, fold, ways_from }
+import ./ways { Strictness, Target, fold }
 
 pub type Verdict = match | unfinished | wrong
 
+// How many letters have spelled the text before some place, and what the next one has to be.
+data Attempt { used: Size, owed: Char? = none }
+
 pub fn check(typed: Str, text: Str, strictness: Strictness) -> Verdict {
   letters = typed.chars.map(fold)
-  units = passage.read_units(text.char_list())
+  target = Target.new(text.char_list(), strictness)
 
-  // For each place ahead, how many letters can spell the text before it.
-  var attempts = Map<Place, Set<Size>>(), runs_out = false
-  attempts[Place { at: 0 }] = Set.of([Size(0)])
-  for at in 0..units.size {
+  var attempts = Map<Place, Set<Attempt>>(), runs_out = false
+  attempts[Place { at: 0 }] = Set.of([Attempt { used: 0 }])
+  for at in 0..target.units.size {
     for lengthens in [false, true] {
       place = Place { at, lengthens }
       here = attempts.swap_remove(place) else continue
-      for way in ways_from(units, place, strictness) {
-        for used in here {
-          rest = letters[used..]
+      for way in target.ways_from(place) {
+        for attempt in here {
+          [first, ..] = way.letters else {
+            attempts.get_or_insert(way.to, Set()).add(attempt)
+            continue
+          }
+
+          if attempt.owed is some(owed) and owed != first { continue }
+          rest = letters[attempt.used..]
           if way.letters.starts_with(rest) { runs_out = true }
           if rest.starts_with(way.letters) {
-            attempts.get_or_insert(way.to, Set()).add(used + way.letters.size)
+            next = Attempt { used: attempt.used + way.letters.size, owed: way.owed }
+            attempts.get_or_insert(way.to, Set()).add(next)
           }
         }
       }
     }
   }
 
-  if attempts.any((_, last) => last.has(letters.size)) { return :match }
+  if attempts.any((_, last) => last.has(Attempt { used: letters.size })) { return :match }
   if runs_out { :unfinished } else { :wrong }
 }

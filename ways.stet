@@ -3,6 +3,7 @@
 import unicode
 import ./kana_sets
 import ./keyboard
+import ./latin { is_consonant }
 import ./passage { Place, Unit }
 import ./reading { Rules }
 import ./spellings { System, Vowel }
@@ -11,23 +12,92 @@ import ./width
 
 pub type Strictness = strict | loose
 
-// Some folded letters, and the place that typing them leads to. There may be no letters.
-pub data Way { letters: List<Char>, to: Place }
+// Some folded letters, and the place that typing them leads to. There may be no letters. If `owed`
+// is a letter, the next way that has any must start with it, as after the first t of "kitte".
+pub data Way { letters: List<Char>, to: Place, owed: Char? = none }
+
+// A text, ready to be spelled.
+pub type Target {
+  pub readonly units: List<Unit>,
+  strictness: Strictness,
+  // For each unit that a ん or a っ goes by, the consonants that a spelling from there can start
+  // with. No other is ever owed, so every way can be carried on to the end of the text.
+  initials: Map<Size, List<Char>> = Map(),
+}
 
 // Drops the differences that matching ignores, which are case and kana set.
 pub fn fold(char: Char) -> Char { kana_sets.hiragana(unicode.fold_char(char)) }
 
-// Every way to go on from a place.
-pub fn ways_from(units: [Unit], place: Place, strictness: Strictness) -> List<Way> {
-  var ways = syllables(units, place)
-  ways.append(ways.flat_map(way => with_length_marks(units, way)))
+pub fn Target.new(chars: [Char], strictness: Strictness) -> Target {
+  var target = Target { units: passage.read_units(chars), strictness }
+  for at in reverse 1..target.units.size {
+    if target.units[at - 1].char is 'ん' | 'ン' | 'っ' | 'ッ' {
+      target.initials[at] = target.find_initials(at)
+    }
+  }
 
-  to = place.next(units)
-  if place.lengthens and units.get(place.at - 1)?.long_vowel is some(vowel) {
-    for letters in take lengtheners(vowel, strictness) { ways.push(Way { letters, to }) }
+  target
+}
+
+fn Target.find_initials(self, at: Size) -> List<Char> {
+  var found = List<Char>()
+  for way in @ways_from(Place { at }) {
+    firsts = if way.letters.is_empty() { @initials_at(way.to) } else { way.letters[..1] }
+    for letter in firsts {
+      if is_consonant(letter) { found.push_unique(letter) }
+    }
+  }
+
+  found
+}
+
+fn Target.initials_at(self, place: Place) -> [Char] { @initials.get(place.at) else return [] }
+
+// Every way to go on from a place.
+pub fn Target.ways_from(self, place: Place) -> List<Way> {
+  unit = @units.get(place.at) else return []
+  var ways = syllables(@units, place)
+  ways.append(ways.flat_map(way => with_length_marks(@units, way)))
+
+  to = place.next(@units)
+  if place.lengthens and @units.get(place.at - 1)?.long_vowel is some(vowel) {
+    for letters in take lengtheners(vowel, @strictness) { ways.push(Way { letters, to }) }
+  }
+
+  if unit.char is 'ん' | 'ン' { ways.append(@syllabic_n(to)) }
+  if unit.char is 'っ' | 'ッ' { ways.append(@small_tsu(to)) }
+  ways
+}
+
+fn Target.syllabic_n(self, to: Place) -> List<Way> {
+  var ways = ["n", "nn", "n'", "n’"].map(letters => Way { letters: letters.char_list(), to })
+  for owed in @initials_at(to) {
+    if owed is 'b' | 'm' | 'p' { ways.push(Way { letters: ['m'], to, owed }) }
   }
 
   ways
+}
+
+fn Target.small_tsu(self, to: Place) -> List<Way> {
+  var ways = List<Way>()
+  for owed in @initials_at(to) {
+    ways.push(Way { letters: [owed], to, owed })
+    if owed == 'c' { ways.push(Way { letters: ['t'], to, owed }) }
+  }
+
+  if not starts_with_consonant(@units, to.at) {
+    for letters in ["'", "’", ""] { ways.push(Way { letters: letters.char_list(), to }) }
+  }
+
+  ways
+}
+
+// Whether a syllable starts here that has a consonant in every style. を has none in Hepburn.
+fn starts_with_consonant(units: [Unit], at: Size) -> Bool {
+  first = units.get(at) else return false
+  var syllable: List<Char> = [fold(first.char)]
+  if units.get(at + 1) is some(second) and second.ends_pair { syllable.push(fold(second.char)) }
+  spellings.letters_for(:hepburn, syllable) is some(letters) and is_consonant(letters[0])
 }
 
 // The ways to spell the next unit, or the next two together, whatever the vowel's length.

@@ -49,8 +49,8 @@ test either_way {
   "tōkyōtawā", "東京タワー"    => :wrong
 
   // It's long just where Kunrei writes it so.
-  "obāsa", "おばさん"          => :wrong
-  "konore", "このオレ"         => :wrong
+  "obāsan", "おばさん"         => :wrong
+  "konorenji", "このオレンジ"  => :wrong
   "sē", "せい"                 => :wrong
   "wō", "をう"                 => :wrong
   "ōu", "おおう"               => :match
@@ -58,6 +58,39 @@ test either_way {
   "nē-", "ねぇー"              => :match
   "merinoūru", "メリノウール"  => :match
   "merinō-ru", "メリノウール"  => :wrong
+
+  // ん.
+  "konya", "こんや"            => :match
+  "kon'ya", "こんや"           => :match
+  "kon’ya", "こんや"           => :match
+  "konnya", "こんや"           => :match
+  "shimbun", "しんぶん"        => :match
+  "sinbunn", "しんぶん"        => :match
+  "shim", "しんぶん"           => :unfinished
+  "shimbum", "しんぶん"        => :wrong
+  "kom", "こんや"              => :wrong
+  "kin'en", "きねん"           => :wrong
+
+  // っ.
+  "matcha", "まっちゃ"         => :match
+  "maccha", "まっちゃ"         => :match
+  "maxtsutya", "まっちゃ"      => :match
+  "mactya", "まっちゃ"         => :wrong
+  "waffuru", "ワッフル"        => :match
+  "wahhuru", "ワッフル"        => :match
+  "wahfuru", "ワッフル"        => :wrong
+  "kit", "きって"              => :unfinished
+  "kik", "きって"              => :wrong
+  "kite", "きって"             => :wrong
+  "ki'te", "きって"            => :wrong
+  "a", "あっ"                  => :match
+  "a'", "あっ"                 => :match
+  "at", "あっ"                 => :wrong
+  "o", "っを"                  => :match
+  "wwo", "っを"                => :match
+  "kkka", "っっか"             => :match
+  "'kka", "っっか"             => :match
+  "x", "っっ"                  => :unfinished
 
   // Marks and half-width forms.
   "gaido", "ｶﾞｲﾄﾞ"             => :match
@@ -91,6 +124,7 @@ test strictly_and_loosely {
   "tokyo", "とうきょう"   => (:wrong, :match)
   "tohkyoh", "とうきょう" => (:wrong, :match)
   "toukyo", "とうきょう"  => (:unfinished, :match)
+  "obasan", "おばあさん"  => (:wrong, :match)
   "kouhi", "コーヒー"     => (:wrong, :match)
   "ousaka", "おおさか"    => (:wrong, :match)
   "kuhki", "くうき"       => (:wrong, :wrong)
