@@ -28,6 +28,9 @@ pub fn Place.next(self, units: [Unit]) -> Place {
   Place { at: @at + 1, lengthens: not @lengthens and unit.long_vowel is not none }
 }
 
+// Whether it's between the two kana of a syllable.
+pub fn Place.is_inside(self, units: [Unit]) -> Bool { units.get(@at)?.ends_pair else false }
+
 pub fn read_units(chars: [Char]) -> List<Unit> {
   var units = join_marks(chars)
   as_read = units.map(unit => unit.char)

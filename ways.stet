@@ -12,15 +12,21 @@ import ./width
 
 pub type Strictness = strict | loose
 
-// Some folded letters, and the place that typing them leads to. There may be no letters. If `owed`
-// is a letter, the next way that has any must start with it, as after the first t of "kitte".
-pub data Way { letters: List<Char>, to: Place, owed: Char? = none }
+// Some folded letters, and the place that typing them leads to. There may be no letters.
+pub data Way {
+  letters: List<Char>,
+  to: Place,
+  // What the next way that has letters must start with, as after the first t of "kitte".
+  owed: Char? = none,
+  // Whether it reads は or へ as a particle, which can't come first.
+  is_particle: Bool = false,
+}
 
 // A text, ready to be spelled.
 pub type Target {
   pub readonly units: List<Unit>,
   strictness: Strictness,
-  // For each unit that a ん or a っ goes by, the consonants that a spelling from there can start
+  // For each unit that a ん or a っ may go by, the consonants that a spelling from there can start
   // with. No other is ever owed, so every way can be carried on to the end of the text.
   initials: Map<Size, List<Char>> = Map(),
 }
@@ -28,10 +34,15 @@ pub type Target {
 // Drops the differences that matching ignores, which are case and kana set.
 pub fn fold(char: Char) -> Char { kana_sets.hiragana(unicode.fold_char(char)) }
 
+pub fn is_ignored(char: Char, strictness: Strictness) -> Bool {
+  char is ' ' | '\u{3000}' | '・' | '･' or (char == '-' and strictness == :loose)
+}
+
 pub fn Target.new(chars: [Char], strictness: Strictness) -> Target {
   var target = Target { units: passage.read_units(chars), strictness }
   for at in reverse 1..target.units.size {
-    if target.units[at - 1].char is 'ん' | 'ン' | 'っ' | 'ッ' {
+    before = target.units[at - 1].char
+    if before is 'ん' | 'ン' | 'っ' | 'ッ' or is_ignored(before, strictness) {
       target.initials[at] = target.find_initials(at)
     }
   }
@@ -56,10 +67,20 @@ fn Target.initials_at(self, place: Place) -> [Char] { @initials.get(place.at) el
 // Every way to go on from a place.
 pub fn Target.ways_from(self, place: Place) -> List<Way> {
   unit = @units.get(place.at) else return []
+  to = place.next(@units)
+
+  // A space takes no letters. A hyphen that's ignored needn't, but the lossless style escapes it.
+  if is_ignored(unit.char, :strict) { return [Way { letters: [], to }] }
   var ways = syllables(@units, place)
+  if is_ignored(unit.char, @strictness) { ways.push(Way { letters: [], to }) }
+
+  if unit.char == 'は' {
+    ways.push(Way { letters: ['w', 'a'], to, is_particle: true })
+  }
+
+  if unit.char == 'へ' { ways.push(Way { letters: ['e'], to, is_particle: true }) }
   ways.append(ways.flat_map(way => with_length_marks(@units, way)))
 
-  to = place.next(@units)
   if place.lengthens and @units.get(place.at - 1)?.long_vowel is some(vowel) {
     for letters in take lengtheners(vowel, @strictness) { ways.push(Way { letters, to }) }
   }
@@ -108,8 +129,7 @@ fn syllables(units: [Unit], place: Place) -> List<Way> {
   for letters in take alone(unit) { ways.push(Way { letters, to }) }
 
   kana = fold(unit.char)
-  next = units.get(to.at)
-  if next is some(second) {
+  if units.get(to.at) is some(second) {
     pair = [kana, fold(second.char)]
     for letters in take keyboard.keys_for(pair) + in_styles(pair) {
       ways.push(Way { letters, to: to.next(units) })
@@ -117,7 +137,7 @@ fn syllables(units: [Unit], place: Place) -> List<Way> {
   }
 
   // The styles spell a whole syllable, so "yo" is no way to spell the ょ of きょ.
-  if not unit.ends_pair and not (next?.ends_pair else false) {
+  if not place.is_inside(units) and not to.is_inside(units) {
     for letters in take in_styles([kana]) { ways.push(Way { letters, to }) }
   }
 
@@ -130,6 +150,7 @@ fn with_length_marks(units: [Unit], way: Way) -> List<Way> {
   [.., last] = way.letters else return []
   vowel = Vowel.of(last) else return []
   [Rules.hepburn, :kunrei].map(rules => Way {
+    ..way,
     letters: way.letters[..way.letters.size - 1] + [reading.long_vowel(rules, vowel)],
     to: way.to.next(units),
   })

@@ -15,120 +15,155 @@ fn either_way(letters: Str, text: Str) -> Verdict? {
 
 test either_way {
   // A syllable is its keys, whole or a kana at a time, or its spelling in any style.
-  "tsuzuku", "つづく"          => :match
-  "tuduku", "つづく"           => :match
-  "TsuDZUcu", "ツヅク"         => :match
-  "tuduku", "つずく"           => :wrong
-  "kyo", "きょ"                => :match
-  "kilyo", "きょ"              => :match
-  "kiyo", "きょ"               => :wrong
-  "yo", "ょ"                   => :match
-  "swa", "すぁ"                => :match
-  "sua", "すぁ"                => :match
-  "pa-thi-", "パーティー"      => :match
-  "pa-chi-", "パーティー"      => :wrong
+  "tsuzuku", "つづく"                      => :match
+  "tuduku", "つづく"                       => :match
+  "TsuDZUcu", "ツヅク"                     => :match
+  "tuduku", "つずく"                       => :wrong
+  "kyo", "きょ"                            => :match
+  "kilyo", "きょ"                          => :match
+  "kiyo", "きょ"                           => :wrong
+  "yo", "ょ"                               => :match
+  "swa", "すぁ"                            => :match
+  "sua", "すぁ"                            => :match
+  "pa-thi-", "パーティー"                  => :match
+  "pa-chi-", "パーティー"                  => :wrong
 
-  "", ""                       => :match
-  "a", ""                      => :wrong
-  "", "とうきょう"             => :unfinished
-  "touky", "とうきょう"        => :unfinished
-  "touki", "とうきょう"        => :unfinished
-  "toukyou", "とうきょう"      => :match
-  "toukyouto", "とうきょう"    => :wrong
+  "", ""                                   => :match
+  "a", ""                                  => :wrong
+  "", "とうきょう"                         => :unfinished
+  "touky", "とうきょう"                    => :unfinished
+  "touki", "とうきょう"                    => :unfinished
+  "toukyou", "とうきょう"                  => :match
+  "toukyouto", "とうきょう"                => :wrong
 
   // A long vowel is its kana, or doubled, or has a macron or a circumflex.
-  "Tōkyô", "とうきょう"        => :match
-  "tookyoo", "とうきょう"      => :match
-  "TŌKIXYÔ", "とうきょう"      => :match
-  "pātī", "パーティー"         => :match
-  "paatii", "パーティー"       => :match
-  "nīgata", "にいがた"         => :match
-  "swā", "すぁー"              => :match
-  "towha", "とうぁ"            => :match
-  "東京tawā", "東京タワー"     => :match
-  "tōkyōtawā", "東京タワー"    => :wrong
+  "Tōkyô", "とうきょう"                    => :match
+  "tookyoo", "とうきょう"                  => :match
+  "TŌKIXYÔ", "とうきょう"                  => :match
+  "pātī", "パーティー"                     => :match
+  "paatii", "パーティー"                   => :match
+  "nīgata", "にいがた"                     => :match
+  "swā", "すぁー"                          => :match
+  "towha", "とうぁ"                        => :match
+  "東京tawā", "東京タワー"                 => :match
+  "tōkyōtawā", "東京タワー"                => :wrong
 
   // It's long just where Kunrei writes it so.
-  "obāsan", "おばさん"         => :wrong
-  "konorenji", "このオレンジ"  => :wrong
-  "sē", "せい"                 => :wrong
-  "wō", "をう"                 => :wrong
-  "ōu", "おおう"               => :match
-  "oō", "おおう"               => :wrong
-  "nē-", "ねぇー"              => :match
-  "merinoūru", "メリノウール"  => :match
-  "merinō-ru", "メリノウール"  => :wrong
+  "obāsan", "おばさん"                     => :wrong
+  "konorenji", "このオレンジ"              => :wrong
+  "sē", "せい"                             => :wrong
+  "wō", "をう"                             => :wrong
+  "ōu", "おおう"                           => :match
+  "oō", "おおう"                           => :wrong
+  "nē-", "ねぇー"                          => :match
+  "merinoūru", "メリノウール"              => :match
+  "merinō-ru", "メリノウール"              => :wrong
 
   // ん.
-  "konya", "こんや"            => :match
-  "kon'ya", "こんや"           => :match
-  "kon’ya", "こんや"           => :match
-  "konnya", "こんや"           => :match
-  "shimbun", "しんぶん"        => :match
-  "sinbunn", "しんぶん"        => :match
-  "shim", "しんぶん"           => :unfinished
-  "shimbum", "しんぶん"        => :wrong
-  "kom", "こんや"              => :wrong
-  "kin'en", "きねん"           => :wrong
+  "konya", "こんや"                        => :match
+  "kon'ya", "こんや"                       => :match
+  "kon’ya", "こんや"                       => :match
+  "konnya", "こんや"                       => :match
+  "shimbun", "しんぶん"                    => :match
+  "sinbunn", "しんぶん"                    => :match
+  "shim", "しんぶん"                       => :unfinished
+  "shimbum", "しんぶん"                    => :wrong
+  "kom", "こんや"                          => :wrong
+  "kin'en", "きねん"                       => :wrong
 
   // っ.
-  "matcha", "まっちゃ"         => :match
-  "maccha", "まっちゃ"         => :match
-  "maxtsutya", "まっちゃ"      => :match
-  "mactya", "まっちゃ"         => :wrong
-  "waffuru", "ワッフル"        => :match
-  "wahhuru", "ワッフル"        => :match
-  "wahfuru", "ワッフル"        => :wrong
-  "kit", "きって"              => :unfinished
-  "kik", "きって"              => :wrong
-  "kite", "きって"             => :wrong
-  "ki'te", "きって"            => :wrong
-  "a", "あっ"                  => :match
-  "a'", "あっ"                 => :match
-  "at", "あっ"                 => :wrong
-  "o", "っを"                  => :match
-  "wwo", "っを"                => :match
-  "kkka", "っっか"             => :match
-  "'kka", "っっか"             => :match
-  "x", "っっ"                  => :unfinished
+  "matcha", "まっちゃ"                     => :match
+  "maccha", "まっちゃ"                     => :match
+  "maxtsutya", "まっちゃ"                  => :match
+  "mactya", "まっちゃ"                     => :wrong
+  "waffuru", "ワッフル"                    => :match
+  "wahhuru", "ワッフル"                    => :match
+  "wahfuru", "ワッフル"                    => :wrong
+  "kit", "きって"                          => :unfinished
+  "kik", "きって"                          => :wrong
+  "kite", "きって"                         => :wrong
+  "ki'te", "きって"                        => :wrong
+  "a", "あっ"                              => :match
+  "a'", "あっ"                             => :match
+  "at", "あっ"                             => :wrong
+  "o", "っを"                              => :match
+  "wwo", "っを"                            => :match
+  "kkka", "っっか"                         => :match
+  "'kka", "っっか"                         => :match
+  "x", "っっ"                              => :unfinished
+
+  // は and へ.
+  "konnichiwa", "こんにちは"               => :match
+  "gowan", "ごはん"                        => :match
+  "ekie", "えきへ"                         => :match
+  "mawā", "まはあ"                         => :match
+  "wana", "はな"                           => :wrong
+  "eya", "へや"                            => :wrong
+  " wana", " はな"                         => :wrong
+  "gowan", "ゴハン"                        => :wrong
+
+  // What's ignored.
+  "watashi wa gakusei", "わたしはがくせい" => :match
+  "watashi ", "わたしはがくせい"           => :unfinished
+  "jon sumisu", "ジョン・スミス"           => :match
+  "・jonsumisu\u{3000}", "ｼﾞｮﾝ･ｽﾐｽ"        => :match
+  "kono umi", "このうみ"                   => :match
+  "kit te", "きって"                       => :match
+  "a te", "あっ て"                        => :match
+  "atte", "あっ て"                        => :match
+  "shimbun", "しん ぶん"                   => :match
+  "", "\u{3000}・"                         => :match
+  " ", "すし"                              => :unfinished
+  "k a", "か"                              => :wrong
+  "ki xyo", "きょ"                         => :wrong
+  "ki ", "きょ"                            => :wrong
+  "kyo", "き ょ"                           => :wrong
+  "tō", "と う"                            => :wrong
+  "a\\-i", "あ-い"                         => :match
 
   // Marks and half-width forms.
-  "gaido", "ｶﾞｲﾄﾞ"             => :match
-  "がいど", "ｶﾞｲﾄﾞ"            => :match
-  "ｶﾞｲﾄﾞ", "がいど"            => :match
-  "ｶ", "がいど"                => :unfinished
-  "か", "がいど"               => :wrong
-  "ka", "ｶﾞｲﾄﾞ"                => :wrong
-  "ga", "か゛"                 => :match
-  "ka゛", "か゛"               => :match
-  "か゛", "が"                 => :wrong
-  "isuzu", "いすゞ"            => :match
-  "いすず", "いすゞ"           => :match
-  "イスヾ", "いすゞ"           => :match
-  "kikyo", "きゝょ"            => :match
+  "gaido", "ｶﾞｲﾄﾞ"                         => :match
+  "がいど", "ｶﾞｲﾄﾞ"                        => :match
+  "ｶﾞｲﾄﾞ", "がいど"                        => :match
+  "ｶ", "がいど"                            => :unfinished
+  "か", "がいど"                           => :wrong
+  "ka", "ｶﾞｲﾄﾞ"                            => :wrong
+  "ga", "か゛"                             => :match
+  "ka゛", "か゛"                           => :match
+  "か゛", "が"                             => :wrong
+  "isuzu", "いすゞ"                        => :match
+  "いすず", "いすゞ"                       => :match
+  "イスヾ", "いすゞ"                       => :match
+  "kikyo", "きゝょ"                        => :match
 
   // Other characters.
-  "tshatsu", "Tシャツ"         => :match
-  "\\TSHATSU", "Tシャツ"       => :match
-  "\\", "Tシャツ"              => :unfinished
-  "\\東", "東"                 => :wrong
-  "CAFÉ", "café"               => :match
-  "t", "Ｔ"                    => :wrong
-  "｡", "。"                    => :match
-  "。", "｡"                    => :match
-  "東京tawa-", "東京タワー"    => :match
-  "toukyoutawa-", "東京タワー" => :wrong
+  "tshatsu", "Tシャツ"                     => :match
+  "\\TSHATSU", "Tシャツ"                   => :match
+  "\\", "Tシャツ"                          => :unfinished
+  "\\東", "東"                             => :wrong
+  "CAFÉ", "café"                           => :match
+  "t", "Ｔ"                                => :wrong
+  "｡", "。"                                => :match
+  "。", "｡"                                => :match
+  "東京tawa-", "東京タワー"                => :match
+  "toukyoutawa-", "東京タワー"             => :wrong
 }
 
 test strictly_and_loosely {
-  "tokyo", "とうきょう"   => (:wrong, :match)
-  "tohkyoh", "とうきょう" => (:wrong, :match)
-  "toukyo", "とうきょう"  => (:unfinished, :match)
-  "obasan", "おばあさん"  => (:wrong, :match)
-  "kouhi", "コーヒー"     => (:wrong, :match)
-  "ousaka", "おおさか"    => (:wrong, :match)
-  "kuhki", "くうき"       => (:wrong, :wrong)
-  "ne", "ねぇー"          => (:unfinished, :unfinished)
+  "tokyo", "とうきょう"        => (:wrong, :match)
+  "tohkyoh", "とうきょう"      => (:wrong, :match)
+  "toukyo", "とうきょう"       => (:unfinished, :match)
+  "obasan", "おばあさん"       => (:wrong, :match)
+  "Shin-Osaka", "しんおおさか" => (:wrong, :match)
+  "bi-ru", "ビル"              => (:wrong, :match)
+  "ai", "あ-い"                => (:wrong, :match)
+  "a- -n", "あーーん"          => (:match, :match)
+  "a---n", "あーーん"          => (:wrong, :match)
+  "k-a", "か"                  => (:wrong, :wrong)
+  "kouhi", "コーヒー"          => (:wrong, :match)
+  "ousaka", "おおさか"         => (:wrong, :match)
+  "kuhki", "くうき"            => (:wrong, :wrong)
+  "ne", "ねぇー"               => (:unfinished, :unfinished)
 }
 
 test "all the keys that type a syllable match it, in either set" {
