@@ -55,6 +55,15 @@ pub fn check(letters: Str, text: Str, strictness: Strictness) -> Verdict {
   matching.check(letters, text, strictness)
 }
 
+// A text cut in three for highlighting: `before`, `found` and `after`.
+pub type Parts = matching.Parts
+
+// Finds the earliest and then the shortest stretch of the text that the letters spell. Their last
+// syllable may be half typed, and is found whole, with its long vowel.
+pub fn search(letters: Str, text: Str, strictness: Strictness) -> Parts? {
+  matching.search(letters, text, strictness)
+}
+
 // What a Converter does. Each case is named after the function that does it to a whole string.
 pub type Conversion = to_kana(Script) | romanize(Style) | to_hiragana | to_katakana | widen
 

@@ -9,6 +9,8 @@ import ./ways { Strictness, Target, Way, fold, is_ignored }
 
 pub type Verdict = match | unfinished | wrong
 
+pub data Parts { before: Text, found: Text, after: Text }
+
 // What was typed, folded. `past_gap` has for each position the first from there on that isn't
 // ignored, or else the end.
 type Letters { chars: List<Char>, past_gap: List<Size> }
@@ -19,36 +21,91 @@ data Attempt { used: Size, owed: Char? = none }
 // What comes of trying a way. With `half_typed`, the letters end partway through it.
 type Outcome = taken(Attempt) | half_typed | refused
 
+// The units from `start` up to `end`.
+data Stretch { start: Size, end: Size }
+
+// The attempts that have reached each place ahead, with the earliest unit that each started at.
+type Attempts = Map<Place, Map<Attempt, Size>>
+
+// `best` is the earliest and then the shortest stretch that has taken all the letters.
+type Sweep { attempts: Attempts = Map(), best: Stretch? = none }
+
+const fresh = Attempt { used: 0 }
+
 pub fn check(typed: Str, text: Str, strictness: Strictness) -> Verdict {
   letters = Letters.new(typed, strictness)
   target = Target.new(text.char_list(), strictness)
 
-  var attempts = Map<Place, Set<Attempt>>(), runs_out = letters.are_spent(0)
-  attempts[Place { at: 0 }] = Set.of([Attempt { used: 0 }])
-  for at in 0..target.units.size {
-    for lengthens in [false, true] {
-      place = Place { at, lengthens }
-      here = attempts.swap_remove(place) else continue
-      for way in target.ways_from(place) {
-        for attempt in here {
-          match letters.try_way(attempt, way, place.is_inside(target.units)) {
-            :taken(next) => {
-              attempts.get_or_insert(way.to, Set()).add(next)
-              if letters.end_at(next.used, way.to.is_inside(target.units)) { runs_out = true }
-            }
-            :half_typed => runs_out = true
-            :refused => {}
+  var sweep = Sweep {}
+  sweep.keep(Place { at: 0 }, fresh, 0)
+  for at in 0..target.units.size { sweep.pass(at, letters, target) }
+
+  is_spelled = sweep.attempts.any(
+    (_, at_end) => at_end.any((last, _) => last.owed is none and letters.are_spent(last.used))
+  )
+  if is_spelled { return :match }
+  if sweep.best is not none or letters.are_spent(0) { :unfinished } else { :wrong }
+}
+
+pub fn search(typed: Str, text: Str, strictness: Strictness) -> Parts? {
+  letters = Letters.new(typed, strictness)
+  if letters.are_spent(0) { return Parts { before: "", found: "", after: text } }
+
+  chars = text.char_list()
+  target = Target.new(chars, strictness)
+
+  // Once there's a best stretch, only the attempts that have already started could beat it.
+  var sweep = Sweep {}
+  for at, unit in target.units {
+    if sweep.best is none and not unit.ends_pair { sweep.keep(Place { at }, fresh, at) }
+    sweep.pass(at, letters, target)
+  }
+
+  best = try sweep.best
+  start = target.units[best.start].start
+  end = target.units.get(best.end)?.start else chars.size
+  Parts {
+    before: Text.from_chars(chars[..start]),
+    found: Text.from_chars(chars[start..end]),
+    after: Text.from_chars(chars[end..]),
+  }
+}
+
+// Takes each attempt that has reached this unit along each way from it.
+fn Sweep.pass(edit self, at: Size, letters: Letters, target: Target) {
+  for lengthens in [false, true] {
+    place = Place { at, lengthens }
+    here = @attempts.swap_remove(place) else continue
+    is_inside = place.is_inside(target.units)
+    for way in target.ways_from(place) {
+      for attempt, earliest in here {
+        // A stretch starts with its first letter, and not with a space or a silent っ.
+        start = if attempt == fresh { at } else { earliest }
+        runs_out = match letters.try_way(attempt, way, is_inside) {
+          :taken(next) => {
+            @keep(way.to, next, start)
+            letters.end_at(next.used, way.to.is_inside(target.units))
           }
+          :half_typed => true
+          :refused => false
+        }
+
+        if runs_out {
+          @offer(Stretch { start, end: way.to.past_syllable(target.units).at })
         }
       }
     }
   }
+}
 
-  if attempts.any((_, last) => last.any(end => end.owed is none and letters.are_spent(end.used))) {
-    return :match
-  }
+fn Sweep.keep(edit self, place: Place, attempt: Attempt, start: Size) {
+  edit earliest = @attempts.get_or_insert(place, Map()).get_or_insert(attempt, start)
+  earliest = min(earliest, start)
+}
 
-  if runs_out { :unfinished } else { :wrong }
+fn Sweep.offer(edit self, stretch: Stretch) {
+  if @best is some(best) and (best.start, best.end) <= (stretch.start, stretch.end) { return }
+  @best = stretch
 }
 
 fn Letters.new(typed: Str, strictness: Strictness) -> Letters {

@@ -7,6 +7,8 @@ import ./width
 
 // A character of the text, along with any voicing mark that joins it.
 pub data Unit {
+  // How many of the text's characters are before it.
+  start: Size,
   written: Char,
   mark: Char? = none,
   // What it's read as: full-width, with its voicing, and for an iteration mark, the kana repeated.
@@ -31,6 +33,12 @@ pub fn Place.next(self, units: [Unit]) -> Place {
 // Whether it's between the two kana of a syllable.
 pub fn Place.is_inside(self, units: [Unit]) -> Bool { units.get(@at)?.ends_pair else false }
 
+// The first place from here on that splits neither a syllable nor its long vowel.
+pub fn Place.past_syllable(self, units: [Unit]) -> Place {
+  end = if @is_inside(units) { @next(units) } else { self }
+  if end.lengthens { end.next(units) } else { end }
+}
+
 pub fn read_units(chars: [Char]) -> List<Unit> {
   var units = join_marks(chars)
   as_read = units.map(unit => unit.char)
@@ -46,16 +54,17 @@ pub fn read_units(chars: [Char]) -> List<Unit> {
 
 fn join_marks(chars: [Char]) -> List<Unit> {
   var units = List<Unit>()
-  for written in chars {
+  for start, written in chars {
     char = width.full_width(written)
     if units.last() is some(last) and reading.is_kana(last.char) {
       match reading.with_next([last.char], char) {
         [voiced] => units[units.size - 1] = Unit { ..last, mark: written, char: voiced }
-        [_, next] => units.push(Unit { written, char: next, ends_pair: is_pair(last.char, next) })
+        [_, next] =>
+          units.push(Unit { start, written, char: next, ends_pair: is_pair(last.char, next) })
         else => {}
       }
     } else {
-      units.push(Unit { written, char })
+      units.push(Unit { start, written, char })
     }
   }
 

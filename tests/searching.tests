@@ -1,0 +1,58 @@
+import kana { check }
+import ./helpers { barred }
+
+fn loosely(letters: Str, text: Str) -> Text { barred(letters, text, :loose) }
+
+fn strictly(letters: Str, text: Str) -> Text { barred(letters, text, :strict) }
+
+test loosely {
+  "kyo", "とうきょうタワー"   => "とう|きょう|タワー"
+  "ky", "とうきょうタワー"    => "とう|きょう|タワー"
+  "ki", "とうきょうタワー"    => "とう|きょう|タワー"
+  "ga", "旅ｶﾞｲﾄﾞ"             => "旅|ｶﾞ|ｲﾄﾞ"
+  "ｶ", "旅ｶﾞｲﾄﾞ"              => "旅|ｶﾞ|ｲﾄﾞ"
+  "koro", "こゝろ"            => "こ|ゝろ|"
+  "a", ""                     => "nothing"
+
+  // The earliest wins, and then the shortest.
+  "to", "きょうととうきょう"  => "きょう|と|とうきょう"
+  "tok", "きょうととうきょう" => "きょうと|とうきょう|"
+  "toh", "とうほく"           => "|とう|ほく"
+  "konn", "こんな"            => "|こん|な"
+  "nnna", "んんんな"          => "ん|んんな|"
+  "kit", "きって"             => "|きっ|て"
+
+  // It starts at a syllable, or at a kana that lengthens one.
+  "umi", "このうみ"           => "この|うみ|"
+  "omi", "このうみ"           => "nothing"
+  "ōkina", "このおおきな"     => "この|おおきな|"
+  "-men", "ラーメン"          => "ラ|ーメン|"
+  "yo", "きょう"              => "nothing"
+  "xyo", "きょう"             => "nothing"
+  "ka", "ｶﾞｲﾄﾞ"               => "nothing"
+  "か", "ｶﾞｲﾄﾞ が"            => "nothing"
+  "wa", "ごはん"              => "nothing"
+  "gowa", "ごはん"            => "|ごは|ん"
+
+  // What takes no letter is left out at either end.
+  "", "すし"                  => "||すし"
+  "", ""                      => "||"
+  " -・", "すし ー"           => "||すし ー"
+  " su ", "ジョン・スミス"    => "ジョン・|ス|ミス"
+  "jon ", "ジョン・スミス"    => "|ジョン|・スミス"
+  "ns", "ジョン・スミス"      => "ジョ|ン・ス|ミス"
+  "a", "っあっ"               => "っ|あ|っ"
+  "k ", "か"                  => "nothing"
+}
+
+test strictly {
+  "tokyo", "とうきょう"  => "nothing"
+  "toukyo", "とうきょう" => "|とうきょう|"
+  "-", "ラーメン"        => "ラ|ー|メン"
+}
+
+test "letters that can be read in many ways are still quick to refuse" {
+  (letters, text) = ("n".repeat(300) + "q", "ん".repeat(200))
+  expect check(letters, text, :loose) == :wrong
+  expect loosely(letters, text) == "nothing"
+}
