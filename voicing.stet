@@ -26,6 +26,13 @@ pub fn with_mark(kana: Char, mark: Char) -> Char? {
   }
 }
 
+// Returns the combining, spacing and half-width forms of a mark.
+pub table forms_of(mark: Char) -> List<Char> {
+  '\u{3099}' or '゛' or 'ﾞ' => ['\u{3099}', '゛', 'ﾞ']
+  '\u{309A}' or '゜' or 'ﾟ' => ['\u{309A}', '゜', 'ﾟ']
+  else                      => []
+}
+
 fn pair_up(from: Str, to: Str) -> Map<Char, Char>? {
   (sources, targets) = (from.char_list(), to.char_list())
   if sources.size != targets.size { return none }

@@ -8,6 +8,7 @@ import ./passage { Place, Unit }
 import ./reading { Rules }
 import ./spellings { System, Vowel }
 import ./typing
+import ./voicing
 import ./width
 
 pub type Strictness = strict | loose
@@ -173,7 +174,9 @@ fn alone(unit: Unit) -> List<List<Char>> {
 
   if unit.mark is some(mark) {
     // The lossless style writes か゛ as "ka゛". No keys type ｶ, so "ka" doesn't begin ｶﾞ.
-    for letters in take keyboard.keys_for([written]) + [[written]] { found.push(letters + [mark]) }
+    for letters in take keyboard.keys_for([written]) + [[written]] {
+      for form in voicing.forms_of(mark) { found.push(letters + [form]) }
+    }
   } else if written != char {
     found.push([written])
   }

@@ -130,6 +130,7 @@ test either_way {
   "ka", "ｶﾞｲﾄﾞ"                            => :wrong
   "ga", "か゛"                             => :match
   "ka゛", "か゛"                           => :match
+  "は゜", "はﾟ"                            => :match
   "か゛", "が"                             => :wrong
   "isuzu", "いすゞ"                        => :match
   "いすず", "いすゞ"                       => :match

@@ -1,0 +1,86 @@
+// The rules in NOTES.md that `check` and `search` must always keep. These use no model.
+
+import kana { Strictness, Style, check, romanize, search, to_hiragana, to_katakana, widen }
+import ./helpers { barred }
+
+// Every start of the letters has to be on the way to a match, and has to be found.
+fn expect_typed_to_match(letters: Str, text: Str, strictness: Strictness) {
+  expect (letters, text, check(letters, text, strictness)) == (letters, text, :match)
+
+  var typed = ""
+  for letter in letters.chars {
+    typed.push_char(letter)
+    expect (typed, text, check(typed, text, strictness)) != (typed, text, :wrong)
+    joined = search(typed, text, strictness).map(parts => parts.before + parts.found + parts.after)
+    expect (typed, joined) == (typed, text)
+  }
+}
+
+fn expect_styles_to_match(text: Str) {
+  var strict = Set<Text>()
+  for style in Style.all {
+    if style != :passport { strict.add(romanize(text, style)) }
+  }
+
+  for letters in strict { expect_typed_to_match(letters, text, :strict) }
+  for letters in strict.union(Set.of([romanize(text, :passport)])) {
+    expect_typed_to_match(letters, text, :loose)
+  }
+}
+
+fn between(first: Char, last: Char) -> List<Char> {
+  List.filled_by(Int(last) - Int(first) + 1, at => Char(u32(first) + u32(at)))
+}
+
+const awkward: List<Char> =
+  "んンっッーあいうおオをきちてなはへばょぁぃぉゝゞ゛ﾟｳｷｰヷ 　・-\\'nTō東".char_list()
+
+test "each style matches any character of the kana blocks, with what can go around it" {
+  (before, after) = (each("", "ん", "っ"), each("", "ー", "う", "ぁ", "ょ", "ゞ", "\u{3099}", "ﾟ"))
+  for char in between('\u{3040}', 'ヿ') + between('｡', 'ﾟ') {
+    expect_styles_to_match("{before}{char}{after}")
+  }
+}
+
+test "each style matches any two of the awkward characters" {
+  for first in awkward {
+    for second in awkward { expect_styles_to_match("{first}{second}") }
+  }
+}
+
+fn spelled(picks: [u8]) -> Text {
+  Text.from_chars(picks.map(pick => awkward[Int(pick) % awkward.size]))
+}
+
+test "each style matches longer text, and so does the text itself" (picks: List<u8>) {
+  for some_picks in picks.first_items(24).chunks(6) {
+    text = spelled(some_picks)
+    expect_styles_to_match(text)
+    for letters in [text, to_hiragana(text), to_katakana(text), widen(text)] {
+      expect_typed_to_match(letters, text, :strict)
+    }
+  }
+}
+
+test "each style matches any text at all" (text: Text) {
+  expect_styles_to_match(text.first_bytes(40))
+}
+
+test "a half-width kana matches its full-width form, each way round" {
+  for half in between('｡', 'ﾟ') {
+    for mark in ["", "ﾞ", "ﾟ"] {
+      narrow = "{half}{mark}"
+      for wide in [widen(narrow), to_hiragana(widen(narrow))] {
+        expect_typed_to_match(narrow, wide, :strict)
+        expect_typed_to_match(wide, narrow, :strict)
+      }
+    }
+  }
+}
+
+test "a word is found whole between any other characters" (picks: List<u8>) {
+  other = spelled(picks.first_items(8))
+  for (letters, word) in [("sushi", "ｽｼ"), ("gyoza", "ぎょうざ"), ("sakka", "サッカー")] {
+    expect barred(letters, "{other}𠮷{word}🗼{other}", :loose) == "{other}𠮷|{word}|🗼{other}"
+  }
+}
