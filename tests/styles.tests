@@ -55,13 +55,13 @@ table column(style: Style) -> Size {
   :lossless             => 3
 }
 
-fn spelling(style: Style, syllable: Str) -> Text? {
+pub fn spelling(style: Style, syllable: Str) -> Text? {
   spellings = try syllables.get(syllable)
   if spellings is [only] { only } else { spellings[column(style)] }
 }
 
 // Cuts text into syllables of two kana, and single characters.
-fn units(text: Str) -> List<Text> {
+pub fn units(text: Str) -> List<Text> {
   var found = List<Text>()
   for char in text.chars {
     if found.last() is some(last) and syllables.has(to_hiragana("{last}{char}")) {
