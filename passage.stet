@@ -71,7 +71,13 @@ fn join_marks(chars: [Char]) -> List<Unit> {
   units
 }
 
+// Whether a character can be the second of two kana that are spelled together. Few are, so asking
+// this first saves looking most pairs up.
+pub fn can_end_pair(char: Char) -> Bool {
+  kana_sets.hiragana(char) is 'ぁ' | 'ぃ' | 'ぅ' | 'ぇ' | 'ぉ' | 'ゃ' | 'ゅ' | 'ょ' | 'ゎ'
+}
+
 fn is_pair(first: Char, second: Char) -> Bool {
-  spellings.letters_for(:kunrei, [kana_sets.hiragana(first), kana_sets.hiragana(second)])
-    is not none
+  pair = [kana_sets.hiragana(first), kana_sets.hiragana(second)]
+  can_end_pair(second) and spellings.letters_for(:kunrei, pair) is not none
 }

@@ -130,7 +130,7 @@ fn syllables(units: [Unit], place: Place) -> List<Way> {
   for letters in take alone(unit) { ways.push(Way { letters, to }) }
 
   kana = fold(unit.char)
-  if units.get(to.at) is some(second) {
+  if units.get(to.at) is some(second) and passage.can_end_pair(second.char) {
     pair = [kana, fold(second.char)]
     for letters in take keyboard.keys_for(pair) + in_styles(pair) {
       ways.push(Way { letters, to: to.next(units) })
