@@ -61,6 +61,8 @@ pub type Parts = matching.Parts
 // Finds the earliest and then the shortest stretch of the text that the letters spell. Their last
 // syllable may be half typed, and is found whole, with its long vowel.
 pub fn search(letters: Str, text: Str, strictness: Strictness) -> Parts? {
+  claim if result is some(parts) { parts.before + parts.found + parts.after == text }
+
   matching.search(letters, text, strictness)
 }
 

@@ -14,6 +14,8 @@ pub data Parts { before: Text, found: Text, after: Text }
 // What was typed, folded. `past_gap` has for each position the first from there on that isn't
 // ignored, or else the end.
 type Letters { chars: List<Char>, past_gap: List<Size> }
+  claim @past_gap.size == @chars.size + 1
+  claim every at, next in @past_gap { at <= next <= @chars.size }
 
 // How many letters have spelled the text before some place, and what the next one has to be.
 data Attempt { used: Size, owed: Char? = none }
@@ -38,7 +40,11 @@ pub fn check(typed: Str, text: Str, strictness: Strictness) -> Verdict {
 
   var sweep = Sweep {}
   sweep.keep(Place { at: 0 }, fresh, 0)
-  for at in 0..target.units.size { sweep.pass(at, letters, target) }
+  for at in 0..target.units.size {
+    invariant sweep.is_within(at, at, letters)
+
+    sweep.pass(at, letters, target)
+  }
 
   is_spelled = sweep.attempts.any(
     (_, at_end) => at_end.any((last, _) => last.owed is none and letters.are_spent(last.used))
@@ -48,6 +54,8 @@ pub fn check(typed: Str, text: Str, strictness: Strictness) -> Verdict {
 }
 
 pub fn search(typed: Str, text: Str, strictness: Strictness) -> Parts? {
+  claim if result is some(parts) { parts.before + parts.found + parts.after == text }
+
   letters = Letters.new(typed, strictness)
   if letters.are_spent(0) { return Parts { before: "", found: "", after: text } }
 
@@ -57,6 +65,8 @@ pub fn search(typed: Str, text: Str, strictness: Strictness) -> Parts? {
   // Once there's a best stretch, only the attempts that have already started could beat it.
   var sweep = Sweep {}
   for at, unit in target.units {
+    invariant sweep.is_within(at, at, letters)
+
     if sweep.best is none and not unit.ends_pair { sweep.keep(Place { at }, fresh, at) }
     sweep.pass(at, letters, target)
   }
@@ -64,21 +74,43 @@ pub fn search(typed: Str, text: Str, strictness: Strictness) -> Parts? {
   best = try sweep.best
   start = target.units[best.start].start
   end = target.units.get(best.end)?.start else chars.size
-  Parts {
-    before: Text.from_chars(chars[..start]),
-    found: Text.from_chars(chars[start..end]),
-    after: Text.from_chars(chars[end..]),
-  }
+  cut(text, start, end)
+}
+
+// Cuts a text at two counts of characters.
+fn cut(text: Str, start: Size, end: Size) -> Parts {
+  proved require start <= end <= text.char_list().size
+
+  claim result.before + result.found + result.after == text
+
+  chars = text.char_list()
+  before = Text.from_chars(chars[..start])
+  found = Text.from_chars(chars[start..end])
+  after = Text.from_chars(chars[end..])
+  proof utf8_chars_join(before, found)
+  proof utf8_chars_join(before + found, after)
+  proof utf8_back(before + found + after, text)
+  Parts { before, found, after }
 }
 
 // Takes each attempt that has reached this unit along each way from it.
 fn Sweep.pass(edit self, at: Size, letters: Letters, target: Target) {
+  proved require @is_within(at, at + 1, letters)
+
+  claim @is_within(at, at + 1, letters)
+
   for lengthens in [false, true] {
+    invariant @is_within(at, at + 1, letters)
+
     place = Place { at, lengthens }
     here = @attempts.swap_remove(place) else continue
     is_inside = place.is_inside(target.units)
     for way in target.ways_from(place) {
+      invariant @is_within(at, at + 1, letters)
+
       for attempt, earliest in here {
+        invariant @is_within(at, at + 1, letters)
+
         // A stretch starts with its first letter, and not with a space or a silent っ.
         start = if attempt == fresh { at } else { earliest }
         runs_out = match letters.try_way(attempt, way, is_inside) {
@@ -119,14 +151,22 @@ fn Letters.new(typed: Str, strictness: Strictness) -> Letters {
 }
 
 // Whether all the letters after the first `used` are ignored.
-fn Letters.are_spent(self, used: Size) -> Bool { @past_gap[used] == @chars.size }
+fn Letters.are_spent(self, used: Size) -> Bool {
+  proved require used <= @chars.size
+
+  @past_gap[used] == @chars.size
+}
 
 // The same, at a place that may be inside a syllable, where nothing is ignored.
 fn Letters.end_at(self, used: Size, is_inside: Bool) -> Bool {
+  proved require used <= @chars.size
+
   if is_inside { used == @chars.size } else { @are_spent(used) }
 }
 
 fn Letters.try_way(self, attempt: Attempt, way: Way, is_inside: Bool) -> Outcome {
+  proved require attempt.used <= @chars.size
+
   [first, ..] = way.letters else return :taken(attempt)
   if attempt.owed is some(owed) and owed != first { return :refused }
   if way.is_particle and attempt.used == 0 { return :refused }
@@ -144,6 +184,17 @@ fn Letters.try_way(self, attempt: Attempt, way: Way, is_inside: Bool) -> Outcome
 // that could be skipped may spell a ー. Taking the first loses nothing, since the rest still can
 // be.
 fn Letters.start_for(self, first: Char, used: Size) -> Size {
+  proved require used <= @chars.size
+
   end = @past_gap[used]
   if first == '-' and @chars[used..end].find('-') is some(at) { used + at } else { end }
+}
+
+// No attempt has used more letters than there are, and nothing has started past the units that have
+// been passed.
+spec fn Sweep.is_within(self, latest: Int, passed: Int, letters: Letters) -> Bool {
+  (if @best is some(best) { best.start < passed and best.start <= best.end })
+    and every _, here in @attempts {
+      every attempt, start in here { attempt.used <= letters.chars.size and start <= latest }
+    }
 }

@@ -40,9 +40,13 @@ pub fn Place.past_syllable(self, units: [Unit]) -> Place {
 }
 
 pub fn read_units(chars: [Char]) -> List<Unit> {
+  claim are_in_order(result, chars.size)
+
   var units = join_marks(chars)
   as_read = units.map(unit => unit.char)
   for at in 1..units.size {
+    invariant are_in_order(units, chars.size)
+
     // A syllable ends just before any unit but the second of a pair.
     if units[at].ends_pair { continue }
     start = if at >= 2 and units[at - 1].ends_pair { at - 2 } else { at - 1 }
@@ -53,8 +57,12 @@ pub fn read_units(chars: [Char]) -> List<Unit> {
 }
 
 fn join_marks(chars: [Char]) -> List<Unit> {
+  claim are_in_order(result, chars.size)
+
   var units = List<Unit>()
   for start, written in chars {
+    invariant are_in_order(units, start)
+
     char = width.full_width(written)
     if units.last() is some(last) and reading.is_kana(last.char) {
       match reading.with_next([last.char], char) {
@@ -80,4 +88,11 @@ pub fn can_end_pair(char: Char) -> Bool {
 fn is_pair(first: Char, second: Char) -> Bool {
   pair = [kana_sets.hiragana(first), kana_sets.hiragana(second)]
   can_end_pair(second) and spellings.letters_for(:kunrei, pair) is not none
+}
+
+// Each unit starts inside a text of this size, and none before an earlier one.
+pub spec fn are_in_order(units: [Unit], size: Int) -> Bool {
+  every i in 0..units.size {
+    units[i].start < size and every j in 0..i { units[j].start <= units[i].start }
+  }
 }

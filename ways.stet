@@ -40,6 +40,8 @@ pub fn is_ignored(char: Char, strictness: Strictness) -> Bool {
 }
 
 pub fn Target.new(chars: [Char], strictness: Strictness) -> Target {
+  claim passage.are_in_order(result.units, chars.size)
+
   var target = Target { units: passage.read_units(chars), strictness }
   for at in reverse 1..target.units.size {
     before = target.units[at - 1].char
@@ -67,6 +69,8 @@ fn Target.initials_at(self, place: Place) -> [Char] { @initials.get(place.at) el
 
 // Every way to go on from a place.
 pub fn Target.ways_from(self, place: Place) -> List<Way> {
+  claim every way in result { way.to.at > place.at }
+
   unit = @units.get(place.at) else return []
   to = place.next(@units)
 
@@ -124,6 +128,8 @@ fn starts_with_consonant(units: [Unit], at: Size) -> Bool {
 
 // The ways to spell the next unit, or the next two together, whatever the vowel's length.
 fn syllables(units: [Unit], place: Place) -> List<Way> {
+  claim every way in result { way.to.at > place.at }
+
   unit = units.get(place.at) else return []
   to = place.next(units)
   var ways = List<Way>()
