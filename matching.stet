@@ -87,8 +87,6 @@ fn cut(text: Str, start: Size, end: Size) -> Parts {
   before = Text.from_chars(chars[..start])
   found = Text.from_chars(chars[start..end])
   after = Text.from_chars(chars[end..])
-  proof utf8_chars_join(before, found)
-  proof utf8_chars_join(before + found, after)
   proof utf8_back(before + found + after, text)
   Parts { before, found, after }
 }

@@ -45,8 +45,6 @@ pub fn read_units(chars: [Char]) -> List<Unit> {
   var units = join_marks(chars)
   as_read = units.map(unit => unit.char)
   for at in 1..units.size {
-    invariant are_in_order(units, chars.size)
-
     // A syllable ends just before any unit but the second of a pair.
     if units[at].ends_pair { continue }
     start = if at >= 2 and units[at - 1].ends_pair { at - 2 } else { at - 1 }
