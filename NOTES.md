@@ -83,6 +83,8 @@
   - は and へ are first if nothing before them took a letter, as after an opening space.
   - An apostrophe is ' or ’, a hyphen is the ASCII one, and ･ is ignored as ・ is. A macron or a
     circumflex has to be built into its vowel, as in typing.
+  - A voicing mark that's separate in the text matches any form of that mark, so は゜ matches はﾟ.
+  - Loosely, a vowel may be short even if its syllable is typed in kana, so ビル matches ビール.
   - Case is ignored in every alphabet, but a full-width letter doesn't match an ASCII one.
   - Loosely, a hyphen may still stand for ー or for itself, so "-men" finds ーメン in ラーメン.
   - Whatever matches strictly matches loosely.

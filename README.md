@@ -1,7 +1,7 @@
 # kana
 A Stet package that converts romanized Japanese to kana as it's typed, and romanizes kana in five
-styles. It also converts between hiragana and katakana, and widens half-width katakana and
-punctuation.
+styles. It matches typed letters against kana, for quizzes and search boxes. It also converts between
+hiragana and katakana, and widens half-width katakana and punctuation.
 
 Add it with `stet add DIR you/kana`, where DIR is this folder, and write `import you/kana`.
 
@@ -52,7 +52,8 @@ Everything else, including digits and punctuation, comes out as it was typed. So
 letters and combining accents, which aren't typed as kana.
 
 A lone capital vowel is a whole syllable in capitals, so by default it's katakana. A search box
-should choose `:hiragana`, or for a converter, `:to_kana(:hiragana)`.
+that shows what's typed as kana should choose `:hiragana`, or for a converter, `:to_kana(:hiragana)`.
+To find entries, give the letters themselves to `search`.
 
 ```stet
 expect kana.to_kana("Ōsaka") == "オーさか"
@@ -82,6 +83,62 @@ widen half-width text first if you want it in letters.
 The package has no dictionary. It leaves kanji as they are, writes the particle は as `ha`, and
 takes the おう of おもう for a long vowel. Nor can it see that a name ends inside よこおさん, which is
 `yokosan` in passport style. `to_hiragana` and `to_katakana` don't widen.
+
+## Quizzes and search boxes
+`check` and `search` each take some letters, a text, and `:strict` or `:loose`.
+
+A quiz calls `check` at every key. It answers `:match` if the letters spell the whole text, or else
+`:unfinished` if more letters could make them do so, or else `:wrong`.
+
+```stet
+fn feedback(answer: Str, word: Str) -> Str {
+  match kana.check(answer, word, :strict) {
+    :match => "Right!"
+    :unfinished => "Keep going"
+    :wrong => "Try again"
+  }
+}
+
+expect feedback("Tōkyō", "とうきょう") == "Right!"
+expect feedback("touky", "とうきょう") == "Keep going"
+expect feedback("tokyo", "とうきょう") == "Try again"
+```
+
+A search box calls `search` for each entry. It returns the text in three parts, or none. The letters
+may spell any stretch of the text, and their last syllable may be half typed. The found part is whole
+syllables, with the last one's long vowel. The earliest wins, and then the shortest. Letters that are
+empty, or all ignored, find an empty part at the start.
+
+```stet
+fn highlighted(query: Str, entries: [Str]) -> List<Text> {
+  entries.filter_map(entry => {
+    parts = try kana.search(query, entry, :loose)
+    "{parts.before}[{parts.found}]{parts.after}"
+  })
+}
+
+expect highlighted("ky", ["とうきょうタワー", "おおさか", "キョート"])
+  == ["とう[きょう]タワー", "[キョー]ト"]
+```
+
+| For | These match | Loosely, so do |
+|-|-|-|
+| A syllable | Any keys that type it, whole or a kana at a time, or its spelling in any style: `kyo`, `kixyo`. Styles may be mixed, and case is ignored. | |
+| ん | `n`, `nn` or `n'` anywhere, and `m` before b, m or p. | |
+| っ | Its keys, the next consonant doubled, or `t` before `c`. With no consonant to double, an apostrophe or nothing. | |
+| A vowel that Kunrei writes long | Its kana (`ou`, or a hyphen for ー), the vowel doubled, or a macron or a circumflex. | The short vowel, and `ou` or `oh` for any long o. |
+| Hiragana は and へ | `wa` and `e` too, unless it's first in the text or the found part. | |
+| Any character | Itself, with or without the backslash that typing needs. A kana also matches its counterpart in the other set or width. | |
+| Nothing | Spaces of either width and ・, in the letters or the text, except inside a syllable. | Hyphens. |
+
+The text's half-width forms, voicing marks and iteration marks are read as the styles for readers read
+them, so `gaido` matches ｶﾞｲﾄﾞ, and `isuzu` matches いすゞ.
+
+With no dictionary, any は or へ but a first one may be a particle, so `gowan` matches ごはん. Kanji
+aren't read, so 東京タワー needs `東京tawā`. To find it by its sound, search its reading.
+
+A call's time grows with the length of the text, and at worst with that times the number of letters,
+as when many n's meet many ん's.
 
 ## What's proved
 The claims are in kana.stet and proved.stet, and are about the calls that you make, except for one in
@@ -114,6 +171,8 @@ reading.stet. `stet add` copies them with their proofs, and `stet prove deps` ch
   returned, and leaves the converter as new. `backspace` takes back just the last pending character,
   and returns none just when there isn't one. In typing, it undoes a key that only added to what's
   pending.
+- **A search's parts.** Whenever `search` finds something, its three parts join into exactly the text
+  that it was given. Whether it finds anything, and where it cuts, are only tested.
 - **No text makes a call panic or hang.** It can still run out of memory.
 
 ## What's only tested
@@ -127,4 +186,9 @@ reading.stet. `stet add` copies them with their proofs, and `stet prove deps` ch
 - Voicing and iteration marks, against Unicode's composition, and that romanizing leaves other text
   alone.
 - Widening, against Unicode's NFKC for every pair of half-width kana and punctuation marks.
-- A megabyte of text through each conversion, and that `stet add` warns of no panics.
+- That what each style writes for a text matches it loosely, and strictly too except for passport
+  style. While it's typed, `check` never says `:wrong`, and `search` always finds something.
+- The rest of what `check` and `search` answer, by examples, and against a model that lists every
+  spelling of a short text. The model leaves out marks and half-width forms.
+- A megabyte of text through each conversion, `check` and `search`, and that `stet add` warns of no
+  panics.

@@ -161,6 +161,7 @@ test strictly_and_loosely {
   "a- -n", "あーーん"          => (:match, :match)
   "a---n", "あーーん"          => (:wrong, :match)
   "k-a", "か"                  => (:wrong, :wrong)
+  "ビル", "ビール"             => (:wrong, :match)
   "kouhi", "コーヒー"          => (:wrong, :match)
   "ousaka", "おおさか"         => (:wrong, :match)
   "kuhki", "くうき"            => (:wrong, :wrong)
