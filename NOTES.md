@@ -1,14 +1,11 @@
 # Notes
 
 ## Open questions about the spec
-1. Should a voicing mark or an iteration mark be read in the letters too, and not just in the text?
-   For now it isn't, so "か゛" is wrong for が. If it matched, rule 9 would make a search for か find
-   every が. "ｶﾞ" does match が, as its counterpart, so a search for ｶ finds が.
-2. Is it all right that "ka" finds a が that's written as a full-width か and a separate mark? The
-   lossless style writes that as "ka゛", so rules 8 and 9 leave no choice. It doesn't find ｶﾞ or が.
-3. When a found part starts at a kana that lengthens the one before it, which vowels are long? For
-   now, those that Kunrei writes long in the text from there on. So "ōkina" finds おおきな in
-   このおおきな, though the whole is "konôokina".
+1. Is it all right that the lossless style keeps a 。 or 、 that's straight after a digit? Every style
+   is meant to write a mark as its key, but "3." types back as 3. and not as 3。, and rule 3 comes
+   first. So 3、4。 stays as it is in that style, and is "3,4." in the others.
+2. Should a full-width digit keep a full stop or a comma too? For now only the ASCII 0 to 9 are
+   digits, in rule 11 as well, so "３.１４" is typed as ３。１４.
 
 ## Rules that must always hold
 1. Typing one letter at a time and then finishing gives the same kana as converting the whole
@@ -16,7 +13,8 @@
 2. An "n" stays pending until what follows settles it.
 3. In the lossless style, romanized kana always converts back to the same kana, even if `backspace`
    took some back along the way.
-4. Nothing that I type vanishes. What doesn't spell kana comes out as I typed it.
+4. Nothing that I type vanishes. What spells neither kana nor one of the four marks 。、？！ comes out
+   as I typed it.
 5. Changing the kana set or widening leaves the rest of my text alone. The one exception is a voicing
    mark that joins a half-width kana.
 6. No text crashes a conversion, and only a few characters are ever pending.
@@ -26,6 +24,7 @@
 9. While letters that match are typed one at a time, `check` never says `:wrong`, and `search` never
    finds nothing.
 10. A search's three parts join into exactly the text that it was given.
+11. Typing never changes a full stop or a comma that's between two digits.
 
 ## Other rules
 - A `Converter` runs any of the conversions. The functions that convert a whole string leave nothing
@@ -36,7 +35,7 @@
 - Before a vowel or y, "nn" is ん and the start of the next syllable. Elsewhere it's just ん. So
   "onna", "onnna" and "honn" all work, and こんや is typed "kon'ya", since "konnya" is こんにゃ.
 - A lone capital vowel is katakana by default, so "Ōsaka" is オーさか, while "Kyōto" is きょうと.
-- The t of "tc" is っ at once, with no wait for an h. So "etc." is えっc. and "tca" is っか.
+- The t of "tc" is っ at once, with no wait for an h. So "etc." is えっc。 and "tca" is っか.
 - Only ASCII letters, and vowels that have their macron or circumflex built in, are typed as kana.
   Full-width letters and combining accents come out as they are.
 - Letters that can't be completed come out together, and the key that broke them off starts afresh,
@@ -47,6 +46,12 @@
   ｶ゛ is ガ, and カﾞ is カ゛.
 - Widening turns a ﾞ or ﾟ that joins no kana into ゛ or ゜.
 - `backspace` doesn't reopen what's settled. So "nk", a backspace and "a" type んあ.
+- The keys . , ? and ! type 。、？ and ！ in every script, and every style writes those marks as their
+  keys. The styles for readers do so for ｡ and ､ too.
+- A full stop or a comma that's typed straight after a digit stays as it is. A letter that `backspace`
+  took back doesn't come between them, so "3k", a backspace and ".5" type 3.5.
+- The lossless style puts a backslash before a . , ? or ! in the text, except for a full stop or a
+  comma straight after a digit, which needs none. So 3.14? is `3.14\?`.
 - Outside the lossless style:
   - A っ with no consonant to double is an apostrophe (nothing in `:passport`). A ー with no
     vowel to lengthen is a hyphen, and so is one after another length mark, as in ねぇー, "nē-".
@@ -67,7 +72,8 @@
     own set, and stays as it is if there's none.
 - The lossless style writes "n'" before another n, as in "on'na", so that keyboards which read "nn"
   as ん agree with it. It spells ん and っ by the one kana that follows, so っいぇ is "xtsuye".
-- A backslash that isn't before a letter, a hyphen or another backslash is typed as itself.
+- A backslash that isn't before a letter, a hyphen, one of . , ? and ! or another backslash is typed
+  as itself.
 - In `check` and `search`:
   - The syllables are those of the styles for readers. ん, っ, ー and a kana that lengthens a vowel
     each count as one, so a space may go on either side, and a found part may start or end there.
@@ -84,6 +90,13 @@
   - An apostrophe is ' or ’, a hyphen is the ASCII one, and ･ is ignored as ・ is. A macron or a
     circumflex has to be built into its vowel, as in typing.
   - A voicing mark that's separate in the text matches any form of that mark, so は゜ matches はﾟ.
+  - Voicing and iteration marks are read in the text, and not in the letters, so "か゛" is wrong for
+    が. "ｶﾞ" does match が, as its counterpart, so a search for ｶ finds が.
+  - "ka" finds a が that's written as a full-width か and a separate mark, but not ｶﾞ or が.
+  - When a found part starts at a kana that lengthens the one before it, its long vowels are those
+    that Kunrei writes long in the text from there on. So "ōkina" finds おおきな in このおおきな.
+  - One of the four keys matches its mark in either width, even after a digit, so "3." matches 3。.
+    A mark in the letters doesn't match its key in the text, and none of them is ever ignored.
   - Loosely, a vowel may be short even if its syllable is typed in kana, so ビル matches ビール.
   - Case is ignored in every alphabet, but a full-width letter doesn't match an ASCII one.
   - Loosely, a hyphen may still stand for ー or for itself, so "-men" finds ーメン in ラーメン.

@@ -31,6 +31,8 @@ test loosely {
   "xyo", "きょう"             => "nothing"
   "ka", "ｶﾞｲﾄﾞ"               => "nothing"
   "か", "ｶﾞｲﾄﾞ が"            => "nothing"
+  "ka", "が か゛"             => "が |か゛|"
+  "ｶ", "がいど"               => "|が|いど"
   "wa", "ごはん"              => "nothing"
   "gowa", "ごはん"            => "|ごは|ん"
 
