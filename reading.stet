@@ -5,6 +5,7 @@
 
 import ./kana_sets
 import ./latin { is_consonant }
+import ./punctuation
 import ./spellings { Sound, System, Vowel }
 import ./step { Held, Step, hold, settle }
 import ./typing
@@ -27,7 +28,8 @@ data Syllable { letters: Sound, size: Size }
 pub fn advance(rules: Rules, held: Held, char: Char) -> Step {
   claim if held.chars.size <= 4 { result.held.chars.size <= 4 }
 
-  chars = with_next(held.chars, width.full_width(char))
+  wide = width.full_width(char)
+  chars = with_next(held.chars, punctuation.key_for(wide) else wide)
   group = read_group(rules, chars) else return settle(chars)
   if group.size == chars.size { return hold(chars) }
 

@@ -5,6 +5,7 @@ import ./kana_sets
 import ./keyboard
 import ./latin { is_consonant }
 import ./passage { Place, Unit }
+import ./punctuation
 import ./reading { Rules }
 import ./spellings { System, Vowel }
 import ./typing
@@ -176,6 +177,7 @@ fn alone(unit: Unit) -> List<List<Char>> {
   var found = keyboard.keys_for([char])
   found.push([char])
   if width.half_width(kana_sets.katakana(char)) is some(half) { found.push(half) }
+  if punctuation.key_for(char) is some(key) { found.push([key]) }
   if typing.needs_escape(char) { found.push(['\\', char]) }
 
   if unit.mark is some(mark) {

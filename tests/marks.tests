@@ -59,13 +59,23 @@ test "an iteration mark repeats any kana, without or with its voicing" {
   }
 }
 
+// What the styles for readers write for a character that isn't a kana or a voicing mark.
+table for_readers(char: Char) -> Text {
+  '。' or '｡' => "."
+  '、' or '､' => ","
+  '？'        => "?"
+  '！'        => "!"
+  else        => widen("{char}")
+}
+
 test "no other character of the Basic Multilingual Plane changes, or changes the kana before it" {
   for char in between('\u{0}', '\u{D7FF}') + between('\u{E000}', '\u{FFFF}') {
     if char is '\u{3099}'..='゜' | '｡'..='ﾟ' { continue }
     expect widen("ﾊ{char}") == "ハ{char}"
 
     if char is 'ぁ'..='ゖ' | 'ァ'..='ヺ' | 'ゝ' | 'ゞ' | 'ー'..='ヾ' { continue }
-    expect romanize("は{char}") == "ha{char}"
+    written = if char is '。' | '、' | '？' | '！' { for_readers(char) } else { "{char}" }
+    expect romanize("は{char}") == "ha{written}"
 
     is_escaped =
       char is 'a'..='z' | 'A'..='Z' | '-' | '\\' or "āīūēōâîûêôĀĪŪĒŌÂÎÛÊÔ".chars.has(char)
@@ -79,7 +89,7 @@ test "in passport style, an お ends a name before any character but a kana" {
       // These lengthen or repeat the お, which gives a second o and no third.
       'ー' | 'ｰ' | 'ぉ' | 'ォ' | 'ｫ' | 'ゝ' | 'ゞ' | 'ヽ' | 'ヾ' => "koo"
       'ぁ'..='ゖ' | 'ァ'..='ヺ' | 'ｦ'..='ﾝ' => "ko" + romanize("{char}", :passport)
-      else => "koo" + widen("{char}")
+      else => "koo" + for_readers(char)
     }
 
     expect (char, romanize("こお{char}", :passport)) == (char, expected)

@@ -42,6 +42,7 @@ fn own_letters(written: Str, strictness: Strictness) -> List<Text> {
   match syllable {
     "ん" => found + ["n", "nn", "n'"]
     "ー" => found + ["-"]
+    "。" => found + ["."]
     "t" => found + ["\\t"]
     "-" => found + if strictness == :loose { ["\\-", ""] } else { ["\\-"] }
     " " => [""]
@@ -188,8 +189,8 @@ fn Model.expect_same(self, letters: Str) {
 }
 
 // No two of these make a pair that only a keyboard has, which the model doesn't know.
-const alphabet: List<Char> = "んんっっーーあいうおおオをきちてこなはへばょぉ  -t".char_list()
-const slips: List<Char> = "aiueonmbtckxhwyō'-- \\うょ".char_list()
+const alphabet: List<Char> = "んんっっーーあいうおおオをきちてこなはへばょぉ  -t。".char_list()
+const slips: List<Char> = "aiueonmbtckxhwyō'-- \\うょ.。".char_list()
 
 // Takes a spelling of the text's end, types it a letter at a time, and makes a slip at each.
 fn try_typing(text: Str, seed: Int) {

@@ -33,7 +33,7 @@ fn between(first: Char, last: Char) -> List<Char> {
 }
 
 const awkward: List<Char> =
-  "んンっッーあいうおオをきちてなはへばょぁぃぉゝゞ゛ﾟｳｷｰヷ 　・-\\'nTō東".char_list()
+  "んンっッーあいうおオをきちてなはへばょぁぃぉゝゞ゛ﾟｳｷｰヷ 　・-\\'nTō東。､？.3".char_list()
 
 test "each style matches any character of the kana blocks, with what can go around it" {
   (before, after) = (each("", "ん", "っ"), each("", "ー", "う", "ぁ", "ょ", "ゞ", "\u{3099}", "ﾟ"))

@@ -42,7 +42,7 @@ fn hepburn(text: Str) -> Text { romanize(text) }
 
 test hepburn {
   ""                                    => ""
-  "東京タワーへ、Go!"                   => "東京tawāhe、Go!"
+  "東京タワーへ、Go!"                   => "東京tawāhe,Go!"
   "パーティー ヴァイオリン ウォッチ ヷ" => "pātī vaiorin wotchi va"
   "ものをうる"                          => "monoouru"
   "おおう ねぇ あーー ー んー"          => "ōu nē ā- - n-"
@@ -51,7 +51,7 @@ test hepburn {
 
 test "a group is pending until a character comes that isn't part of it" {
   expect answers(:romanize(:hepburn), "はっぴょう。")
-    == "|は ha|っ |っぴ |っぴょ |っぴょう ppyō。| |"
+    == "|は ha|っ |っぴ |っぴょ |っぴょう ppyō.| |"
   expect answers(:romanize(:hepburn), "ホン") == "|ホ ho|ン n|"
 }
 
@@ -68,7 +68,7 @@ test "any two kana come out as letters, and the same from either set" {
 }
 
 test "half-width kana and separate voicing marks read as the usual forms do" {
-  expect hepburn("ｶﾞｲﾄﾞﾌﾞｯｸ ﾊﾟｰﾃｨｰ｡") == "gaidobukku pātī。"
+  expect hepburn("ｶﾞｲﾄﾞﾌﾞｯｸ ﾊﾟｰﾃｨｰ｡") == "gaidobukku pātī."
   expect hepburn("か\u{3099}っこう は\u{309A}ん か゛") == "gakkō pan ga"
   expect romanize("ｼﾝﾌﾞﾝ", :passport) == "shimbun"
 
@@ -122,7 +122,7 @@ test "passport style writes an お that no kana follows" {
   expect passport("ﾖｺｵ") == "yokoo"
   expect passport("せのお たろう") == "senoo taro"
   expect passport("ヨコオ・タロウ よこお様 いっこお。 おお おゝ")
-    == "yokoo・taro yokoo様 ikkoo。 oo oo"
+    == "yokoo・taro yokoo様 ikkoo. oo oo"
 }
 
 test "other long vowels are written as one" {
@@ -142,7 +142,7 @@ test "a passport お is pending until it's known whether a kana follows" {
   expect converter.finish().settled == "koo"
 
   expect answers(:romanize(:passport), "よこおか") == "|よ yo|こ |こお ko|か ka|"
-  expect answers(:romanize(:passport), "よこお、") == "|よ yo|こ |こお koo、| |"
+  expect answers(:romanize(:passport), "よこお、") == "|よ yo|こ |こお koo,| |"
 }
 
 test "ミェ, デャ and their like are one syllable" {

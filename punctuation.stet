@@ -1,0 +1,10 @@
+// The four keys that stand for Japanese punctuation marks.
+
+// Returns none for any character but the four marks. Their half-width forms aren't among them.
+pub table key_for(mark: Char) -> Char? {
+  '。' => '.'
+  '、' => ','
+  '？' => '?'
+  '！' => '!'
+  else => none
+}
