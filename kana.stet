@@ -28,11 +28,13 @@ pub type Style =
   | nihon     // tôkyô, sinbun, tuduku
   | lossless  // toukyou, shinbun, tsuduku, which `to_kana` turns back into the same text
 
-// Turns romanized Japanese into kana. Whatever doesn't spell kana stays as it is, and so does a
-// letter or a hyphen that has a backslash before it.
+// Turns romanized Japanese into kana, and the keys . , ? and ! into 。、？ and ！. Everything else
+// stays as it is, and so does a letter, a hyphen or one of those keys that has a backslash before
+// it.
 pub fn to_kana(text: Str, script: Script = :by_case) -> Text { convert(:to_kana(script), text) }
 
-// Turns kana into Roman letters. Kanji and other text stay as they are.
+// Turns kana into Roman letters, and 。、？ and ！ into their keys. Kanji and other text stay as
+// they are.
 pub fn romanize(text: Str, style: Style = :hepburn) -> Text { convert(:romanize(style), text) }
 
 // Turns katakana into hiragana, and leaves everything else alone.

@@ -1,6 +1,7 @@
 // Romanizes kana as the keys that would type them, so that `to_kana` gives the same text back.
 
 import ./latin { is_consonant, is_vowel }
+import ./punctuation
 import ./spellings
 import ./step { Held, Step, hold, settle }
 import ./typing
@@ -35,10 +36,11 @@ internal fn begin(char: Char) -> Step {
   if is_lead(char) or spellings.begins_pair(char) { hold([char]) } else { settle(spell(char)) }
 }
 
-// Spells a character by itself. One that typing would turn into kana is escaped.
+// Spells a character by itself. One that typing would turn into kana or a mark is escaped.
 internal fn spell(char: Char) -> List<Char> {
   if is_n(char) { return [in_case_of(char, 'n')] }
   if spellings.keys_for([char]) is some(keys) { return keys }
+  if punctuation.key_for(char) is some(key) { return [key] }
   if typing.needs_escape(char) { ['\\', char] } else { [char] }
 }
 

@@ -3,6 +3,7 @@
 import ./kana_sets
 import ./keyboard
 import ./latin { is_consonant, is_vowel }
+import ./punctuation
 import ./step { Held, Step, hold, settle }
 
 // Which kana set typing writes. With `by_case`, a syllable that's all in capitals is katakana, and
@@ -42,7 +43,9 @@ pub fn release(script: Script, held: Held) -> List<Char> {
 
 // Whether a character has to have a backslash before it to be typed as itself.
 pub fn needs_escape(char: Char) -> Bool {
-  char is 'a'..='z' | 'A'..='Z' | '-' | '\\' or without_length_mark(char) is not none
+  char is 'a'..='z' | 'A'..='Z' | '-' | '\\'
+    or without_length_mark(char) is not none
+    or punctuation.mark_for(char) is not none
 }
 
 // Handles the pairs in which the first letter is a kana by itself: ん, or the っ of a doubled
@@ -67,6 +70,7 @@ fn press_second(script: Script, held: Held, letter: Char, key: Char) -> Step? {
 // Handles a key that has nothing held before it.
 fn begin(script: Script, key: Char) -> Step {
   if key == '-' { return settle(['ー']) }
+  if punctuation.mark_for(key) is some(mark) { return settle([mark]) }
   if key == '\\' or is_consonant(key) { return hold([key]) }
   add_vowel(script, Held {}, key) else settle([key])
 }

@@ -14,7 +14,7 @@ test lossless {
   "っいぇ"                                  => "xtsuye"
   "ミェ デャ"                               => "MIXE DEXYA"
   "Tシャツ 3-2"                             => `\TSHATSU 3\-2`
-  "東京、いすゞ ｶﾅ ヷ"                      => "東京、isuゞ ｶﾅ ヷ"
+  "東京、いすゞ ｶﾅ ヷ"                      => "東京,isuゞ ｶﾅ ヷ"
 }
 
 test "a kana is pending only if its spelling depends on what may come next" {
@@ -30,7 +30,7 @@ test "every kana of either set is spelled in ASCII" {
 }
 
 test "any three of the awkward characters convert back" {
-  awkward = `んンっッーあイやなマちうきゃャぇnNa-'’\ō ｶﾞ`.char_list()
+  awkward = `んンっッーあイやなマちうきゃャぇnNa-'’\ō ｶﾞ。？.!`.char_list()
   for first in awkward {
     for second in awkward {
       for third in awkward {
@@ -65,7 +65,7 @@ test "text converts back when the kana after ん or っ is taken back and replac
 type Edit = enter(u8) | backspace
 
 test "what's shown converts back after any run of characters and backspaces" (edits: List<Edit>) {
-  chars = `んンっッきキちいうゃぇあなまー n'\`.char_list()
+  chars = `んンっッきキちいうゃぇあなまー n'\。、！.,?`.char_list()
   var converter = Converter.new(:romanize(:lossless)), text = "", letters = ""
   for change in edits {
     match change {

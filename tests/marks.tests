@@ -77,9 +77,9 @@ test "no other character of the Basic Multilingual Plane changes, or changes the
     written = if char is '。' | '、' | '？' | '！' { for_readers(char) } else { "{char}" }
     expect romanize("は{char}") == "ha{written}"
 
-    is_escaped =
-      char is 'a'..='z' | 'A'..='Z' | '-' | '\\' or "āīūēōâîûêôĀĪŪĒŌÂÎÛÊÔ".chars.has(char)
-    expect romanize("き{char}", :lossless) == if is_escaped { "ki\\{char}" } else { "ki{char}" }
+    is_escaped = char is 'a'..='z' | 'A'..='Z' | '-' | '\\' | '.' | ',' | '?' | '!'
+      or "āīūēōâîûêôĀĪŪĒŌÂÎÛÊÔ".chars.has(char)
+    expect romanize("き{char}", :lossless) == if is_escaped { "ki\\{char}" } else { "ki{written}" }
   }
 }
 

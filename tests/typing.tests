@@ -29,7 +29,7 @@ test "letters are held only while they could become several things" {
 
 test "what doesn't spell kana comes out as it was typed" {
   expect typed("") == ""
-  expect typed("3.14, 東京 🗼 かな!") == "3.14, 東京 🗼 かな!"
+  expect typed("3:14; 東京 🗼 かな！") == "3:14; 東京 🗼 かな！"
   expect typed("kSa Ky wya") == "kさ Ky wyあ"
   expect keystrokes("sh") == "|s |sh sh|"
 }
@@ -62,7 +62,7 @@ test "an n is pending until what follows settles it" {
   expect keystrokes("nya") == "|n |ny にゃ| |"
   expect keystrokes("nka") == "|n ん|k か| |"
   expect keystrokes("n'a") == "|n ん| あ| |"
-  expect keystrokes("n.") == "|n ん.| |"
+  expect keystrokes("n.") == "|n ん。| |"
   expect keystrokes("n") == "|n ん|"
   expect keystrokes("ny") == "|n |ny んy|"
   expect keystrokes("nna") == "|n ん|n な| |"
@@ -91,12 +91,12 @@ test "a doubled consonant is a small tsu" {
   expect typed("kitte zasshi mittsu matcha maccha") == "きって ざっし みっつ まっちゃ まっちゃ"
   expect typed("BEDDO BAGGU SUTAFFU Kitte") == "ベッド バッグ スタッフ きって"
   expect keystrokes("kkka") == "|k っ|k っ|k か| |"
-  expect typed("aa 11 !!") == "ああ 11 !!"
+  expect typed("aa 11 !!") == "ああ 11 ！！"
 }
 
 test "the t of tc is a small tsu at once" {
   expect keystrokes("tca") == "|t っ|c か| |"
-  expect typed("etc.") == "えっc."
+  expect typed("etc.") == "えっc。"
 }
 
 test "a long vowel is typed in full, or with a hyphen, a macron or a circumflex" {

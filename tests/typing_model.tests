@@ -6,6 +6,8 @@ import ./keyboard { syllables }
 
 const long_vowels: List<Char> = "āīūēōâîûêôĀĪŪĒŌÂÎÛÊÔ".char_list()
 const plain_vowels: List<Char> = "aiueoaiueoAIUEOAIUEO".char_list()
+const mark_keys: List<Char> = ".,?!".char_list()
+const marks: List<Char> = "。、？！".char_list()
 
 // Each run of consonants that a syllable starts with.
 const starts: Set<Text> = Set.of(syllables.keys()
@@ -28,14 +30,12 @@ fn model(script: Script, text: Str) -> Text {
 
 fn first_piece(script: Script, keys: [Char]) -> Piece {
   if syllable(script, keys) is some(piece) { return piece }
+  if mark_keys.find(keys[0]) is some(at) { return Piece { size: 1, text: "{marks[at]}" } }
 
   n = in_set(script, keys[..1], "ん")
   match lower(keys.first_items(3)).char_list() {
     ['-', ..] => Piece { size: 1, text: "ー" }
-    ['\\', key, ..] if key is 'a'..='z' | '-' | '\\' or long_vowels.has(key) => Piece {
-      size: 2,
-      text: "{keys[1]}",
-    }
+    ['\\', key, ..] if is_escapable(key) => Piece { size: 2, text: "{keys[1]}" }
     ['n', 'n', ..] if syllable(script, keys[1..]) is none => {
       second = n_and_what_follows(keys[1..])
       Piece { size: 1 + second.size, text: n + second.text }
@@ -51,6 +51,10 @@ fn first_piece(script: Script, keys: [Char]) -> Piece {
     }
     else => unfinished(keys)
   }
+}
+
+fn is_escapable(key: Char) -> Bool {
+  key is 'a'..='z' | '-' | '\\' or long_vowels.has(key) or mark_keys.has(key)
 }
 
 fn syllable(script: Script, keys: [Char]) -> Piece? {
@@ -128,6 +132,6 @@ test "each Latin character and punctuation mark types as the model says, whateve
 }
 
 test "longer text types as the model says" (script: Script, picks: List<u8>) {
-  keys = `nnnNNmMbkKtTsSchHyYwxdzaAiIuUeoōÂ'’-\ 1東ん`.char_list()
+  keys = `nnnNNmMbkKtTsSchHyYwxdzaAiIuUeoōÂ'’-\ 1東ん.,?!。`.char_list()
   expect_as_model(script, Text.from_chars(picks.map(pick => keys[Int(pick) % keys.size])))
 }
