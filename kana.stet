@@ -29,8 +29,8 @@ pub type Style =
   | lossless  // toukyou, shinbun, tsuduku, which `to_kana` turns back into the same text
 
 // Turns romanized Japanese into kana, and the keys . , ? and ! into 。、？ and ！. Everything else
-// stays as it is, and so does a letter, a hyphen or one of those keys that has a backslash before
-// it.
+// stays as it is. So does a letter, a hyphen or one of those keys that has a backslash before it,
+// and a full stop or a comma that's straight after a digit.
 pub fn to_kana(text: Str, script: Script = :by_case) -> Text { convert(:to_kana(script), text) }
 
 // Turns kana into Roman letters, and 。、？ and ！ into their keys. Kanji and other text stay as
@@ -139,7 +139,7 @@ pub fn Converter.backspace(edit self) -> Progress? {
   }
 
   _ = try @held.chars.pop()
-  if @held.chars.is_empty() { @held = Held {} }
+  if @held.chars.is_empty() { @held.follows_n = false }
   Progress { settled: "", pending: @pending() }
 }
 

@@ -7,6 +7,13 @@ import ./step { Held, Step, hold, settle }
 import ./typing
 
 pub fn advance(held: Held, char: Char) -> Step {
+  // "3." types itself. So its full stop needs no backslash, and it can't stand for 3。.
+  is_in_number = held.is_at_digit() and punctuation.is_stop_or_comma(char)
+  (if is_in_number { settle([char]) } else { add_char(held, char) }).noting_digit(held)
+}
+
+// Handles a character by the kana that are held, whatever was settled before them.
+internal fn add_char(held: Held, char: Char) -> Step {
   match held.chars {
     [kana] => follow(kana, char)
     [lead, kana] => follow(kana, char).after(spell_before(lead, kana))

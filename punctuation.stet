@@ -17,3 +17,7 @@ pub table key_for(mark: Char) -> Char? {
   '！' => '!'
   else => none
 }
+
+// Whether this is a full stop or a comma, as a key or as a mark. Straight after a digit, typing and
+// the lossless style both leave one as it is.
+pub fn is_stop_or_comma(char: Char) -> Bool { char is '.' | ',' | '。' | '、' }

@@ -22,6 +22,12 @@ pub fn press(script: Script, held: Held, key: Char) -> Step {
     result.settled is ['ん' | 'ン', ..]
   }
 
+  is_in_number = held.is_at_digit() and punctuation.is_stop_or_comma(key)
+  (if is_in_number { settle([key]) } else { add_key(script, held, key) }).noting_digit(held)
+}
+
+// Handles a key by the letters that are held, whatever was settled before them.
+internal fn add_key(script: Script, held: Held, key: Char) -> Step {
   if held.chars.is_empty() { return begin(script, key) }
   if held.chars is ['\\'] and needs_escape(key) { return settle([key]) }
   if held.chars is [letter] and press_second(script, held, letter, key) is some(next) {

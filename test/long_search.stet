@@ -28,4 +28,7 @@ fn main() {
 
   text = "きんようにラーメン ".repeat(35_000)
   timed("long letters", 20s, () => kana.check(kana.romanize(text), text, :strict) == :match)
+
+  marked = "はい、そうです。".repeat(45_000)
+  timed("marks", 20s, () => kana.check(kana.romanize(marked), marked, :strict) == :match)
 }

@@ -19,6 +19,9 @@ fn main() {
     "きんように ラーメン と まっちゃ ",
   )
   check("a run of n", :to_kana(:by_case), "nnnnnnnnnnnnnnnnnnnn", "んんんんんんんんんん")
+  check("marks", :to_kana(:by_case), "hai,1,000.5en desu.e?", "はい、1,000.5えん です。え？")
+  check("marks for readers", :romanize(:hepburn), "はい、3。ｿｳ｡え？", "hai,3.sō.e?")
+  check("lossless marks", :romanize(:lossless), "はい、3。3.5!え？", `hai,3。3.5\!e?`)
   check("hepburn", :romanize(:hepburn), "きんようにラーメン ", "kin'yōnirāmen ")
   check("passport", :romanize(:passport), "このオレンジ ミェ よこお ", "konoorenji mye yokoo ")
   check("a run of っ", :romanize(:hepburn), "っっっっっっっ", "'''''''")

@@ -1,7 +1,7 @@
 import kana { Conversion, Converter, Progress, convert, to_kana }
 
 // Generated text would seldom spell anything, so it's drawn from characters that interact.
-const alphabet: List<Char> = `nnNmktTschyxaioŌ'-\ 東んンっーきキゃうおはゝゞｶﾊｳﾝﾞﾟ.?。`.char_list()
+const alphabet: List<Char> = `nnNmktTschyxaioŌ'-\ 東んンっーきキゃうおはゝゞｶﾊｳﾝﾞﾟ.?。3`.char_list()
 
 fn spelled(picks: [u8]) -> Text {
   Text.from_chars(picks.map(pick => alphabet[Int(pick) % alphabet.size]))

@@ -30,7 +30,7 @@ test "every kana of either set is spelled in ASCII" {
 }
 
 test "any three of the awkward characters convert back" {
-  awkward = `んンっッーあイやなマちうきゃャぇnNa-'’\ō ｶﾞ。？.!`.char_list()
+  awkward = `んンっッーあイやなマちうきゃャぇnNa-'’\ō ｶﾞ。？.!3`.char_list()
   for first in awkward {
     for second in awkward {
       for third in awkward {
@@ -65,7 +65,7 @@ test "text converts back when the kana after ん or っ is taken back and replac
 type Edit = enter(u8) | backspace
 
 test "what's shown converts back after any run of characters and backspaces" (edits: List<Edit>) {
-  chars = `んンっッきキちいうゃぇあなまー n'\。、！.,?`.char_list()
+  chars = `んンっッきキちいうゃぇあなまー n'\。、！.,?09`.char_list()
   var converter = Converter.new(:romanize(:lossless)), text = "", letters = ""
   for change in edits {
     match change {

@@ -4,19 +4,29 @@ import kana {
   Converter, Progress, Script, Strictness, Style, check, romanize, to_hiragana, to_kana,
   to_katakana, widen,
 }
-import ./helpers { barred }
+import ./helpers { answers, barred }
 
 test to_kana {
-  "hai,soudesu.", :by_case => "はい、そうです。"
-  "hontou? hai!", :by_case => "ほんとう？ はい！"
-  "ra-men!", :katakana     => "ラーメン！"
-  "honn,", :by_case        => "ほん、"
+  "hai,soudesu.", :by_case   => "はい、そうです。"
+  "hontou? hai!", :by_case   => "ほんとう？ はい！"
+  "ra-men!", :katakana       => "ラーメン！"
+  "honn,", :by_case          => "ほん、"
+
+  // A full stop or a comma stays straight after a digit, and nowhere else.
+  "3.14", :by_case           => "3.14"
+  "1,000en", :by_case        => "1,000えん"
+  "3ji.", :by_case           => "3じ。"
+  "3!", :by_case             => "3！"
+  "3..", :by_case            => "3.。"
+  "3n. 3k, 3 . .5", :by_case => "3ん。 3k、 3 。 。5"
+  `k3.1 \3,1 3\.1`, :by_case => `k3.1 \3,1 3.1`
+  "３.１４", :by_case        => "３。１４"
 
   // A backslash types a key as itself.
-  `desu\.`, :by_case       => "です."
-  `\?\!\,`, :by_case       => "?!,"
-  `a\\.`, :by_case         => `あ\。`
-  `[a]\:`, :by_case        => `[あ]\:`
+  `desu\.`, :by_case         => "です."
+  `\?\!\,`, :by_case         => "?!,"
+  `a\\.`, :by_case           => `あ\。`
+  `[a]\:`, :by_case          => `[あ]\:`
 }
 
 test "each key types its mark in every script, and no other punctuation changes" {
@@ -28,6 +38,33 @@ test "a mark is settled at once, after whatever was pending" {
   var converter = Converter.new()
   _ = converter.feed(earlier)
   expect converter.feed(key) == Progress { settled, pending: "" }
+}
+
+test "a converter remembers a digit from one call to the next, until it finishes" {
+  expect answers(:to_kana(:by_case), "3.1,") == "3| .| 1| ,| |"
+
+  var converter = Converter.new()
+  expect converter.feed("3").settled + converter.finish().settled == "3"
+  expect converter.feed(".") == Progress { settled: "。", pending: "" }
+}
+
+// Feeds in the first text, takes back all that's pending and tries for more, and feeds the second.
+fn with_backspaces(conversion: kana.Conversion, first: Str, second: Str) -> Text {
+  var converter = Converter.new(conversion)
+  early = converter.feed(first).settled
+  while converter.backspace() is not none {}
+  early + converter.feed(second).settled + converter.finish().settled
+}
+
+test with_backspaces {
+  :to_kana(:by_case), "3", ".5"       => "3.5"
+  :to_kana(:by_case), "3ky", ".5"     => "3.5"
+  :to_kana(:by_case), `3\`, ",5"      => "3,5"
+  :to_kana(:by_case), "3nn", ".5"     => "3ん。5"
+  :to_kana(:by_case), "3kk", ".5"     => "3っ。5"
+  :romanize(:lossless), "3んき", "。" => "3。"
+  :romanize(:lossless), "3き", ".5"   => "3.5"
+  :romanize(:lossless), "3きき", "。" => "3ki."
 }
 
 test romanize {
@@ -45,6 +82,11 @@ test romanize {
   // The lossless style keeps a mark apart from its key, and from its half-width form.
   "ほん. あっ,?!", :lossless    => `hon\. axtsu\,\?\!`
   `\。｡､`, :lossless            => `\\.｡､`
+
+  // After a digit, a full stop or a comma types itself, so it can't stand for a mark.
+  "3、4。。", :lossless         => "3、4。."
+  "3！ 3？ 3じ。", :lossless    => "3! 3? 3ji."
+  "1,000.5..? 3!", :lossless    => `1,000.5.\.\? 3\!`
 }
 
 test "the styles for readers write each mark as its key, wherever it is" {

@@ -29,7 +29,7 @@ test "letters are held only while they could become several things" {
 
 test "what doesn't spell kana comes out as it was typed" {
   expect typed("") == ""
-  expect typed("3:14; 東京 🗼 かな！") == "3:14; 東京 🗼 かな！"
+  expect typed("3.14, 東京 🗼 かな! 3:14;") == "3.14, 東京 🗼 かな！ 3:14;"
   expect typed("kSa Ky wya") == "kさ Ky wyあ"
   expect keystrokes("sh") == "|s |sh sh|"
 }

@@ -20,7 +20,13 @@ fn model(script: Script, text: Str) -> Text {
   keys = text.char_list()
   var at = 0, typed = ""
   while at < keys.size {
-    piece = first_piece(script, keys[at..])
+    stays = keys[at] is '.' | ',' and at > 0 and keys[at - 1] is '0'..='9'
+    piece = if stays {
+      Piece { size: 1, text: "{keys[at]}" }
+    } else {
+      first_piece(script, keys[at..])
+    }
+
     typed += piece.text
     at += piece.size
   }
@@ -122,16 +128,18 @@ test "any five of the keys that affect an n type as the model says" {
 }
 
 test "each Latin character and punctuation mark types as the model says, whatever is pending" {
-  (script, pending) = (each(Script.all), each("", `\`, "n", "NN", "ny", "m", "t", "KY", "xts"))
+  (script, pending) =
+    (each(Script.all), each("", `\`, "n", "NN", "ny", "m", "t", "KY", "xts", "3", "3k", `3\`))
   (low, high) = each((0, 0x180), (0x2010, 0x2020))
   for code in low..high {
     key = Char(u32(code))
     expect_as_model(script, "{pending}{key}")
     expect_as_model(script, "{pending}{key}{key}a")
+    expect_as_model(script, "{pending}{key}.{key},")
   }
 }
 
 test "longer text types as the model says" (script: Script, picks: List<u8>) {
-  keys = `nnnNNmMbkKtTsSchHyYwxdzaAiIuUeoōÂ'’-\ 1東ん.,?!。`.char_list()
+  keys = `nnnNNmMbkKtTsSchHyYwxdzaAiIuUeoōÂ'’-\ 019東ん.,?!。`.char_list()
   expect_as_model(script, Text.from_chars(picks.map(pick => keys[Int(pick) % keys.size])))
 }
