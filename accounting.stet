@@ -1,12 +1,15 @@
 // What it means that nothing typed vanishes, and the proof of it.
 
+import ./digits { key_ignores_digit }
 import ./kana { converted }
 import ./kana_sets { katakana }
 import ./keyboard { kana_for }
 import ./latin { is_consonant, is_vowel }
 import ./runs { first_step }
 import ./step { Held }
-import ./typing { Script, is_unfinished, needs_escape, press, release, without_length_mark }
+import ./typing {
+  Script, add_key, is_unfinished, needs_escape, press, release, without_length_mark,
+}
 
 // Whether the keys and the text can be cut into as many pieces, none of them empty, so that each
 // piece of the text is what its keys come out as.
@@ -29,6 +32,7 @@ spec fn comes_out_as(keys: [Char], next: Char?, text: [Char]) -> Bool {
   text == keys
     or (keys is ['\\', key] and needs_escape(key) and text == [key])
     or (keys is ['-'] and text is ['ー'])
+    or (keys, text) is (['.'], ['。']) | ([','], ['、']) | (['?'], ['？']) | (['!'], ['！'])
     or (spells_n(keys) and text is ['ん' | 'ン'])
     or (keys is [key] and next is some(following) and leans_on(key, following, text))
     or spells_syllable(keys, text)
@@ -89,23 +93,23 @@ internal proof fn typing_accounts(script: Script, held: Held, keys: [Char]) {
   prove keys == [keys[0]] + keys[1..]
   typing_accounts(script, next.held, keys[1..])
   first_step(:to_kana(script), held, keys[0], keys[1..])
-  press_accounts(
-    script,
-    held,
-    keys[0],
-    keys[1..],
-    converted(:to_kana(script), next.held, keys[1..]),
-  )
+  text = converted(:to_kana(script), next.held, keys[1..])
+  if held.is_at_digit() and keys[0] is '.' | ',' {
+    add_unchanged([keys[0]], keys[1..], text)
+  } else {
+    key_ignores_digit(script, held, keys[0])
+    press_accounts(script, Held { ..held, follows_digit: false }, keys[0], keys[1..], text)
+  }
 }
 
 proof fn press_accounts(script: Script, held: Held, key: Char, keys: [Char], text: [Char]) {
-  spec next = press(script, held, key)
+  spec next = add_key(script, held, key)
 
-  require is_unfinished(held), accounts_from(next.held, keys, text)
+  require is_unfinished(held), not held.follows_digit, accounts_from(next.held, keys, text)
 
   claim accounts_from(held, [key] + keys, next.settled + text)
 
-  afresh = press(script, Held {}, key)
+  afresh = add_key(script, Held {}, key)
   kind_of_press(script, held, key)
   if held.chars.is_empty() {
     first_key_accounts(script, key, keys, text)
@@ -130,10 +134,10 @@ proof fn press_accounts(script: Script, held: Held, key: Char, keys: [Char], tex
 
 // The branches of `press_accounts` leave nothing out.
 proof fn kind_of_press(script: Script, held: Held, key: Char) {
-  require is_unfinished(held)
+  require is_unfinished(held), not held.follows_digit
 
-  spec next = press(script, held, key)
-  spec afresh = press(script, Held {}, key)
+  spec next = add_key(script, held, key)
+  spec afresh = add_key(script, Held {}, key)
 
   claim if held.chars.is_empty() {
     held == Held {}
@@ -164,7 +168,7 @@ proof fn syllable_is_piece(script: Script, held: Held, key: Char) {
 }
 
 proof fn first_key_accounts(script: Script, key: Char, keys: [Char], text: [Char]) {
-  spec next = press(script, Held {}, key)
+  spec next = add_key(script, Held {}, key)
 
   require accounts_from(next.held, keys, text)
 

@@ -136,6 +136,7 @@ pub fn Converter.backspace(edit self) -> Progress? {
       and progress.settled == ""
       and progress.pending == @pending()
       and @held.chars == (old @held.chars)[..old @held.chars.size - 1]
+      and @held.follows_digit == old @held.follows_digit
   }
 
   _ = try @held.chars.pop()
@@ -195,7 +196,7 @@ table reading_rules(style: Style) -> reading.Rules? {
 internal spec fn can_hold(conversion: Conversion, held: Held) -> Bool {
   match conversion {
     :to_kana(_) => typing.is_unfinished(held)
-    :romanize(:lossless) => held.chars.size <= 2
+    :romanize(:lossless) => lossless.is_unfinished(held)
     else => held.chars.size <= 4
   }
 }

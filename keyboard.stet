@@ -69,7 +69,7 @@ const chart = """
   lw    ゎ    _     _     _     _
   """
 
-pub type Kana = List<Char> where 1 <= it.size <= 2
+pub type Kana = List<Char> where 1 <= it.size <= 2 and every char in it { char is 'ぁ'..='ゖ' }
 
 // A proof can't read the chart, so these types say what the proofs need of it, and the build
 // checks.

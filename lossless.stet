@@ -7,6 +7,8 @@ import ./step { Held, Step, hold, settle }
 import ./typing
 
 pub fn advance(held: Held, char: Char) -> Step {
+  claim if is_unfinished(held) { is_unfinished(result.held) }
+
   // "3." types itself. So its full stop needs no backslash, and it can't stand for 3。.
   is_in_number = held.is_at_digit() and punctuation.is_stop_or_comma(char)
   (if is_in_number { settle([char]) } else { add_char(held, char) }).noting_digit(held)
@@ -89,3 +91,8 @@ internal fn is_lead(char: Char) -> Bool { is_n(char) or is_small_tsu(char) }
 internal fn is_n(char: Char) -> Bool { char is 'ん' | 'ン' }
 
 internal fn is_small_tsu(char: Char) -> Bool { char is 'っ' | 'ッ' }
+
+// This style holds nothing but one or two kana.
+pub spec fn is_unfinished(held: Held) -> Bool {
+  held.chars.size <= 2 and every char in held.chars { char is 'ぁ'..='ヶ' }
+}

@@ -8,8 +8,8 @@ import ./kana {
 }
 import ./kana_sets { hiragana, katakana }
 import ./left_alone { each_is_changed, nothing_to_widen, widening_splits }
-import ./round_trip { release_is_typed, settled_is_typed }
-import ./runs { one_step, runs_join, same_code_points }
+import ./round_trip { release_is_typed, settled_is_typed, typed_after }
+import ./runs { first_step, one_step, runs_join, same_code_points }
 import ./step { Held }
 import ./syllabic_n {
   is_n_or_ny, n_is_held, n_is_released, na_row, other_key_after_n, vowel_after_n, y_is_held,
@@ -190,8 +190,8 @@ fn seen_after(converter: Converter, key: Char) -> Seen {
   }
 }
 
-// Nothing that's typed vanishes. Every key comes out in order, as itself or in the kana that it
-// helps to spell, or else is the backslash that escapes another.
+// Nothing that's typed vanishes. Every key comes out in order, as itself or in the kana or the
+// mark that it helps to spell, or else is the backslash that escapes another.
 pub proof fn nothing_vanishes(text: Str, script: Script) {
   spec typed = kana.to_kana(text, script).char_list()
 
@@ -249,7 +249,7 @@ pub fn converts_back(text: Str) -> Bool {
 
 // In the lossless style, what a call settles converts back to just the characters that have stopped
 // being pending, whatever is written after it. So taking back a pending one can't change its
-// meaning.
+// meaning. Each piece is typed after a digit if the converter had just settled one.
 pub fn settled_converts_back(converter: Converter, text: Str, later: [Char]) -> Bool {
   require converter.conversion == :romanize(:lossless)
 
@@ -263,9 +263,9 @@ pub fn settled_converts_back(converter: Converter, text: Str, later: [Char]) -> 
     settled_by(converter.conversion, converter.held, text.char_list()),
   )
   proof settled_is_typed(converter.held, text.char_list(), later)
-  back = typed_back(settled)
+  back = typed_back(converter, settled)
   back + pending == converter.pending().char_list() + text.char_list()
-    and typed_back(settled + later) == back + typed_back(later)
+    and typed_back(converter, settled + later) == back + typed_back(fed, later)
 }
 
 // And what's pending converts back from what `finish` would settle.
@@ -277,11 +277,17 @@ pub fn pending_converts_back(converter: Converter) -> Bool {
   (back, pending) = (kana.to_kana(converter.preview()), converter.pending())
   proof release_is_typed(converter.held)
   proof utf8_back(back, pending)
-  back == pending
+  back == pending and typed_back(converter, converter.preview().char_list()) == pending.char_list()
 }
 
-fn typed_back(keys: [Char]) -> List<Char> {
-  claim result == converted(:to_kana(:by_case), Held {}, keys)
+// What some keys type when they follow all that a converter has settled.
+fn typed_back(writer: Converter, keys: [Char]) -> List<Char> {
+  claim result == typed_after(writer.held.follows_digit, keys)
 
-  kana.to_kana(Text.from_chars(keys)).char_list()
+  if not writer.held.follows_digit { return kana.to_kana(Text.from_chars(keys)).char_list() }
+  chars = ['0'] + keys
+  typed = kana.to_kana(Text.from_chars(chars)).char_list()
+  proof first_step(:to_kana(:by_case), Held {}, '0', keys)
+  proof same_code_points(typed, converted(:to_kana(:by_case), Held {}, chars))
+  copy typed[1..]
 }

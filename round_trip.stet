@@ -3,29 +3,38 @@
 // The constant `checked` types every syllable in the lossless chart, and doesn't compile if one
 // comes out wrong. The lemmas carry that over to any text, one character at a time.
 
+import ./digits { keys_ignore_digit }
 import ./kana { Converter, code_points, converted, held_after, settled_by }
 import ./latin { is_consonant, is_vowel }
 import ./lossless {
-  begin, could_join_n, doubling_letter, first_letter, follow, in_case_of, is_lead, is_n,
-  is_small_tsu, spell, spell_before,
+  add_char, begin, could_join_n, doubling_letter, first_letter, follow, in_case_of, is_lead, is_n,
+  is_small_tsu, is_unfinished, spell, spell_before,
 }
+import ./punctuation
 import ./runs { first_step, runs_join, same_code_points }
 import ./spellings { Chart, keys_for }
 import ./step { Held, Step }
 import ./typing
 
-internal spec fn typed(keys: [Char]) -> [Char] { converted(:to_kana(:by_case), Held {}, keys) }
+// What some keys type, straight after a digit or not.
+internal spec fn typed_after(digit: Bool, keys: [Char]) -> [Char] {
+  converted(:to_kana(:by_case), Held { follows_digit: digit }, keys)
+}
+
+internal spec fn typed(keys: [Char]) -> [Char] { typed_after(false, keys) }
 
 // What a text settles types back to all that's no longer held, whatever keys come after it.
 internal proof fn settled_is_typed(held: Held, text: [Char], rest: [Char]) {
-  require held.chars.size <= 2
+  require is_unfinished(held)
   decreases text.size
 
   spec keys = settled_by(:romanize(:lossless), held, text)
   spec after = held_after(:romanize(:lossless), held, text)
+  spec back = typed_after(held.follows_digit, keys)
 
-  claim after.chars.size <= 2 and typed(keys) + after.chars == held.chars + text
-  claim typed(keys + rest) == typed(keys) + typed(rest)
+  claim is_unfinished(after) and back + after.chars == held.chars + text
+  claim typed_after(held.follows_digit, keys + rest)
+    == back + typed_after(after.follows_digit, rest)
 
   last = text.last() else return
   earlier = text[..text.size - 1]
@@ -37,33 +46,95 @@ internal proof fn settled_is_typed(held: Held, text: [Char], rest: [Char]) {
   settled_is_typed(held, earlier, next.settled)
   settled_is_typed(held, earlier, next.settled + rest)
   step_converts_back(between, last, rest)
-  prove typed(keys) == typed(early_keys) + typed(next.settled)
-  prove typed(keys) + after.chars == typed(early_keys) + (typed(next.settled) + after.chars)
-  prove typed(keys) + after.chars == (typed(early_keys) + between.chars) + [last]
+  early = typed_after(held.follows_digit, early_keys)
+  late = typed_after(between.follows_digit, next.settled)
+  prove back == early + late
+  prove back + after.chars == early + (late + after.chars)
+  prove back + after.chars == (early + between.chars) + [last]
 }
 
 internal proof fn release_is_typed(held: Held) {
-  require held.chars.size <= 2
+  require is_unfinished(held)
 
-  claim typed(lossless.release(held)) == held.chars
+  spec keys = lossless.release(held)
+
+  claim typed(keys) == held.chars and typed_after(held.follows_digit, keys) == held.chars
 
   if held.chars.last() is some(kana) { character_is_typed(kana, []) }
   if held.chars is [lead, kana] { neighbor_is_typed(lead, kana, spell(kana)) }
+  if held.chars is [first, ..] { kana_has_letters(first, held.chars[held.chars.size - 1]) }
+  keys_ignore_digit(:by_case, Held { follows_digit: held.follows_digit }, keys)
 }
 
 // # One character
 
 proof fn step_converts_back(held: Held, char: Char, rest: [Char]) {
-  require held.chars.size <= 2
+  require is_unfinished(held)
 
   spec next = lossless.advance(held, char)
+  spec back = typed_after(held.follows_digit, next.settled)
 
-  claim next.held.chars.size <= 2 and typed(next.settled) + next.held.chars == held.chars + [char]
-  claim typed(next.settled + rest) == typed(next.settled) + typed(rest)
+  claim back + next.held.chars == held.chars + [char]
+  claim typed_after(held.follows_digit, next.settled + rest)
+    == back + typed_after(next.held.follows_digit, rest)
 
-  prove next.settled + [] == next.settled and typed([]) == []
-  step_is_typed(held, char, [])
-  step_is_typed(held, char, rest)
+  prove next.settled + [] == next.settled and typed_after(next.held.follows_digit, []) == []
+  advance_is_typed(held, char, [])
+  advance_is_typed(held, char, rest)
+}
+
+// Carries `step_is_typed` over to a step that may come straight after a digit.
+proof fn advance_is_typed(held: Held, char: Char, rest: [Char]) {
+  require is_unfinished(held)
+
+  spec next = lossless.advance(held, char)
+  spec chars = held.chars + [char]
+  spec size = chars.size - next.held.chars.size
+
+  claim size >= 0 and chars[size..] == next.held.chars
+  claim typed_after(held.follows_digit, next.settled + rest)
+    == chars[..size] + typed_after(next.held.follows_digit, rest)
+
+  before = Held { follows_digit: held.follows_digit }
+  if held.is_at_digit() and char is '.' | ',' | '。' | '、' {
+    first_step(:to_kana(:by_case), before, char, rest)
+  } else {
+    step_is_typed(held, char, rest)
+    ends_of_step(held, char)
+    if next.settled != [] { keys_ignore_digit(:by_case, before, next.settled + rest) }
+  }
+}
+
+// A step only starts with a full stop or a comma for a mark, and only ends in a digit for a digit.
+proof fn ends_of_step(held: Held, char: Char) {
+  require is_unfinished(held)
+
+  spec next = add_char(held, char)
+
+  claim if next.settled is ['.' | ',', ..] { held.chars == [] and char is '。' | '、' }
+  claim match next.settled.last() {
+    some(key) => key.is_digit() == char.is_digit()
+    none => next.held.chars == held.chars + [char]
+  }
+
+  if keys_for([char]) is some(keys) { chart_is_right([char], keys) }
+  kana = held.chars.last() else return
+  if keys_for([kana, char]) is some(keys) { chart_is_right([kana, char], keys) }
+  kana_has_letters(kana, char)
+  kana_has_letters(held.chars[0], kana)
+}
+
+proof fn kana_has_letters(kana: Char, next: Char) {
+  require kana is 'ぁ'..='ヶ'
+
+  claim has_no_number_ends(spell(kana)) and has_no_number_ends(spell_before(kana, next))
+
+  if keys_for([kana]) is some(keys) { chart_is_right([kana], keys) }
+}
+
+// The keys don't start with a full stop or a comma, or end in a digit.
+fn has_no_number_ends(keys: [Char]) -> Bool {
+  keys.size > 0 and keys[0] is not ('.' | ',') and not keys[keys.size - 1].is_digit()
 }
 
 // The step holds the last of the characters, and what it settles types the others.
@@ -71,13 +142,13 @@ spec fn step_is_right(chars: [Char], step: Step, rest: [Char]) -> Bool {
   size = chars.size - step.held.chars.size
   size >= 0
     and chars[size..] == step.held.chars
-    and typed(step.settled + rest) == chars[..size] + typed(rest)
+    and typed(step.settled + rest) == chars[..size] + typed_after(chars is [.., '0'..='9'], rest)
 }
 
 proof fn step_is_typed(held: Held, char: Char, rest: [Char]) {
-  require held.chars.size <= 2
+  require is_unfinished(held)
 
-  claim step_is_right(held.chars + [char], lossless.advance(held, char), rest)
+  claim step_is_right(held.chars + [char], add_char(held, char), rest)
 
   kana = held.chars.last() else {
     begin_is_typed(char, rest)
@@ -98,6 +169,8 @@ proof fn begin_is_typed(char: Char, rest: [Char]) {
 }
 
 proof fn follow_is_typed(kana: Char, char: Char, rest: [Char]) {
+  require kana is 'ぁ'..='ヶ'
+
   claim step_is_right([kana, char], follow(kana, char), rest)
   claim is_lead(kana) or starts_as_expected(follow(kana, char).settled, kana)
 
@@ -121,13 +194,16 @@ spec fn starts_as_expected(keys: [Char], char: Char) -> Bool {
 
 proof fn character_is_typed(char: Char, rest: [Char]) {
   require not is_n(char) or rest.size == 0
-  claim typed(spell(char) + rest) == [char] + typed(rest)
+  claim typed(spell(char) + rest) == [char] + typed_after(char.is_digit(), rest)
 
   if is_n(char) {
     // This ん is the last character, so finishing settles it.
     first_step(:to_kana(:by_case), Held {}, in_case_of(char, 'n'), rest)
   } else if keys_for([char]) is some(keys) {
+    chart_is_right([char], keys)
     syllable_is_typed([char], keys, rest)
+  } else if punctuation.key_for(char) is some(key) {
+    first_step(:to_kana(:by_case), Held {}, key, rest)
   } else if typing.needs_escape(char) {
     two_keys('\\', char, rest)
   } else {
@@ -136,6 +212,7 @@ proof fn character_is_typed(char: Char, rest: [Char]) {
 }
 
 proof fn neighbor_is_typed(char: Char, next: Char, rest: [Char]) {
+  require char is 'ぁ'..='ヶ'
   require not is_lead(char) or is_lead(next) or starts_as_expected(rest, next)
   claim typed(spell_before(char, next) + rest) == [char] + typed(rest)
 
@@ -194,13 +271,16 @@ proof fn two_keys(first: Char, second: Char, rest: [Char]) {
 
 // # The chart
 
-// The keys type the syllable and leave nothing pending, and they start as ん and っ expect.
+// The keys type the syllable and leave nothing pending, and they start as ん and っ expect. Neither
+// they nor the syllable can be taken for part of a number.
 spec fn is_right(syllable: [Char], keys: [Char]) -> Bool {
   settled_by(:to_kana(:by_case), Held {}, keys) == syllable
     and held_after(:to_kana(:by_case), Held {}, keys) == Held {}
     and syllable.size > 0
     and starts_as_expected(keys, syllable[0])
     and typing.without_length_mark(keys[0]) is none
+    and has_no_number_ends(keys)
+    and has_no_number_ends(syllable)
 }
 
 proof fn chart_is_right(syllable: [Char], keys: [Char]) {
@@ -234,5 +314,7 @@ fn check_entry(syllable: [Char], keys: [Char]) -> Bool {
   settled == syllable
     and converter.held == Held {}
     and typing.without_length_mark(key) is none
+    and has_no_number_ends(keys)
+    and has_no_number_ends(syllable)
     and (is_vowel(first_letter(first)) or key == spell(first)[0])
 }

@@ -89,8 +89,11 @@ const nihon: Sounds = read_sounds([shared_chart, hepburn_chart, kunrei_chart, ni
 pub const keys: Chart =
   with_katakana(read_charts([shared_chart, keys_chart]) else panic("bad chart of keys"))
 
-const pair_starts: Set<Char> =
+type KanaSet = Set<Char> where every kana in it { kana is 'ぁ'..='ヶ' }
+
+const pair_starts: KanaSet = KanaSet.of(
   Set.of(keys.keys().filter(kana => kana.size == 2).map(kana => kana[0]))
+) else panic("a pair doesn't start with a kana")
 
 pub type System = hepburn | kunrei | nihon
 

@@ -142,7 +142,7 @@ fn is_for_katakana(script: Script, letters: [Char]) -> Bool {
 // Typing holds nothing but a backslash, or the consonants that a syllable starts with.
 pub spec fn is_unfinished(held: Held) -> Bool {
   if held.follows_n {
-    held.chars is ['n' | 'N'] | ['n' | 'N', 'y' | 'Y']
+    not held.follows_digit and held.chars is ['n' | 'N'] | ['n' | 'N', 'y' | 'Y']
   } else {
     held.chars is [] | ['\\'] or keyboard.is_beginning(held.chars)
   }
