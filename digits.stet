@@ -1,9 +1,9 @@
-// Lemmas on what a digit does to the keys that are typed after it.
+// Lemmas on the keys that type marks, and on what a digit does to the keys after it.
 
-import ./kana { converted }
-import ./runs { first_step }
-import ./step { Held }
-import ./typing { Script, add_key, is_unfinished, press }
+import ./kana { Conversion, converted, held_after }
+import ./runs { first_step, runs_join }
+import ./step { Held, Step }
+import ./typing { Script, add_key, is_unfinished, press, release }
 
 // Any key but a full stop or a comma straight after a digit is typed as if there were no digit.
 internal proof fn key_ignores_digit(script: Script, held: Held, key: Char) {
@@ -33,4 +33,100 @@ internal proof fn keys_ignore_digit(script: Script, held: Held, keys: [Char]) {
   first_step(:to_kana(script), held, keys[0], keys[1..])
   first_step(:to_kana(script), plain, keys[0], keys[1..])
   if next.settled == [] { keys_ignore_digit(script, next.held, keys[1..]) }
+}
+
+internal proof fn number_splits(
+  script: Script,
+  before: [Char],
+  digit: Char,
+  key: Char,
+  after: [Char],
+) {
+  require digit is '0'..='9', key is '.' | ','
+
+  spec conversion = Conversion.to_kana(script)
+
+  claim converted(conversion, Held {}, before + [digit, key] + after)
+    == converted(conversion, Held {}, before) + [digit, key] + converted(conversion, Held {}, after)
+
+  held = held_after(conversion, Held {}, before)
+  last_key_is_known(script, before)
+  digit_settles(script, held, digit)
+  prove before + [digit, key] + after == before + ([digit] + ([key] + after))
+  runs_join(conversion, Held {}, before, [digit] + ([key] + after))
+  first_step(conversion, held, digit, [key] + after)
+  first_step(conversion, Held { follows_digit: true }, key, after)
+  rest = converted(conversion, Held {}, after)
+  prove press(script, Held { follows_digit: true }, key) == Step { settled: [key] }
+  prove converted(conversion, Held { follows_digit: true }, [key] + after) == [key] + rest
+  prove converted(conversion, held, [digit] + ([key] + after))
+    == release(script, held) + [digit, key] + rest
+}
+
+internal proof fn mark_splits(
+  script: Script,
+  before: [Char],
+  key: Char,
+  mark: Char,
+  after: [Char],
+) {
+  require is_key_of(key, mark), before is not [.., '\\']
+  require key is '?' | '!' or before is not [.., '0'..='9']
+
+  spec conversion = Conversion.to_kana(script)
+
+  claim converted(conversion, Held {}, before + [key] + after)
+    == converted(conversion, Held {}, before) + [mark] + converted(conversion, Held {}, after)
+
+  held = held_after(conversion, Held {}, before)
+  last_key_is_known(script, before)
+  mark_settles(script, held, key, mark)
+  runs_join(conversion, Held {}, before, [key] + after)
+  first_step(conversion, held, key, after)
+}
+
+// The four keys and their marks. This doesn't use the tables that it's there to check.
+internal spec fn is_key_of(key: Char, mark: Char) -> Bool {
+  (key, mark) is ('.', '。') | (',', '、') | ('?', '？') | ('!', '！')
+}
+
+// What's held only says that the last key was a digit or a backslash if it was.
+proof fn last_key_is_known(script: Script, keys: [Char]) {
+  spec held = held_after(:to_kana(script), Held {}, keys)
+
+  claim is_unfinished(held)
+  claim if held.is_at_digit() { keys is [.., '0'..='9'] }
+  claim if held.chars is ['\\'] { keys is [.., '\\'] }
+
+  last = keys.last() else return
+  earlier = keys[..keys.size - 1]
+  last_key_is_known(script, earlier)
+  key_is_known(script, held_after(:to_kana(script), Held {}, earlier), last)
+}
+
+proof fn key_is_known(script: Script, held: Held, key: Char) {
+  require is_unfinished(held)
+
+  spec next = press(script, held, key)
+
+  claim if next.held.is_at_digit() { key is '0'..='9' }
+  claim if next.held.chars is ['\\'] { key == '\\' }
+}
+
+proof fn digit_settles(script: Script, held: Held, digit: Char) {
+  require is_unfinished(held), digit is '0'..='9'
+
+  spec next = press(script, held, digit)
+
+  claim next.settled == release(script, held) + [digit]
+    and next.held == Held { follows_digit: true }
+}
+
+proof fn mark_settles(script: Script, held: Held, key: Char, mark: Char) {
+  require is_unfinished(held), is_key_of(key, mark), held.chars is not ['\\']
+  require key is '?' | '!' or not held.is_at_digit()
+
+  spec next = press(script, held, key)
+
+  claim next.settled == release(script, held) + [mark] and next.held == Held {}
 }

@@ -2,6 +2,7 @@
 // They belong here because `stet add` gives users this file and all that it imports.
 
 import ./accounting { accounts_for, typing_accounts }
+import ./digits { is_key_of, mark_splits, number_splits }
 import ./kana {
   Conversion, Converter, Script, advance, code_points, convert, converted, held_after, release,
   settled_by,
@@ -200,6 +201,40 @@ pub proof fn nothing_vanishes(text: Str, script: Script) {
   typing_accounts(script, Held {}, text.char_list())
 }
 
+// Each of the four keys types its mark, and has no effect on the text around it, unless it follows
+// a backslash, or is a full stop or a comma that follows a digit.
+pub proof fn keys_type_marks(script: Script, keys: [Char], at: Size, mark: Char) {
+  require at < keys.size, is_key_of(keys[at], mark), at == 0 or keys[at - 1] != '\\'
+  require keys[at] is '?' | '!' or at == 0 or keys[at - 1] is not '0'..='9'
+
+  claim typed_in(script, keys)
+    == typed_in(script, keys[..at]) + [mark] + typed_in(script, keys[at + 1..])
+
+  prove keys == keys[..at] + [keys[at]] + keys[at + 1..]
+
+  mark_splits(script, keys[..at], keys[at], mark, keys[at + 1..])
+}
+
+// A price or a decimal survives typing. A digit and a full stop or a comma after it come out as
+// they are, whatever is on either side.
+pub proof fn numbers_survive(script: Script, keys: [Char], at: Size) {
+  require at + 1 < keys.size, keys[at] is '0'..='9', keys[at + 1] is '.' | ','
+
+  claim typed_in(script, keys)
+    == typed_in(script, keys[..at]) + keys[at..at + 2] + typed_in(script, keys[at + 2..])
+
+  prove keys[at..at + 2] == [keys[at], keys[at + 1]]
+  prove keys == keys[..at] + [keys[at], keys[at + 1]] + keys[at + 2..]
+
+  number_splits(script, keys[..at], keys[at], keys[at + 1], keys[at + 2..])
+}
+
+fn typed_in(script: Script, keys: [Char]) -> List<Char> {
+  claim result == converted(:to_kana(script), Held {}, keys)
+
+  kana.to_kana(Text.from_chars(keys), script).char_list()
+}
+
 // Changing the kana set changes each character by itself, and adds, drops and moves none.
 pub proof fn sets_change_each_character(text: Str) {
   claim kana.to_hiragana(text).char_list() == text.char_list().map(hiragana)
@@ -284,10 +319,7 @@ pub fn pending_converts_back(converter: Converter) -> Bool {
 fn typed_back(writer: Converter, keys: [Char]) -> List<Char> {
   claim result == typed_after(writer.held.follows_digit, keys)
 
-  if not writer.held.follows_digit { return kana.to_kana(Text.from_chars(keys)).char_list() }
-  chars = ['0'] + keys
-  typed = kana.to_kana(Text.from_chars(chars)).char_list()
+  if not writer.held.follows_digit { return typed_in(:by_case, keys) }
   proof first_step(:to_kana(:by_case), Held {}, '0', keys)
-  proof same_code_points(typed, converted(:to_kana(:by_case), Held {}, chars))
-  copy typed[1..]
+  copy typed_in(:by_case, ['0'] + keys)[1..]
 }
