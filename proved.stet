@@ -210,8 +210,6 @@ pub proof fn keys_type_marks(script: Script, keys: [Char], at: Size, mark: Char)
   claim typed_in(script, keys)
     == typed_in(script, keys[..at]) + [mark] + typed_in(script, keys[at + 1..])
 
-  prove keys == keys[..at] + [keys[at]] + keys[at + 1..]
-
   mark_splits(script, keys[..at], keys[at], mark, keys[at + 1..])
 }
 
@@ -222,9 +220,6 @@ pub proof fn numbers_survive(script: Script, keys: [Char], at: Size) {
 
   claim typed_in(script, keys)
     == typed_in(script, keys[..at]) + keys[at..at + 2] + typed_in(script, keys[at + 2..])
-
-  prove keys[at..at + 2] == [keys[at], keys[at + 1]]
-  prove keys == keys[..at] + [keys[at], keys[at + 1]] + keys[at + 2..]
 
   number_splits(script, keys[..at], keys[at], keys[at + 1], keys[at + 2..])
 }

@@ -78,7 +78,6 @@ proof fn step_converts_back(held: Held, char: Char, rest: [Char]) {
   claim typed_after(held.follows_digit, next.settled + rest)
     == back + typed_after(next.held.follows_digit, rest)
 
-  prove next.settled + [] == next.settled and typed_after(next.held.follows_digit, []) == []
   advance_is_typed(held, char, [])
   advance_is_typed(held, char, rest)
 }
