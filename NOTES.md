@@ -49,7 +49,8 @@
 - The keys . , ? and ! type 。、？ and ！ in every script, and every style writes those marks as their
   keys. The styles for readers do so for ｡ and ､ too.
 - A full stop or a comma that's typed straight after a digit stays as it is. A letter that `backspace`
-  took back doesn't come between them, so "3k", a backspace and ".5" type 3.5.
+  took back doesn't come between them, so "3k", a backspace and ".5" type 3.5. A
+  `backspace` that returns none changes nothing, so the converter still goes by the last key settled.
 - The lossless style puts a backslash before a . , ? or ! in the text, except for a full stop or a
   comma straight after a digit, which needs none. So 3.14? is `3.14\?`.
 - Outside the lossless style:

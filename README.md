@@ -8,6 +8,7 @@ Add it with `stet add DIR you/kana`, where DIR is this folder, and write `import
 ```stet
 expect kana.to_kana("matcha to RA-MEN") == "まっちゃ と ラーメン"
 expect kana.to_kana("sūpā", :katakana) == "スーパー"
+expect kana.to_kana("hai,1,000endesu.") == "はい、1,000えんです。"
 expect kana.romanize("とうきょう") == "tōkyō"
 expect kana.romanize("とうきょうタワー", :lossless) == "toukyouTAWA-"
 expect kana.to_hiragana("カナ") == "かな"
@@ -46,10 +47,15 @@ demo/main.stet shows each keystroke. Run it with `stet run demo/main.stet -- kon
 | っ | A doubled consonant, `t` before `c` as in `matcha`, or `xtsu`. |
 | A long vowel | Its kana (`ou`), a hyphen for ー, or a macron or a circumflex. `ō` is おう, and `Ō` is オー. |
 | A small kana | `x` or `l` first: `xa`, `lya`. |
-| A letter or a hyphen as itself | A backslash first: `\TSHATSU` is Tシャツ. |
+| 。 、 ？ ！ | `.` `,` `?` `!`, in every script. No space is added or removed. |
+| A letter, a hyphen or one of those four keys as itself | A backslash first: `\TSHATSU` is Tシャツ, and `desu\.` is `です.`. |
 
-Everything else, including digits and punctuation, comes out as it was typed. So do full-width
+Everything else, including digits and other punctuation, comes out as it was typed. So do full-width
 letters and combining accents, which aren't typed as kana.
+
+A full stop or a comma straight after one of the digits 0 to 9 stays as it is, so `3.14` and `1,000`
+survive. A converter goes by the keys that it was fed, so it can't see a digit from before it started
+or last finished: feed `3`, finish, and `.` is 。. Nor can it see what you delete from your own text.
 
 A lone capital vowel is a whole syllable in capitals, so by default it's katakana. A search box
 that shows what's typed as kana should choose `:hiragana`, or for a converter, `:to_kana(:hiragana)`.
@@ -76,9 +82,14 @@ sounds such as ミェ and デャ are one syllable, `mye` and `dya`. spellings.st
 `:passport` writes a long vowel as a short one, but a full-size お or オ that no kana follows is its
 own `o`. So よこお is `yokoo`, while おおの is `ono` and さとう is `sato`.
 
+Every style writes 。、？ and ！ as their keys, so はい、そうです。 is `hai,sōdesu.`. The styles for readers
+do the same for ｡ and ､. Brackets and ・ stay as they are.
+
 `to_kana`, with its default script, turns the lossless style back into exactly the text that it came
 from. That style leaves alone the kana that no keys type, such as ゞ, ヷ and half-width forms, so
-widen half-width text first if you want it in letters.
+widen half-width text first if you want it in letters. It writes the text's own `.` `,` `?` and `!`
+with a backslash. Straight after a digit, where `.` and `,` type themselves, it leaves those two and
+。 and 、 as they are. So `3.14。え?` is `3.14。e\?`.
 
 The package has no dictionary. It leaves kanji as they are, writes the particle は as `ha`, and
 takes the おう of おもう for a long vowel. Nor can it see that a name ends inside よこおさん, which is
@@ -128,6 +139,7 @@ expect highlighted("ky", ["とうきょうタワー", "おおさか", "キョー
 | っ | Its keys, the next consonant doubled, or `t` before `c`. With no consonant to double, an apostrophe or nothing. | |
 | A vowel that Kunrei writes long | Its kana (`ou`, or a hyphen for ー), the vowel doubled, or a macron or a circumflex. | The short vowel, and `ou` or `oh` for any long o. |
 | Hiragana は and へ | `wa` and `e` too, unless it's first in the text or the found part. | |
+| 。 、 ？ ！ ｡ ､ | Its key: `.` `,` `?` or `!`. | |
 | Any character | Itself, with or without the backslash that typing needs. A kana also matches its counterpart in the other set or width. | |
 | Nothing | Spaces of either width and ・, in the letters or the text, except inside a syllable. | Hyphens. |
 
@@ -149,16 +161,22 @@ reading.stet. `stet add` copies them with their proofs, and `stet prove deps` ch
   what's settled nor what's pending.
 - **The lossless style.** `to_kana` turns it back into the text that it came from, for any text at
   all. In a converter, what's settled converts back whatever is written after it, so a `backspace`
-  can't change its meaning, and `preview` converts back to what's pending. That the style writes kana
-  in letters is only tested.
+  can't change its meaning, and `preview` converts back to what's pending. A piece that follows a
+  digit has to be typed after that digit. That the style writes kana in letters, and marks as their
+  keys, is only tested.
 - **A pending n.** When you feed an `n` that isn't escaped, `pending` is that `n`, and only what was
   pending before it is settled. A `y` leaves it pending. A vowel then makes a syllable that starts
   with な, に, ぬ, ね or の, and any other key, or finishing, makes it ん. The second `n` of `nn` is the
   same, except that it adds no second ん. The rest of such a syllable, and its set, are only tested.
-- **Nothing typed vanishes.** Every key comes out in order, as itself or in the kana that it helps
-  to spell, unless it's a backslash that escapes the next one. accounting.stet lists the ways to
-  spell kana. It takes the chart and the lists of long vowels and escapes as they are, and it would
-  let letters that spell kana stay as letters. That they don't is only tested.
+- **Nothing typed vanishes.** Every key comes out in order, as itself, as its mark or in the kana that
+  it helps to spell, unless it's a backslash that escapes the next one. accounting.stet lists the
+  ways to spell kana. It takes the chart and the lists of long vowels and escapes as they are, and it
+  would let letters that spell kana stay as letters. That they don't is only tested.
+- **Marks.** In every script, each of the four keys types its mark, and the keys on either side of it
+  type what they would alone. That leaves out a full stop or a comma after a digit, which is below,
+  and a key after a backslash, which is only tested. So is that a mark is settled at once.
+- **Prices and decimals.** In every script, a digit from 0 to 9 and a full stop or a comma straight
+  after it come out as they were typed, whatever is on either side.
 - **The kana sets.** `to_hiragana` and `to_katakana` change each kana that has a counterpart in the
   other set to that counterpart, and leave every other character as it is and where it is.
 - **Widening** leaves every character that isn't half-width as it is and in order, apart from a
@@ -183,8 +201,8 @@ reading.stet. `stet add` copies them with their proofs, and `stet prove deps` ch
   weren't checked against a standard's text.
 - A last お in passport style, after every syllable and before every character of the Basic
   Multilingual Plane.
-- Voicing and iteration marks, against Unicode's composition, and that romanizing leaves other text
-  alone.
+- Voicing and iteration marks, against Unicode's composition, and that romanizing writes the four
+  marks as their keys and leaves other text alone.
 - Widening, against Unicode's NFKC for every pair of half-width kana and punctuation marks.
 - That what each style writes for a text matches it loosely, and strictly too except for passport
   style. While it's typed, `check` never says `:wrong`, and `search` always finds something.

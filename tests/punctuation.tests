@@ -7,26 +7,27 @@ import kana {
 import ./helpers { answers, barred }
 
 test to_kana {
-  "hai,soudesu.", :by_case   => "はい、そうです。"
-  "hontou? hai!", :by_case   => "ほんとう？ はい！"
-  "ra-men!", :katakana       => "ラーメン！"
-  "honn,", :by_case          => "ほん、"
+  "hai,soudesu.", :by_case     => "はい、そうです。"
+  "hontou? hai!", :by_case     => "ほんとう？ はい！"
+  "ra-men!", :katakana         => "ラーメン！"
+  "hai,1,000endesu.", :by_case => "はい、1,000えんです。"
+  "honn,", :by_case            => "ほん、"
 
   // A full stop or a comma stays straight after a digit, and nowhere else.
-  "3.14", :by_case           => "3.14"
-  "1,000en", :by_case        => "1,000えん"
-  "3ji.", :by_case           => "3じ。"
-  "3!", :by_case             => "3！"
-  "3..", :by_case            => "3.。"
-  "3n. 3k, 3 . .5", :by_case => "3ん。 3k、 3 。 。5"
-  `k3.1 \3,1 3\.1`, :by_case => `k3.1 \3,1 3.1`
-  "３.１４", :by_case        => "３。１４"
+  "3.14", :by_case             => "3.14"
+  "1,000en", :by_case          => "1,000えん"
+  "3ji.", :by_case             => "3じ。"
+  "3!", :by_case               => "3！"
+  "3..", :by_case              => "3.。"
+  "3n. 3k, 3 . .5", :by_case   => "3ん。 3k、 3 。 。5"
+  `k3.1 \3,1 3\.1`, :by_case   => `k3.1 \3,1 3.1`
+  "３.１４", :by_case          => "３。１４"
 
   // A backslash types a key as itself.
-  `desu\.`, :by_case         => "です."
-  `\?\!\,`, :by_case         => "?!,"
-  `a\\.`, :by_case           => `あ\。`
-  `[a]\:`, :by_case          => `[あ]\:`
+  `desu\.`, :by_case           => "です."
+  `\?\!\,`, :by_case           => "?!,"
+  `a\\.`, :by_case             => `あ\。`
+  `[a]\:`, :by_case            => `[あ]\:`
 }
 
 test "each key types its mark in every script, and no other punctuation changes" {
@@ -84,6 +85,7 @@ test romanize {
   `\。｡､`, :lossless            => `\\.｡､`
 
   // After a digit, a full stop or a comma types itself, so it can't stand for a mark.
+  "3.14。え?", :lossless        => `3.14。e\?`
   "3、4。。", :lossless         => "3、4。."
   "3！ 3？ 3じ。", :lossless    => "3! 3? 3ji."
   "1,000.5..? 3!", :lossless    => `1,000.5.\.\? 3\!`
