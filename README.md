@@ -207,6 +207,7 @@ reading.stet. `stet add` copies them with their proofs, and `stet prove deps` ch
 - That what each style writes for a text matches it loosely, and strictly too except for passport
   style. While it's typed, `check` never says `:wrong`, and `search` always finds something.
 - The rest of what `check` and `search` answer, by examples, and against a model that lists every
-  spelling of a short text. The model leaves out marks and half-width forms.
+  spelling of a short text. The model leaves out voicing and iteration marks and half-width forms,
+  and its only punctuation mark is 。.
 - A megabyte of text through each conversion, `check` and `search`, and that `stet add` warns of no
   panics.
