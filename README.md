@@ -156,25 +156,30 @@ as when many n's meet many ん's.
 The claims are in kana.stet and proved.stet, and are about the calls that you make, except for one in
 reading.stet. `stet add` copies them with their proofs, and `stet prove deps` checks your copy.
 
+`finish` ends a text, and nothing is proved of two texts that you join: lossless ほん, a `finish` and
+then や give `honya`, which types ほにゃ. Nor is anything proved once you delete from the settled text.
+
 - **Cutting.** Feeding a converter one character at a time and then finishing gives the same text as
   converting the whole string, in every conversion. Cutting the text anywhere else changes neither
   what's settled nor what's pending.
-- **The lossless style.** `to_kana` turns it back into the text that it came from, for any text at
-  all. In a converter, what's settled converts back whatever is written after it, so a `backspace`
-  can't change its meaning, and `preview` converts back to what's pending. A piece that follows a
-  digit has to be typed after that digit. That the style writes kana in letters, and marks as their
-  keys, is only tested.
-- **A pending n.** When you feed an `n` that isn't escaped, `pending` is that `n`, and only what was
-  pending before it is settled. A `y` leaves it pending. A vowel then makes a syllable that starts
-  with な, に, ぬ, ね or の, and any other key, or finishing, makes it ん. The second `n` of `nn` is the
-  same, except that it adds no second ん. The rest of such a syllable, and its set, are only tested.
+- **The lossless style.** `to_kana`, with its default script, turns it back into the text that it came
+  from, for any text at all. That the style writes kana in letters, and marks as their keys, is only
+  tested.
+- **The lossless style in a converter.** What `feed` has settled converts back whatever is written
+  after it, so a `backspace` can't change its meaning. `preview` converts back to what's pending. Join
+  the pieces before you convert them back, since the `.` of `3.` would be 。 by itself.
+- **A pending n.** When you feed an `n` with no backslash to escape it, whatever was pending is
+  settled, and the `n` is left pending. It still is after one `y`. A vowel then makes a syllable that
+  starts with な, に, ぬ, ね or の. Any other key, or finishing, makes it ん, though `nn` makes only one.
+  The rest of such a syllable, and which set it's in, are only tested.
 - **Nothing typed vanishes.** Every key comes out in order, as itself, as its mark or in the kana that
   it helps to spell, unless it's a backslash that escapes the next one. accounting.stet lists the
-  ways to spell kana. It takes the chart and the lists of long vowels and escapes as they are, and it
-  would let letters that spell kana stay as letters. That they don't is only tested.
-- **Marks.** In every script, each of the four keys types its mark, and the keys on either side of it
-  type what they would alone. That leaves out a full stop or a comma after a digit, which is below,
-  and a key after a backslash, which is only tested. So is that a mark is settled at once.
+  ways to spell kana. It's only tested that letters which spell kana do become kana, and that the
+  chart and the lists of long vowels and escapes are right.
+- **Marks.** In every script, `.` `,` `?` and `!` type 。、？ and ！, and the text on either side types
+  what it would alone. The exceptions are a full stop or a comma after a digit, which is the next
+  rule, and a key after a backslash, which is only tested. It's also only tested that a mark is
+  settled at once.
 - **Prices and decimals.** In every script, a digit from 0 to 9 and a full stop or a comma straight
   after it come out as they were typed, whatever is on either side.
 - **The kana sets.** `to_hiragana` and `to_katakana` change each kana that has a counterpart in the
@@ -182,16 +187,17 @@ reading.stet. `stet add` copies them with their proofs, and `stet prove deps` ch
 - **Widening** leaves every character that isn't half-width as it is and in order, apart from a
   voicing mark just after a half-width one. What becomes of that mark, and of the half-width ones, is
   only tested.
-- **A vowel of the other set.** The function that cuts kana into syllables for the readers' styles
-  never counts a full-size vowel as part of a syllable that ends in a kana of the other set. The
-  letters that `romanize` then writes for them are only tested.
+- **A vowel of the other set.** In the styles for readers, a full-size vowel never lengthens a kana of
+  the other set, as in のオ. That's proved of the step that cuts kana into syllables. How half-width
+  kana and iteration marks are read before it, and the letters written after it, are only tested.
 - **The converter.** At most four characters are ever pending. `finish` settles what `preview`
   returned, and leaves the converter as new. `backspace` takes back just the last pending character,
   and returns none just when there isn't one. In typing, it undoes a key that only added to what's
   pending.
 - **A search's parts.** Whenever `search` finds something, its three parts join into exactly the text
   that it was given. Whether it finds anything, and where it cuts, are only tested.
-- **No text makes a call panic or hang.** It can still run out of memory.
+- **No text makes a call panic or hang.** It can still run out of memory, and its speed is only
+  tested.
 
 ## What's only tested
 - Every spelling that can be typed, against a separate list. Typing as a whole is compared with a
