@@ -40,3 +40,49 @@ Each of these follows the rules as they're written, but could hurt a user. The l
 7. **Some keys that type a word don't match it.** "konn'ya" types こんや and "wō" types をう, but each is
    `:wrong` for it.
 8. **A backslash before a letter is dropped,** so `C:\data` types C:dあた.
+
+## 2027-01-07, of 9c2cc9b
+**No bug found.** The code is the same as in the review above, so I looked where that one didn't.
+
+### What I tried
+All of it went through callers that aren't committed.
+- Real prose: 32,000 Japanese messages from common programs. In every style, what was written matched
+  its message, the lossless style converted back, and `search` found each of 79,000 runs of kana from
+  its letters, no later than where it came from.
+- Outside references. ICU's romanization of 19,000 runs of kana matched strictly, once its macrons
+  were composed (5 above) and its ~ was typed as x. The one exception was its "dji" for ヂ. Vim's kana
+  keymap differs, in lower case, only in its symbols, "wi", "we", "kwa", "gwa" and "mm".
+- Every Unicode character through the five styles, typing, widening, the kana sets and `check`, and
+  each against its other case.
+- 150,000 random texts with voicing marks, iteration marks and half-width forms, which the tests' model
+  leaves out, against the same text spelled out. The styles for readers agreed. `check` differed only
+  where a voicing mark is separate, as in 5 above.
+- `backspace` while romanizing, with 200,000 lossless sessions that all converted back, and 8 MB fed a
+  character at a time, which took under a second.
+- The package built into JavaScript and WebAssembly. Each gave the native answers to 100,000 calls.
+
+### For the owner to decide
+These carry on from the list above, and the likeliest is first.
+
+9. **Mending a mistyped letter leaves Latin in the word.** Feed "ks", `backspace`, and feed "a": the
+   text is kあ, and not か, though the user saw just "k" before the a. "sj", `backspace` and "hi" give
+   sひ. NOTES.md says that `backspace` doesn't reopen what's settled. Should letters that spelled
+   nothing be an exception?
+10. **Common names are misspelled, in passport style too.** いのうえ is "inoe" and まつうら is "matsura",
+    for Inoue and Matsuura, and a caller has no way to mark the break without its being written. In
+    Hepburn, ではありません is "dehārimasen". README.md says that there's no dictionary.
+11. **A strict quiz accepts another word.** "kinen" matches きんえん, "tani" たんい and "konnyaku" こんやく,
+    though they type きねん, たに and こんにゃく. Should strict need the apostrophe before a vowel or y?
+12. **A search misses ordinary variations, even loosely.** It finds nothing for:
+    - "tshatsu" in Ｔシャツ, or "3ji" in ３じ
+    - "neko inu" where a line break is between ねこ and いぬ, or "neko" pasted with a line break after it
+    - "sugoi" in すご〜い, "kasumigaseki" in かすみヶせき, or "konpyuutaa" in コンピュータ
+    - こうひい in コーヒー, though "kouhii" finds it
+13. **Two lines of NOTES.md promise a little more than `check` does.** It says that an apostrophe is '
+    or ’, but that's only for ん and っ, so "let’s go" from a phone is `:wrong` for "Let's Go". It says
+    that case is ignored in every alphabet, but "istanbul" is `:wrong` for İstanbul, and "STRASSE" for
+    straße.
+14. **A backspace while romanizing can change the word.** In Hepburn, きんん, `backspace` and えん give
+    "kinen" for きんえん, and とか, `backspace` and う give "tou". When `backspace` returns none, the caller
+    isn't told how many letters the last kana took. So lossless ほんだ, deleting one character and や give
+    "hondya", which types ほんぢゃ.
