@@ -54,10 +54,22 @@ test either_way {
   "sē", "せい"                             => :wrong
   "wō", "をう"                             => :wrong
   "ōu", "おおう"                           => :match
-  "oō", "おおう"                           => :wrong
   "nē-", "ねぇー"                          => :match
   "merinoūru", "メリノウール"              => :match
   "merinō-ru", "メリノウール"              => :wrong
+
+  // Or where Kunrei would, if the text began at that syllable. No kana is in two long vowels.
+  "oō", "おおう"                           => :match
+  "Hoshi no Ōjisama", "ほしのおうじさま"   => :match
+  "hoshinoōjisama", "ほしのおうじさま"     => :match
+  "hoshinōujisama", "ほしのおうじさま"     => :match
+  "hoshinō ujisama", "ほしのおうじさま"    => :match
+  "hoshinōōjisama", "ほしのおうじさま"     => :wrong
+  "hoshinojisama", "ほしのおうじさま"      => :wrong
+  "kono ōkina", "このおおきな"             => :match
+  "Kyōto Ōsaka", "きょうとおおさか"        => :match
+  "neē", "ねぇー"                          => :match
+  "kyī", "きぃー"                          => :match
 
   // ん.
   "konya", "こんや"                        => :match
@@ -166,6 +178,11 @@ test strictly_and_loosely {
   "ousaka", "おおさか"         => (:wrong, :match)
   "kuhki", "くうき"            => (:wrong, :wrong)
   "ne", "ねぇー"               => (:unfinished, :unfinished)
+}
+
+test "loosely, a long vowel after the same vowel may be short or have an h" {
+  letters = each("hoshi no ojisama", "hoshi no ohjisama")
+  expect strictly_and_loosely(letters, "ほしのおうじさま") == (:wrong, :match)
 }
 
 test "all the keys that type a syllable match it, in either set" {

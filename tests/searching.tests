@@ -53,6 +53,19 @@ test strictly {
   "-", "ラーメン"        => "ラ|ー|メン"
 }
 
+test "a kana that could lengthen the one before it may start a long vowel instead" {
+  title = "ほしのおうじさま"
+  expect strictly("Hoshi no Ōjisama", title) == "|ほしのおうじさま|"
+  expect loosely("no oji", title) == "ほし|のおうじ|さま"
+  expect loosely("noō", title) == "ほし|のおう|じさま"
+
+  // The shortest still wins, with the last syllable's long vowel.
+  expect loosely("no", title) == "ほし|のお|うじさま"
+  expect loosely("noo", title) == "ほし|のお|うじさま"
+  expect strictly("nou", "のうう") == "|のう|う"
+  expect kana.romanize(title) == "hoshinōujisama"
+}
+
 test "letters that can be read in many ways are still quick to refuse" {
   (letters, text) = ("n".repeat(300) + "q", "ん".repeat(200))
   expect check(letters, text, :loose) == :wrong
