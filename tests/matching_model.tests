@@ -9,7 +9,7 @@ import ./helpers { barred }
 import ./keyboard
 import ./styles
 
-// The letters for one of the text's syllables. If it's `lengthened`, the next is its long vowel.
+// The letters for one of the text's syllables. If it's `lengthened`, the next can make it long.
 data Piece { letters: Text, lengthened: Bool = false }
 
 // A piece for each syllable, from some point to the end of the text.
@@ -63,7 +63,15 @@ fn spellings(syllables: [Text], strictness: Strictness) -> List<Spelling> {
   if first == "は" { own.push("wa") }
   if first == "へ" { own.push("e") }
 
-  if long_vowel(syllables) is some(vowel) {
+  // Any syllable can be spelled by itself, and then the text may as well begin after it.
+  long = long_vowel(syllables)
+  for rest in spellings(syllables[1..], strictness) {
+    for letters in own + by_what_follows(syllables, rest) {
+      found.push([Piece { letters, lengthened: long is not none }] + rest)
+    }
+  }
+
+  if long is some(vowel) {
     var ends = own_letters(syllables[1], strictness) + [vowel]
     if strictness == :loose {
       ends += if vowel == "o" { ["", "u", "h"] } else { [""] }
@@ -79,12 +87,6 @@ fn spellings(syllables: [Text], strictness: Strictness) -> List<Spelling> {
         found.push([Piece { letters: start, lengthened: true }, Piece { letters: end }] + rest)
       }
     }
-
-    return found
-  }
-
-  for rest in spellings(syllables[1..], strictness) {
-    for letters in own + by_what_follows(syllables, rest) { found.push([Piece { letters }] + rest) }
   }
 
   found
@@ -213,6 +215,22 @@ test "any two characters are checked and searched as the model says" {
   for i, first in alphabet {
     for j, second in alphabet { try_typing("{first}{second}", i * alphabet.size + j) }
   }
+}
+
+fn try_any_three(chars: Str) {
+  var seed = 0
+  for first in chars.chars {
+    for second in chars.chars {
+      for third in chars.chars {
+        try_typing("{first}{second}{third}", seed)
+        seed += 1
+      }
+    }
+  }
+}
+
+test "kana that lengthen one another are checked and searched as the model says" {
+  try_any_three("こおうオーぉ")
 }
 
 test "longer text is checked and searched as the model says" (seed: Int) {

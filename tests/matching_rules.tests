@@ -84,3 +84,38 @@ test "a word is found whole between any other characters" (picks: List<u8>) {
     expect barred(letters, "{other}𠮷{word}🗼{other}", :loose) == "{other}𠮷|{word}|🗼{other}"
   }
 }
+
+test "a long vowel that matches at the start of a word matches after any other word" {
+  (word, strictness) = (
+    each("ああ", "いい", "うう", "ええ", "おう", "おお", "オー", "ウー", "あぁ", "おゝ", "こう"),
+    each(Strictness.all),
+  )
+
+  short = romanize(word.first_bytes(3))
+  tried = Set.of(Style.all.map(style => romanize(word, style)) + [short, short + "h", short + "o"])
+  for letters in tried {
+    if check(letters, word, strictness) != :match { continue }
+    for kana in between('ぁ', 'ゖ') + between('ァ', 'ヶ') {
+      for before in ["{kana}", "と{kana}", "{kana}う"] {
+        typed = "{romanize(before, :lossless)} {letters}"
+        expect (typed, check(typed, before + word, strictness)) == (typed, :match)
+        expect (typed, search(typed, before + word, strictness)?.before) == (typed, "")
+      }
+    }
+  }
+}
+
+test "strictly, each kana of a run is spelled once, however its vowels are paired" {
+  (kana, short, long) = each(("お", "o", "ō"), ("う", "u", "û"), ("ア", "a", "ā"))
+  var letters = "", size = 0
+  for _ in 0..4 {
+    (piece, piece_size) = each(("", 0), (short, 1), (long, 2))
+    letters += piece
+    size += piece_size
+  }
+
+  for run in 0..=8 {
+    expect (letters, run, check(letters, kana.repeat(run), :strict) == :match)
+      == (letters, run, run == size)
+  }
+}
