@@ -25,6 +25,7 @@
    finds nothing.
 10. A search's three parts join into exactly the text that it was given.
 11. Typing never changes a full stop or a comma that's between two digits.
+12. A long vowel that matches at the start of a word also matches when another word comes before it.
 
 ## Other rules
 - A `Converter` runs any of the conversions. The functions that convert a whole string leave nothing
@@ -85,8 +86,8 @@
     and "wahhuru" match ワッフル, and "wahfuru" doesn't.
   - A っ has no consonant to double unless a syllable comes straight after it that starts with one in
     every style. So "a te" and "atte" both match あっ て.
-  - A space in the text keeps a vowel from being long, as it does in Kunrei. A ー that Kunrei writes
-    as a hyphen has to be typed, even loosely.
+  - A space in the text keeps a vowel from being long, as it does in Kunrei. A ー that lengthens no
+    vowel has to be typed, even loosely. So ねぇー is "nē-" or "neē", and not "nē".
   - は and へ are first if nothing before them took a letter, as after an opening space.
   - An apostrophe is ' or ’, a hyphen is the ASCII one, and ･ is ignored as ・ is. A macron or a
     circumflex has to be built into its vowel, as in typing.
@@ -94,8 +95,8 @@
   - Voicing and iteration marks are read in the text, and not in the letters, so "か゛" is wrong for
     が. "ｶﾞ" does match が, as its counterpart, so a search for ｶ finds が.
   - "ka" finds a が that's written as a full-width か and a separate mark, but not ｶﾞ or が.
-  - When a found part starts at a kana that lengthens the one before it, its long vowels are those
-    that Kunrei writes long in the text from there on. So "ōkina" finds おおきな in このおおきな.
+  - A found part takes in the kana that could lengthen its last syllable, unless the letters can be
+    read with that syllable lengthening the one before. So "no" and "noo" both find のお in のおう.
   - One of the four keys matches its mark in either width, even after a digit, so "3." matches 3。.
     A mark in the letters doesn't match its key in the text, and none of them is ever ignored.
   - Loosely, a vowel may be short even if its syllable is typed in kana, so ビル matches ビール.

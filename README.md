@@ -137,11 +137,14 @@ expect highlighted("ky", ["とうきょうタワー", "おおさか", "キョー
 | A syllable | Any keys that type it, whole or a kana at a time, or its spelling in any style: `kyo`, `kixyo`. Styles may be mixed, and case is ignored. | |
 | ん | `n`, `nn` or `n'` anywhere, and `m` before b, m or p. | |
 | っ | Its keys, the next consonant doubled, or `t` before `c`. With no consonant to double, an apostrophe or nothing. | |
-| A vowel that Kunrei writes long | Its kana (`ou`, or a hyphen for ー), the vowel doubled, or a macron or a circumflex. | The short vowel, and `ou` or `oh` for any long o. |
+| A long vowel | Its kana (`ou`, or a hyphen for ー), the vowel doubled, or a macron or a circumflex. | The short vowel, and `ou` or `oh` for any long o. |
 | Hiragana は and へ | `wa` and `e` too, unless it's first in the text or the found part. | |
 | 。 、 ？ ！ ｡ ､ | Its key: `.` `,` `?` or `!`. | |
 | Any character | Itself, with or without the backslash that typing needs. A kana also matches its counterpart in the other set or width. | |
 | Nothing | Spaces of either width and ・, in the letters or the text, except inside a syllable. | Hyphens. |
+
+A vowel is long wherever Kunrei would write it long if the text began at that syllable, but no kana is
+part of two long vowels at once. So のおう is `nōu` or `noō`, and not `nōō`.
 
 The text's half-width forms, voicing marks and iteration marks are read as the styles for readers read
 them, so `gaido` matches ｶﾞｲﾄﾞ, and `isuzu` matches いすゞ.
@@ -212,6 +215,7 @@ then や give `honya`, which types ほにゃ. Nor is anything proved once you de
 - Widening, against Unicode's NFKC for every pair of half-width kana and punctuation marks.
 - That what each style writes for a text matches it loosely, and strictly too except for passport
   style. While it's typed, `check` never says `:wrong`, and `search` always finds something.
+- That a long vowel which matches at the start of a word matches after another word too.
 - The rest of what `check` and `search` answer, by examples, and against a model that lists every
   spelling of a short text. The model leaves out voicing and iteration marks and half-width forms,
   and its only punctuation mark is 。.

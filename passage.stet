@@ -19,15 +19,20 @@ pub data Unit {
   long_vowel: Char? = none,
 }
 
-// A place between two units. `lengthens` says that the next unit makes the vowel before it long.
-// That depends on how the place was reached, since the second お of おおお does, and so the third
-// doesn't.
+// A place between two units. `lengthens` says that the next unit can make the vowel before it long.
+// That depends on how the place was reached, since no kana is part of two long vowels. If the
+// second お of おおお is taken to lengthen the first, the third can't lengthen it.
 pub data Place { at: Size, lengthens: Bool = false }
 
 // The place one unit further on.
 pub fn Place.next(self, units: [Unit]) -> Place {
   unit = units.get(@at) else return self
   Place { at: @at + 1, lengthens: not @lengthens and unit.long_vowel is not none }
+}
+
+// The same place, with the unit before it taken to lengthen nothing, as if the text began there.
+pub fn Place.afresh(self, units: [Unit]) -> Place {
+  Place { at: @at, lengthens: units.get(@at - 1)?.long_vowel is not none }
 }
 
 // Whether it's between the two kana of a syllable.

@@ -85,6 +85,7 @@ pub fn Target.ways_from(self, place: Place) -> List<Way> {
   }
 
   if unit.char == 'へ' { ways.push(Way { letters: ['e'], to, is_particle: true }) }
+  ways.append(ways.filter_map(way => starting_long_vowel(@units, way)))
   ways.append(ways.flat_map(way => with_length_marks(@units, way)))
 
   if place.lengthens and @units.get(place.at - 1)?.long_vowel is some(vowel) {
@@ -150,6 +151,13 @@ fn syllables(units: [Unit], place: Place) -> List<Way> {
   }
 
   ways
+}
+
+// If a way spells out a kana that lengthens a vowel, that kana may start a long vowel instead, as
+// the お of のおう does in "noō".
+fn starting_long_vowel(units: [Unit], way: Way) -> Way? {
+  to = way.to.afresh(units)
+  if to == way.to { none } else { Way { ..way, to } }
 }
 
 // If a way ends in a long vowel, a macron or a circumflex on that spells the next kana too.
