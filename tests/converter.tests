@@ -75,3 +75,66 @@ test "a preview leaves the n pending" {
   expect converter.preview() == "ん"
   expect converter.feed("e").settled == "ね"
 }
+
+// Types the keys, in which < is a backspace, and finishes.
+fn with_corrections(keys: Str) -> Text {
+  var converter = Converter.new(), text = ""
+  for key in keys.chars {
+    if key != '<' {
+      text += converter.feed("{key}").settled
+    } else if converter.backspace() is none {
+      _ = text.pop()
+    }
+  }
+
+  text + converter.finish().settled
+}
+
+test with_corrections {
+  "ks<a"    => "か"
+  "sj<hi"   => "し"
+  "tsh<u"   => "つ"
+  "kn<a"    => "か"
+  "xtsh<u"  => "っ"
+  "KS<A"    => "カ"
+  "ks<j<a"  => "か"
+  "3ks<<.5" => "3.5"
+
+  // Only the latest slip can be mended.
+  "ksj<a"   => "kさ"
+  "ksj<<a"  => "kあ"
+  "ksh<<a"  => "kあ"
+
+  // What made a っ or a ん stays settled, and so does what began with an n.
+  "kk<a"    => "っあ"
+  "mb<a"    => "んあ"
+  "nk<a"    => "んあ"
+  "nyk<a"   => "んyあ"
+}
+
+test "consonants stay pending in front of one that can't continue them" {
+  var converter = Converter.new()
+  expect converter.feed("k") == Progress { settled: "", pending: "k" }
+  expect converter.feed("s") == Progress { settled: "", pending: "ks" }
+  expect converter.preview() == "ks"
+  expect converter.backspace() == Progress { settled: "", pending: "k" }
+  expect converter.feed("a") == Progress { settled: "か", pending: "" }
+  expect converter.feed("xtsh") == Progress { settled: "", pending: "xtsh" }
+}
+
+test "any key but a backspace settles the consonants before a slip as Latin letters" {
+  (slipped, key, settled, pending) = each(
+    ("ks", "a", "kさ", ""),
+    ("ks", "s", "kっ", "s"),
+    ("ks", "j", "k", "sj"),
+    ("ks", "h", "k", "sh"),
+    ("ks", ".", "ks。", ""),
+    ("kn", "y", "k", "ny"),
+    ("kn", "t", "kん", "t"),
+    ("xtsh", "j", "xts", "hj"),
+  )
+
+  var converter = Converter.new()
+  expect converter.feed(slipped).settled == ""
+  expect converter.feed(key) == Progress { settled, pending }
+}
