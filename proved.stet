@@ -8,6 +8,8 @@ import ./kana {
   settled_by,
 }
 import ./kana_sets { hiragana, katakana }
+import ./keyboard
+import ./latin
 import ./left_alone { each_is_changed, nothing_to_widen, widening_splits }
 import ./round_trip { release_is_typed, settled_is_typed, typed_after }
 import ./runs { first_step, one_step, runs_join, same_code_points }
@@ -156,6 +158,25 @@ pub fn backspace_undoes_key(converter: Converter, key: Char) -> Bool {
   was_only_held = progress.settled == ""
     and progress.pending.char_list() == converter.pending().char_list() + [key]
   not was_only_held or (fed.backspace() is not none and fed == converter)
+}
+
+// A mistyped consonant can be taken back. If the pending letters begin a syllable, and not with an
+// n, any consonant either makes a っ or a ん of them, or is wholly undone by a backspace.
+pub fn slip_can_be_mended(converter: Converter, key: Char) -> Bool {
+  require converter.conversion is :to_kana(_), latin.is_consonant(key)
+  require keyboard.begins_syllable(typing.lower_case(converter.pending().char_list()))
+  require converter.pending().char_list() is not ['n' | 'N', ..]
+
+  claim result
+
+  var fed = copy converter
+  piece = Text.from_chars([key])
+  prove piece.char_list() == [key]
+  settled = fed.feed(piece).settled.char_list()
+  proof one_step(converter.conversion, converter.held, key)
+  proof same_code_points(settled, advance(converter.conversion, converter.held, key).settled)
+  settled is ['っ' | 'ッ' | 'ん' | 'ン']
+    or (settled == [] and fed.backspace() is not none and fed == converter)
 }
 
 // The answer to a call of `feed`, and then to one of `preview`.

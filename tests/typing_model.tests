@@ -1,7 +1,7 @@
 // Compares typing with a model that's written from README.md and NOTES.md. The model sees the whole
 // text, and looks ahead where the package holds letters back.
 
-import kana { Script, to_kana, to_katakana }
+import kana { Converter, Progress, Script, to_kana, to_katakana }
 import ./keyboard { syllables }
 
 const long_vowels: List<Char> = "āīūēōâîûêôĀĪŪĒŌÂÎÛÊÔ".char_list()
@@ -142,4 +142,25 @@ test "each Latin character and punctuation mark types as the model says, whateve
 test "longer text types as the model says" (script: Script, picks: List<u8>) {
   keys = `nnnNNmMbkKtTsSchHyYwxdzaAiIuUeoōÂ'’-\ 019東ん.,?!。`.char_list()
   expect_as_model(script, Text.from_chars(picks.map(pick => keys[Int(pick) % keys.size])))
+}
+
+test "a backspace undoes any consonant after any start of a syllable, unless it made a っ or a ん" {
+  (script, earlier) = (each(Script.all), each("", "3", "ka", "qs1"))
+  for lower_start in starts {
+    if lower_start == "" or lower_start.starts_with("n") { continue }
+    for start in [lower_start, lower_start.upper_ascii()] {
+      for key in "bcdfghjklmnpqrstvwxyzBCKMNST".chars {
+        var before = Converter.new(:to_kana(script))
+        _ = before.feed(earlier + start)
+        var converter = copy before
+        progress = converter.feed("{key}")
+        if model(:hiragana, "{start}{key}").char_list() is ['っ' | 'ん', ..] { continue }
+
+        expect progress == Progress { settled: "", pending: "{start}{key}" }
+        expect converter.preview() == model(script, "{start}{key}")
+        expect converter.backspace() == Progress { settled: "", pending: start }
+        expect converter == before
+      }
+    }
+  }
 }
