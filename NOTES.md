@@ -47,6 +47,8 @@
   ｶ゛ is ガ, and カﾞ is カ゛.
 - Widening turns a ﾞ or ﾟ that joins no kana into ゛ or ゜.
 - `backspace` doesn't reopen what's settled. So "nk", a backspace and "a" type んあ.
+- The key after a slip settles the letters before the slip even if it continues the slip. So "ksh"
+  settles k and leaves "sh" pending. An n that's a slip is still ん, so the preview of "kn" is kん.
 - The keys . , ? and ! type 。、？ and ！ in every script, and every style writes those marks as their
   keys. The styles for readers do so for ｡ and ､ too.
 - A full stop or a comma that's typed straight after a digit stays as it is. A letter that `backspace`

@@ -36,6 +36,11 @@ expect converter.finish() == kana.Progress { settled: "ん", pending: "" }
 | `backspace()` | Takes back a pending character. It returns none if there isn't one, and then you delete from your own text. |
 | `pending()`, `preview()` | Return what's pending, and what `finish` would make of it. |
 
+In typing, a consonant that can't continue the pending ones leaves them pending in front of it, so a
+backspace can mend the slip: `ks`, a backspace and `a` type か. Any other key settles them as Latin
+letters. So only the latest slip can be mended, and `ksj`, two backspaces and `a` type kあ. A っ or a
+ん is settled at once, as in `kk`, and so are pending letters that begin with `n`.
+
 demo/main.stet shows each keystroke. Run it with `stet run demo/main.stet -- konnichiha`.
 
 ## What you can type

@@ -140,6 +140,7 @@ pub fn Converter.backspace(edit self) -> Progress? {
   }
 
   _ = try @held.chars.pop()
+  @held.ends_in_slip = false
   if @held.chars.is_empty() { @held.follows_n = false }
   Progress { settled: "", pending: @pending() }
 }

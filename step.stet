@@ -5,6 +5,9 @@ pub data Held {
   chars: List<Char> = [],
   // In typing, whether they start with the second n of "nn", whose ん has already been written.
   follows_n: Bool = false,
+  // In typing, whether the last is a slip: a consonant that can't continue the others. They're only
+  // held in case a backspace takes it back.
+  ends_in_slip: Bool = false,
   // In typing and the lossless style, whether the last character that was settled is a digit. It's
   // kept while others are held, since a backspace could take those back.
   follows_digit: Bool = false,

@@ -28,6 +28,17 @@ pub fn press(script: Script, held: Held, key: Char) -> Step {
 
 // Handles a key by the letters that are held, whatever was settled before them.
 internal fn add_key(script: Script, held: Held, key: Char) -> Step {
+  // The slip wasn't taken back, so the letters before it come out as they were typed.
+  if held.ends_in_slip and held.chars is [.., slip] {
+    stray = held.chars[..held.chars.size - 1]
+    return follow(script, Held { chars: [slip] }, key).after(stray)
+  }
+
+  follow(script, held, key)
+}
+
+// Handles a key after letters that have no slip.
+internal fn follow(script: Script, held: Held, key: Char) -> Step {
   if held.chars.is_empty() { return begin(script, key) }
   if held.chars is ['\\'] and needs_escape(key) { return settle([key]) }
   if held.chars is [letter] and press_second(script, held, letter, key) is some(next) {
@@ -41,6 +52,10 @@ internal fn add_key(script: Script, held: Held, key: Char) -> Step {
 // Returns what the held letters come to when nothing completes them.
 pub fn release(script: Script, held: Held) -> List<Char> {
   claim if held.chars is ['n' | 'N'] and not held.follows_n { result is ['ん' | 'ン'] }
+
+  if held.ends_in_slip and held.chars is [.., n] and n is 'n' | 'N' {
+    return held.chars[..held.chars.size - 1] + in_script(script, [n], ['ん'])
+  }
 
   if held.chars is not ['n' | 'N', ..] { return held.chars }
   if held.follows_n { return copy held.chars[1..] }
@@ -81,11 +96,13 @@ fn begin(script: Script, key: Char) -> Step {
   add_vowel(script, Held {}, key) else settle([key])
 }
 
-// Holds the key too, if a vowel could still make a syllable of it and the held letters.
+// Holds the key too. If no vowel could make a syllable of it and the held letters, it's a slip,
+// which is only held with letters that don't begin with an n.
 fn add_consonant(held: Held, key: Char) -> Step? {
   letters = held.chars + [key]
-  if not keyboard.begins_syllable(lower_case(letters)) { return none }
-  Step { held: Held { ..held, chars: letters } }
+  ends_in_slip = not keyboard.begins_syllable(lower_case(letters))
+  if ends_in_slip and held.chars is ['n' | 'N', ..] { return none }
+  Step { held: Held { ..held, chars: letters, ends_in_slip } }
 }
 
 // Settles the held letters and the key, if that's a vowel which makes a syllable of them.
@@ -139,9 +156,17 @@ fn is_for_katakana(script: Script, letters: [Char]) -> Bool {
   }
 }
 
-// Typing holds nothing but a backslash, or the consonants that a syllable starts with.
+// Typing holds nothing but a backslash, or the consonants that a syllable starts with and perhaps a
+// slip after them.
 pub spec fn is_unfinished(held: Held) -> Bool {
-  if held.follows_n {
+  if held.ends_in_slip {
+    not held.follows_n
+      and held.chars is [.., slip]
+      and is_consonant(slip)
+      and held.chars is not ['n' | 'N', ..]
+      and keyboard.is_beginning(held.chars[..held.chars.size - 1])
+      and not keyboard.begins_syllable(lower_case(held.chars))
+  } else if held.follows_n {
     not held.follows_digit and held.chars is ['n' | 'N'] | ['n' | 'N', 'y' | 'Y']
   } else {
     held.chars is [] | ['\\'] or keyboard.is_beginning(held.chars)
