@@ -72,7 +72,6 @@ test either_way {
   "kyī", "きぃー"                          => :match
 
   // ん.
-  "konya", "こんや"                        => :match
   "kon'ya", "こんや"                       => :match
   "kon’ya", "こんや"                       => :match
   "konnya", "こんや"                       => :match
@@ -82,6 +81,19 @@ test either_way {
   "shimbum", "しんぶん"                    => :wrong
   "kom", "こんや"                          => :wrong
   "kin'en", "きねん"                       => :wrong
+  "kin", "きんえん"                        => :unfinished
+  "kin'en", "きんえん"                     => :match
+  "kinnen", "きんえん"                     => :match
+  "kin en", "きんえん"                     => :match
+  "kin・en", "きんえん"                    => :match
+  "kiんen", "きんえん"                     => :match
+  "kinえん", "きんえん"                    => :match
+  "konnyaku", "こんやく"                   => :match
+  "nihon e", "にほんへ"                    => :match
+  "nihonhe", "にほんへ"                    => :match
+  "honwo", "ほんを"                        => :match
+  "hona", "ほんa"                          => :match
+  "nyya", "んっや"                         => :match
 
   // っ.
   "matcha", "まっちゃ"                     => :match
@@ -178,6 +190,19 @@ test strictly_and_loosely {
   "ousaka", "おおさか"         => (:wrong, :match)
   "kuhki", "くうき"            => (:wrong, :wrong)
   "ne", "ねぇー"               => (:unfinished, :unfinished)
+
+  // Strictly, a single n isn't ん just before the vowel or y of a kana.
+  "kinen", "きんえん"          => (:wrong, :match)
+  "kine", "きんえん"           => (:wrong, :unfinished)
+  "kinen", "きん えん"         => (:wrong, :match)
+  "kin-en", "きんえん"         => (:wrong, :match)
+  "tani", "たんい"             => (:wrong, :match)
+  "tany", "たんい"             => (:wrong, :unfinished)
+  "konya", "こんや"            => (:wrong, :match)
+  "nihone", "にほんへ"         => (:wrong, :match)
+  "KENŌ", "ｹﾝｵｳ"               => (:wrong, :match)
+  "na", "んっあ"               => (:wrong, :match)
+  "nyi", "んっい"              => (:wrong, :match)
 }
 
 test "loosely, a long vowel after the same vowel may be short or have an h" {

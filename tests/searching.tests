@@ -66,6 +66,12 @@ test "a kana that could lengthen the one before it may start a long vowel instea
   expect kana.romanize(title) == "hoshinōujisama"
 }
 
+test "a strict search doesn't take a single n before a vowel for ん" {
+  expect strictly("tani", "たんいとたに") == "たんいと|たに|"
+  expect loosely("tani", "たんいとたに") == "|たんい|とたに"
+  expect strictly("tan", "たんいとたに") == "|たん|いとたに"
+}
+
 test "letters that can be read in many ways are still quick to refuse" {
   (letters, text) = ("n".repeat(300) + "q", "ん".repeat(200))
   expect check(letters, text, :loose) == :wrong
