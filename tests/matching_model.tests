@@ -40,10 +40,10 @@ fn own_letters(written: Str, strictness: Strictness) -> List<Text> {
   }
 
   match syllable {
-    "ん" => found + ["n", "nn", "n'"]
+    "ん" => found + ["nn", "n'"]
     "ー" => found + ["-"]
     "。" => found + ["."]
-    "t" => found + ["\\t"]
+    "t" | "a" => found + ["\\{syllable}"]
     "-" => found + if strictness == :loose { ["\\-", ""] } else { ["\\-"] }
     " " => [""]
     else => found
@@ -66,7 +66,7 @@ fn spellings(syllables: [Text], strictness: Strictness) -> List<Spelling> {
   // Any syllable can be spelled by itself, and then the text may as well begin after it.
   long = long_vowel(syllables)
   for rest in spellings(syllables[1..], strictness) {
-    for letters in own + by_what_follows(syllables, rest) {
+    for letters in own + by_what_follows(syllables, rest, strictness) {
       found.push([Piece { letters, lengthened: long is not none }] + rest)
     }
   }
@@ -93,10 +93,15 @@ fn spellings(syllables: [Text], strictness: Strictness) -> List<Spelling> {
 }
 
 // The other ways to write a ん or a っ, when the rest of the text is spelled as given.
-fn by_what_follows(syllables: [Text], rest: Spelling) -> List<Text> {
+fn by_what_follows(syllables: [Text], rest: Spelling, strictness: Strictness) -> List<Text> {
   next = rest.first_where(piece => piece.letters != "")?.letters.first_bytes(1) else ""
   var found = List<Text>()
-  if syllables[0] == "ん" and next is "b" | "m" | "p" { found.push("m") }
+  if syllables[0] == "ん" {
+    needs_space = strictness == :strict and would_join_n(syllables[1..], rest)
+    found.push(if needs_space { "n " } else { "n" })
+    if next is "b" | "m" | "p" { found.push("m") }
+  }
+
   if syllables[0] == "っ" {
     if is_consonant(next) { found.push(next) }
     if next == "c" { found.push("t") }
@@ -105,6 +110,13 @@ fn by_what_follows(syllables: [Text], rest: Spelling) -> List<Text> {
   }
 
   found
+}
+
+// Whether the first letter is a vowel or a y that starts the spelling of a kana other than っ.
+fn would_join_n(syllables: [Text], spelling: Spelling) -> Bool {
+  at = spelling.find_where(piece => piece.letters != "") else return false
+  "aiueoāīūēōâîûêôy".chars.has(spelling[at].letters.char_list()[0])
+    and styles.spelling(:hepburn, to_hiragana(syllables[at])) is not none
 }
 
 fn is_consonant(letter: Str) -> Bool { letter != "" and "bcdfghjklmnpqrstvwxyz".contains(letter) }
@@ -231,6 +243,10 @@ fn try_any_three(chars: Str) {
 
 test "kana that lengthen one another are checked and searched as the model says" {
   try_any_three("こおうオーぉ")
+}
+
+test "ん and what follows it are checked and searched as the model says" {
+  try_any_three("んっいやへー a")
 }
 
 test "longer text is checked and searched as the model says" (seed: Int) {

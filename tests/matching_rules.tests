@@ -119,3 +119,24 @@ test "strictly, each kana of a run is spelled once, however its vowels are paire
       == (letters, run, run == size)
   }
 }
+
+// Keyboards type ん as "nn", so letters that have that may spell two words.
+test "strictly, a word's spelling matches no other word, unless it has a double n" {
+  (style, parts) =
+    (each(Style.hepburn, :kunrei, :lossless), ["", "ん", "い", "に", "おう", "のう", "や", "にゃ"])
+  var words = Set<Text>()
+  for first in parts {
+    for second in parts {
+      words.add_all(Set.of(["{first}{second}", "た{first}{second}"]))
+    }
+  }
+
+  for word in words {
+    letters = romanize(word, style)
+    if letters.contains("nn") { continue }
+    for other in words {
+      expect (letters, other, check(letters, other, :strict) == :match)
+        == (letters, other, other == word)
+    }
+  }
+}
