@@ -26,6 +26,7 @@
 10. A search's three parts join into exactly the text that it was given.
 11. Typing never changes a full stop or a comma that's between two digits.
 12. A long vowel that matches at the start of a word also matches when another word comes before it.
+    Strictly, a ん that ends that word has to be kept apart from it, as in "kin'ō" or "kin ō".
 
 ## Other rules
 - A `Converter` runs any of the conversions. The functions that convert a whole string leave nothing
@@ -90,6 +91,8 @@
     every style. So "a te" and "atte" both match あっ て.
   - A space in the text keeps a vowel from being long, as it does in Kunrei. A ー that lengthens no
     vowel has to be typed, even loosely. So ねぇー is "nē-" or "neē", and not "nē".
+  - Strictly, only a space or ・ in the letters keeps a single n apart from a vowel, and not one in the
+    text. So "kinen" is wrong for きん えん.
   - は and へ are first if nothing before them took a letter, as after an opening space.
   - An apostrophe is ' or ’, a hyphen is the ASCII one, and ･ is ignored as ・ is. A macron or a
     circumflex has to be built into its vowel, as in typing.

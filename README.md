@@ -140,7 +140,7 @@ expect highlighted("ky", ["とうきょうタワー", "おおさか", "キョー
 | For | These match | Loosely, so do |
 |-|-|-|
 | A syllable | Any keys that type it, whole or a kana at a time, or its spelling in any style: `kyo`, `kixyo`. Styles may be mixed, and case is ignored. | |
-| ん | `n`, `nn` or `n'` anywhere, and `m` before b, m or p. | |
+| ん | `nn` or `n'` anywhere, `m` before b, m or p, and `n` except just before the vowel or y of a kana. | `n` anywhere. |
 | っ | Its keys, the next consonant doubled, or `t` before `c`. With no consonant to double, an apostrophe or nothing. | |
 | A long vowel | Its kana (`ou`, or a hyphen for ー), the vowel doubled, or a macron or a circumflex. | The short vowel, and `ou` or `oh` for any long o. |
 | Hiragana は and へ | `wa` and `e` too, unless it's first in the text or the found part. | |
@@ -150,6 +150,11 @@ expect highlighted("ky", ["とうきょうタワー", "おおさか", "キョー
 
 A vowel is long wherever Kunrei would write it long if the text began at that syllable, but no kana is
 part of two long vowels at once. So のおう is `nōu` or `noō`, and not `nōō`.
+
+Strictly, a single `n` isn't ん if the very next letter is a vowel or a y that starts the spelling of a
+kana other than っ. So `kinen` is wrong for きんえん, which needs `kin'en`, `kinnen` or `kin en`. Since
+Japanese keyboards type ん as `nn`, that always counts. So a quiz accepts `konnyaku` for こんやく, though
+it also spells こんにゃく.
 
 The text's half-width forms, voicing marks and iteration marks are read as the styles for readers read
 them, so `gaido` matches ｶﾞｲﾄﾞ, and `isuzu` matches いすゞ.
@@ -221,6 +226,7 @@ then や give `honya`, which types ほにゃ. Nor is anything proved once you de
 - That what each style writes for a text matches it loosely, and strictly too except for passport
   style. While it's typed, `check` never says `:wrong`, and `search` always finds something.
 - That a long vowel which matches at the start of a word matches after another word too.
+- That strictly, a short word with ん doesn't match another's spelling, unless that has `nn`.
 - The rest of what `check` and `search` answer, by examples, and against a model that lists every
   spelling of a short text. The model leaves out voicing and iteration marks and half-width forms,
   and its only punctuation mark is 。.

@@ -4,7 +4,9 @@
 // that reach the same place with the same letters are merged, so the work is at most the size of
 // the text times that of the letters.
 
+import ./latin
 import ./passage { Place }
+import ./typing
 import ./ways { Strictness, Target, Way, fold, is_ignored }
 
 pub type Verdict = match | unfinished | wrong
@@ -18,7 +20,8 @@ type Letters { chars: List<Char>, past_gap: List<Size> }
   claim every at, next in @past_gap { at <= next <= @chars.size }
 
 // How many letters have spelled the text before some place, and what the next one has to be.
-data Attempt { used: Size, owed: Char? = none }
+// With `touches_n`, the next one is a vowel or a y, straight after an n that must stay apart.
+data Attempt { used: Size, owed: Char? = none, touches_n: Bool = false }
 
 // What comes of trying a way. With `half_typed`, the letters end partway through it.
 type Outcome = taken(Attempt) | half_typed | refused
@@ -103,11 +106,14 @@ fn Sweep.pass(edit self, at: Size, letters: Letters, target: Target) {
     place = Place { at, lengthens }
     here = @attempts.swap_remove(place) else continue
     is_inside = place.is_inside(target.units)
+    could_take_n = place.could_take_n(target.units)
     for way in target.ways_from(place) {
       invariant @is_within(at, at + 1, letters)
 
       for attempt, earliest in here {
         invariant @is_within(at, at + 1, letters)
+
+        if attempt.touches_n and could_take_n { continue }
 
         // A stretch starts with its first letter, and not with a space or a silent っ.
         start = if attempt == fresh { at } else { earliest }
@@ -172,7 +178,9 @@ fn Letters.try_way(self, attempt: Attempt, way: Way, is_inside: Bool) -> Outcome
   from = if is_inside { attempt.used } else { @start_for(first, attempt.used) }
   rest = @chars[from..]
   if rest.starts_with(way.letters) {
-    return :taken(Attempt { used: from + way.letters.size, owed: way.owed })
+    used = from + way.letters.size
+    touches_n = way.must_stay_apart and @chars.get(used) is some(next) and is_vowel_or_y(next)
+    return :taken(Attempt { used, owed: way.owed, touches_n })
   }
 
   if not rest.is_empty() and way.letters.starts_with(rest) { :half_typed } else { :refused }
@@ -186,6 +194,10 @@ fn Letters.start_for(self, first: Char, used: Size) -> Size {
 
   end = @past_gap[used]
   if first == '-' and @chars[used..end].find('-') is some(at) { used + at } else { end }
+}
+
+fn is_vowel_or_y(letter: Char) -> Bool {
+  letter == 'y' or latin.is_vowel(typing.without_length_mark(letter) else letter)
 }
 
 // No attempt has used more letters than there are, and nothing has started past the units that have

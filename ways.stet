@@ -20,6 +20,8 @@ pub data Way {
   to: Place,
   // What the next way that has letters must start with, as after the first t of "kitte".
   owed: Char? = none,
+  // Whether it's a single n for ん that mustn't run into the vowel or y of a kana, as in "kinen".
+  must_stay_apart: Bool = false,
   // Whether it reads は or へ as a particle, which can't come first.
   is_particle: Bool = false,
 }
@@ -98,7 +100,8 @@ pub fn Target.ways_from(self, place: Place) -> List<Way> {
 }
 
 fn Target.syllabic_n(self, to: Place) -> List<Way> {
-  var ways = ["n", "nn", "n'", "n’"].map(letters => Way { letters: letters.char_list(), to })
+  var ways = ["nn", "n'", "n’"].map(letters => Way { letters: letters.char_list(), to })
+  ways.push(Way { letters: ['n'], to, must_stay_apart: @strictness == :strict })
   for owed in @initials_at(to) {
     if owed is 'b' | 'm' | 'p' { ways.push(Way { letters: ['m'], to, owed }) }
   }
