@@ -1,7 +1,7 @@
 // The keys . , ? and !, and the marks that they stand for.
 
 import kana {
-  Converter, Progress, Script, Strictness, Style, check, romanize, to_hiragana, to_kana,
+  Converter, Progress, Script, Strictness, Style, Verdict, check, romanize, to_hiragana, to_kana,
   to_katakana, widen,
 }
 import ./helpers { answers, barred }
@@ -115,11 +115,49 @@ test "a key matches its mark, and the mark still matches itself" {
   expect barred("i,s", "はい、そうです。", strictness) == "は|い、そう|です。"
 }
 
-test "a mark isn't ignored, and matches no other mark's key" {
+test "a mark in the letters isn't ignored, and a mark matches no other mark's key" {
   strictness = each(Strictness.all)
-  expect check("hai", "はい。", strictness) == :unfinished
   expect check("hai,", "はい。", strictness) == :wrong
   expect check("hai.", "はい", strictness) == :wrong
   expect check(`hai\.`, "はい。", strictness) == :wrong
   expect check("hai。", "はい.", strictness) == :wrong
+}
+
+fn strictly_and_loosely(letters: Str, text: Str) -> (Verdict, Verdict) {
+  (check(letters, text, :strict), check(letters, text, :loose))
+}
+
+test strictly_and_loosely {
+  // Loosely, the letters may leave out the text's marks.
+  "hai", "はい。"                    => (:unfinished, :match)
+  "hai sou desu", "はい、そうです。" => (:wrong, :match)
+  "hai,soudesu.", "はい、そうです。" => (:match, :match)
+  "hai soudesu.", "はい、そうです。" => (:wrong, :match)
+  "jon sumisu", "ジョン＝スミス"     => (:wrong, :match)
+  "haisou", "｢ﾊｲ､ｿｳ｣"                => (:wrong, :match)
+  "e?", "え！？"                     => (:wrong, :match)
+
+  // One that's left out counts as a space does.
+  "wana", "「はな」"                 => (:wrong, :wrong)
+  "nō", "の、お"                     => (:wrong, :wrong)
+  "atte", "あっ、て"                 => (:wrong, :match)
+  "shimbun", "しん「ぶん」"          => (:wrong, :match)
+
+  // They can't add one, or leave out other punctuation.
+  "hai.", "はい"                     => (:wrong, :wrong)
+  "hai=", "はい＝"                   => (:wrong, :wrong)
+  "314", "3.14"                      => (:wrong, :wrong)
+  "hai", "『はい』"                  => (:wrong, :wrong)
+}
+
+fn found_loosely(letters: Str, text: Str) -> Text { barred(letters, text, :loose) }
+
+test found_loosely {
+  "hai so", "はい、そうです。"     => "|はい、そう|です。"
+  "hai so", "「はい、そうです。」" => "「|はい、そう|です。」"
+  "hai", "「はい、そうです。」"    => "「|はい|、そうです。」"
+  "hai,", "「はい、そうです。」"   => "「|はい、|そうです。」"
+  "desu", "「はい、そうです。」"   => "「はい、そう|です|。」"
+  "「h", "「はい、そうです。」"    => "|「は|い、そうです。」"
+  "jon sumisu", "ジョン＝スミス"   => "|ジョン＝スミス|"
 }
