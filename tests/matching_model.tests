@@ -42,7 +42,7 @@ fn own_letters(written: Str, strictness: Strictness) -> List<Text> {
   match syllable {
     "ん" => found + ["nn", "n'"]
     "ー" => found + ["-"]
-    "。" => found + ["."]
+    "。" => found + if strictness == :loose { [".", ""] } else { ["."] }
     "t" | "a" => found + ["\\{syllable}"]
     "-" => found + if strictness == :loose { ["\\-", ""] } else { ["\\-"] }
     " " => [""]
@@ -247,6 +247,10 @@ test "kana that lengthen one another are checked and searched as the model says"
 
 test "ん and what follows it are checked and searched as the model says" {
   try_any_three("んっいやへー a")
+}
+
+test "a mark between kana is checked and searched as the model says" {
+  try_any_three("。んっはばおう")
 }
 
 test "longer text is checked and searched as the model says" (seed: Int) {

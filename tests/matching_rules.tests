@@ -140,3 +140,42 @@ test "strictly, a word's spelling matches no other word, unless it has a double 
     }
   }
 }
+
+const optional_marks: List<Char> = "。、？！「」＝｡､｢｣".char_list()
+const neighbors: List<Char> = "んっーあうおきてはへばょゝ゛ｷ".char_list()
+
+test "loosely, a mark that's left out is checked and searched as a space would be" (
+  picks: List<u8>,
+) {
+  for some_picks in picks.first_items(24).chunks(3) {
+    kana = some_picks.map(pick => neighbors[Int(pick) % neighbors.size])
+    for mark in optional_marks {
+      for at in 0..=kana.size {
+        (before, after) = (Text.from_chars(kana[..at]), Text.from_chars(kana[at..]))
+        (marked, spaced) = ("{before}{mark}{after}", "{before} {after}")
+        for letters in [
+          romanize(spaced),
+          romanize(before + after),
+          romanize(before),
+          romanize(after),
+        ] {
+          expect (letters, marked, check(letters, marked, :loose))
+            == (letters, marked, check(letters, spaced, :loose))
+          expect barred(letters, marked, :loose)
+            == barred(letters, spaced, :loose).replace(" ", "{mark}")
+        }
+      }
+    }
+  }
+}
+
+test "of the Basic Multilingual Plane, just the listed characters may be left out" {
+  var strictly = Set<Char>(), loosely = Set<Char>()
+  for char in between('\u{0}', '\u{D7FF}') + between('\u{E000}', '\u{FFFF}') {
+    if check("12", "1{char}2", :strict) == :match { strictly.add(char) }
+    if check("12", "1{char}2", :loose) == :match { loosely.add(char) }
+  }
+
+  expect strictly == Set.of(" 　・･っッｯ".char_list())
+  expect loosely == strictly.union(Set.of(optional_marks + ['-']))
+}
