@@ -103,7 +103,7 @@
   - A found part takes in the kana that could lengthen its last syllable, unless the letters can be
     read with that syllable lengthening the one before. So "no" and "noo" both find のお in のおう.
   - One of the four keys matches its mark in either width, even after a digit, so "3." matches 3。.
-    A mark in the letters doesn't match its key in the text, and none of them is ever ignored.
+    A mark in the letters doesn't match its key in the text, and is never ignored.
   - Loosely, a vowel may be short even if its syllable is typed in kana, so ビル matches ビール.
   - Case is ignored in every alphabet, but a full-width letter doesn't match an ASCII one.
   - Loosely, a hyphen may still stand for ー or for itself, so "-men" finds ーメン in ラーメン.

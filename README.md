@@ -146,7 +146,7 @@ expect highlighted("ky", ["とうきょうタワー", "おおさか", "キョー
 | Hiragana は and へ | `wa` and `e` too, unless it's first in the text or the found part. | |
 | 。 、 ？ ！ ｡ ､ | Its key: `.` `,` `?` or `!`. | |
 | Any character | Itself, with or without the backslash that typing needs. A kana also matches its counterpart in the other set or width. | |
-| Nothing | Spaces of either width and ・, in the letters or the text, except inside a syllable. | Hyphens. |
+| Nothing | Spaces of either width and ・, in the letters or the text, except inside a syllable. | Hyphens, and the text's 。、？！「」＝｡､｢ and ｣. |
 
 A vowel is long wherever Kunrei would write it long if the text began at that syllable, but no kana is
 part of two long vowels at once. So のおう is `nōu` or `noō`, and not `nōō`.
@@ -155,6 +155,10 @@ Strictly, a single `n` isn't ん if the very next letter is a vowel or a y that 
 kana other than っ. So `kinen` is wrong for きんえん, which needs `kin'en`, `kinnen` or `kin en`. Since
 Japanese keyboards type ん as `nn`, that always counts. So a quiz accepts `konnyaku` for こんやく, though
 it also spells こんにゃく.
+
+A mark that the letters leave out counts as a space in the text does, and is never at either end of a
+found part. So loosely, `hai so` finds はい、そう in 「はい、そうです。」. Typing a mark that the text
+doesn't have there is still wrong, and any other punctuation is always needed.
 
 The text's half-width forms, voicing marks and iteration marks are read as the styles for readers read
 them, so `gaido` matches ｶﾞｲﾄﾞ, and `isuzu` matches いすゞ.
@@ -227,6 +231,7 @@ then や give `honya`, which types ほにゃ. Nor is anything proved once you de
   style. While it's typed, `check` never says `:wrong`, and `search` always finds something.
 - That a long vowel which matches at the start of a word matches after another word too.
 - That strictly, a short word with ん doesn't match another's spelling, unless that has `nn`.
+- That a mark that's left out counts as a space, and which characters may be left out.
 - The rest of what `check` and `search` answer, by examples, and against a model that lists every
   spelling of a short text. The model leaves out voicing and iteration marks and half-width forms,
   and its only punctuation mark is 。.

@@ -42,13 +42,19 @@ pub fn is_ignored(char: Char, strictness: Strictness) -> Bool {
   char is ' ' | '\u{3000}' | '・' | '･' or (char == '-' and strictness == :loose)
 }
 
+// Whether the letters needn't have this character of the text, which has been widened.
+fn can_leave_out(char: Char, strictness: Strictness) -> Bool {
+  is_ignored(char, strictness)
+    or (strictness == :loose and char is '。' | '、' | '？' | '！' | '「' | '」' | '＝')
+}
+
 pub fn Target.new(chars: [Char], strictness: Strictness) -> Target {
   claim passage.are_in_order(result.units, chars.size)
 
   var target = Target { units: passage.read_units(chars), strictness }
   for at in reverse 1..target.units.size {
     before = target.units[at - 1].char
-    if before is 'ん' | 'ン' | 'っ' | 'ッ' or is_ignored(before, strictness) {
+    if before is 'ん' | 'ン' | 'っ' | 'ッ' or can_leave_out(before, strictness) {
       target.initials[at] = target.find_initials(at)
     }
   }
@@ -77,10 +83,10 @@ pub fn Target.ways_from(self, place: Place) -> List<Way> {
   unit = @units.get(place.at) else return []
   to = place.next(@units)
 
-  // A space takes no letters. A hyphen that's ignored needn't, but the lossless style escapes it.
+  // A space takes no letters. Whatever else can be left out may still be typed.
   if is_ignored(unit.char, :strict) { return [Way { letters: [], to }] }
   var ways = syllables(@units, place)
-  if is_ignored(unit.char, @strictness) { ways.push(Way { letters: [], to }) }
+  if can_leave_out(unit.char, @strictness) { ways.push(Way { letters: [], to }) }
 
   if unit.char == 'は' {
     ways.push(Way { letters: ['w', 'a'], to, is_particle: true })
