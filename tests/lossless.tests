@@ -13,7 +13,8 @@ test lossless {
   "パーティー ふぁ ねぇ きャ"               => "PA-THI- fa nexe kiXYA"
   "っいぇ"                                  => "xtsuye"
   "ミェ デャ"                               => "MIXE DEXYA"
-  "Tシャツ 3-2"                             => `\TSHATSU 3\-2`
+  "Tシャツ 3-2"                             => `\TSHATSU 3-2`
+  "a-2"                                     => `\a\-2`
   "東京、いすゞ ｶﾅ ヷ"                      => "東京,isuゞ ｶﾅ ヷ"
 }
 

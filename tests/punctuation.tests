@@ -23,6 +23,14 @@ test to_kana {
   `k3.1 \3,1 3\.1`, :by_case   => `k3.1 \3,1 3.1`
   "３.１４", :by_case          => "３。１４"
 
+  // So does a hyphen.
+  "090-1234", :by_case         => "090-1234"
+  "2027-01-07", :by_case       => "2027-01-07"
+  "3--", :by_case              => "3-ー"
+  "3ji-", :by_case             => "3じー"
+  "-5", :by_case               => "ー5"
+  "３-４", :by_case            => "３ー４"
+
   // A backslash types a key as itself.
   `desu\.`, :by_case           => "です."
   `\?\!\,`, :by_case           => "?!,"
@@ -44,9 +52,10 @@ test "a mark is settled at once, after whatever was pending" {
 test "a converter remembers a digit from one call to the next, until it finishes" {
   expect answers(:to_kana(:by_case), "3.1,") == "3| .| 1| ,| |"
 
+  (key, settled) = each((".", "。"), ("-", "ー"))
   var converter = Converter.new()
   expect converter.feed("3").settled + converter.finish().settled == "3"
-  expect converter.feed(".") == Progress { settled: "。", pending: "" }
+  expect converter.feed(key) == Progress { settled, pending: "" }
 }
 
 // Feeds in the first text, takes back all that's pending and tries for more, and feeds the second.
@@ -66,6 +75,8 @@ test with_backspaces {
   :romanize(:lossless), "3んき", "。" => "3。"
   :romanize(:lossless), "3き", ".5"   => "3.5"
   :romanize(:lossless), "3きき", "。" => "3ki."
+  :to_kana(:by_case), "3ks", "-5"     => "3-5"
+  :romanize(:lossless), "3ん", "ー"   => "3ー"
 }
 
 test romanize {
@@ -89,6 +100,17 @@ test romanize {
   "3、4。。", :lossless         => "3、4。."
   "3！ 3？ 3じ。", :lossless    => "3! 3? 3ji."
   "1,000.5..? 3!", :lossless    => `1,000.5.\.\? 3\!`
+
+  // So does a hyphen, which can't stand for ー there.
+  "090-1234", :lossless         => "090-1234"
+  "3ー", :lossless              => "3ー"
+  "3ーー 3--", :lossless        => `3ー- 3-\-`
+  "3ー", :hepburn               => "3-"
+}
+
+test "a hyphen or ー after a digit converts back from the lossless style" {
+  text = each("090-1234", "3ー")
+  expect to_kana(romanize(text, :lossless)) == text
 }
 
 test "the styles for readers write each mark as its key, wherever it is" {
