@@ -42,7 +42,7 @@ internal proof fn number_splits(
   key: Char,
   after: [Char],
 ) {
-  require digit is '0'..='9', key is '.' | ','
+  require digit is '0'..='9', key is '.' | ',' | '-'
 
   spec conversion = Conversion.to_kana(script)
 

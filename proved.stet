@@ -234,10 +234,10 @@ pub proof fn keys_type_marks(script: Script, keys: [Char], at: Size, mark: Char)
   mark_splits(script, keys[..at], keys[at], mark, keys[at + 1..])
 }
 
-// A price or a decimal survives typing. A digit and a full stop or a comma after it come out as
-// they are, whatever is on either side.
+// A price, a decimal, a date or a phone number survives typing. A digit and a full stop, a comma or
+// a hyphen after it come out as they are, whatever is on either side.
 pub proof fn numbers_survive(script: Script, keys: [Char], at: Size) {
-  require at + 1 < keys.size, keys[at] is '0'..='9', keys[at + 1] is '.' | ','
+  require at + 1 < keys.size, keys[at] is '0'..='9', keys[at + 1] is '.' | ',' | '-'
 
   claim typed_in(script, keys)
     == typed_in(script, keys[..at]) + keys[at..at + 2] + typed_in(script, keys[at + 2..])

@@ -20,7 +20,7 @@ fn model(script: Script, text: Str) -> Text {
   keys = text.char_list()
   var at = 0, typed = ""
   while at < keys.size {
-    stays = keys[at] is '.' | ',' and at > 0 and keys[at - 1] is '0'..='9'
+    stays = keys[at] is '.' | ',' | '-' and at > 0 and keys[at - 1] is '0'..='9'
     piece = if stays {
       Piece { size: 1, text: "{keys[at]}" }
     } else {
