@@ -1,11 +1,7 @@
 # Notes
 
 ## Open questions about the spec
-1. Is it all right that the lossless style keeps a 。 or 、 that's straight after a digit? Every style
-   is meant to write a mark as its key, but "3." types back as 3. and not as 3。, and rule 3 comes
-   first. So 3、4。 stays as it is in that style, and is "3,4." in the others.
-2. Should a full-width digit keep a full stop or a comma too? For now only the ASCII 0 to 9 are
-   digits, in rule 11 as well, so "３.１４" is typed as ３。１４.
+None.
 
 ## Rules that must always hold
 1. Typing one letter at a time and then finishing gives the same kana as converting the whole
@@ -24,7 +20,7 @@
 9. While letters that match are typed one at a time, `check` never says `:wrong`, and `search` never
    finds nothing.
 10. A search's three parts join into exactly the text that it was given.
-11. Typing never changes a full stop or a comma that's between two digits.
+11. Typing never changes a full stop, a comma or a hyphen that's between two digits.
 12. A long vowel that matches at the start of a word also matches when another word comes before it.
     Strictly, a ん that ends that word has to be kept apart from it, as in "kin'ō" or "kin ō".
 
@@ -52,11 +48,11 @@
   settles k and leaves "sh" pending. An n that's a slip is still ん, so the preview of "kn" is kん.
 - The keys . , ? and ! type 。、？ and ！ in every script, and every style writes those marks as their
   keys. The styles for readers do so for ｡ and ､ too.
-- A full stop or a comma that's typed straight after a digit stays as it is. A letter that `backspace`
-  took back doesn't come between them, so "3k", a backspace and ".5" type 3.5. A
+- A full stop, a comma or a hyphen that's typed straight after a digit stays as it is. A letter that
+  `backspace` took back doesn't come between them, so "3k", a backspace and ".5" type 3.5. A
   `backspace` that returns none changes nothing, so the converter still goes by the last key settled.
-- The lossless style puts a backslash before a . , ? or ! in the text, except for a full stop or a
-  comma straight after a digit, which needs none. So 3.14? is `3.14\?`.
+- The lossless style puts a backslash before a hyphen or a . , ? or ! in the text, except for a full
+  stop, a comma or a hyphen straight after a digit, which needs none. So 3.14? is `3.14\?`.
 - Outside the lossless style:
   - A っ with no consonant to double is an apostrophe (nothing in `:passport`). A ー with no
     vowel to lengthen is a hyphen, and so is one after another length mark, as in ねぇー, "nē-".

@@ -58,9 +58,10 @@ demo/main.stet shows each keystroke. Run it with `stet run demo/main.stet -- kon
 Everything else, including digits and other punctuation, comes out as it was typed. So do full-width
 letters and combining accents, which aren't typed as kana.
 
-A full stop or a comma straight after one of the digits 0 to 9 stays as it is, so `3.14` and `1,000`
-survive. A converter goes by the keys that it was fed, so it can't see a digit from before it started
-or last finished: feed `3`, finish, and `.` is 。. Nor can it see what you delete from your own text.
+A full stop, a comma or a hyphen straight after one of the digits 0 to 9 stays as it is, so `3.14`,
+`1,000` and `090-1234` survive. Full-width digits don't count as digits, so `３-４` is ３ー４. A
+converter goes by the keys that it was fed, so it can't see a digit from before it started or last
+finished: feed `3`, finish, and `.` is 。. Nor can it see what you delete from your own text.
 
 A lone capital vowel is a whole syllable in capitals, so by default it's katakana. A search box
 that shows what's typed as kana should choose `:hiragana`, or for a converter, `:to_kana(:hiragana)`.
@@ -93,8 +94,8 @@ do the same for ｡ and ､. Brackets and ・ stay as they are.
 `to_kana`, with its default script, turns the lossless style back into exactly the text that it came
 from. That style leaves alone the kana that no keys type, such as ゞ, ヷ and half-width forms, so
 widen half-width text first if you want it in letters. It writes the text's own `.` `,` `?` and `!`
-with a backslash. Straight after a digit, where `.` and `,` type themselves, it leaves those two and
-。 and 、 as they are. So `3.14。え?` is `3.14。e\?`.
+with a backslash. Straight after a digit, where `.` `,` and `-` type themselves, it leaves those three
+and 。、 and ー as they are. So `3.14。え?` is `3.14。e\?`, and 3ー stays 3ー.
 
 The package has no dictionary. It leaves kanji as they are, writes the particle は as `ha`, and
 takes the おう of おもう for a long vowel. Nor can it see that a name ends inside よこおさん, which is
@@ -197,7 +198,7 @@ then や give `honya`, which types ほにゃ. Nor is anything proved once you de
   what it would alone. The exceptions are a full stop or a comma after a digit, which is the next
   rule, and a key after a backslash, which is only tested. It's also only tested that a mark is
   settled at once.
-- **Prices and decimals.** In every script, a digit from 0 to 9 and a full stop or a comma straight
+- **Numbers.** In every script, a digit from 0 to 9 and a full stop, a comma or a hyphen straight
   after it come out as they were typed, whatever is on either side.
 - **The kana sets.** `to_hiragana` and `to_katakana` change each kana that has a counterpart in the
   other set to that counterpart, and leave every other character as it is and where it is.

@@ -30,7 +30,7 @@ pub type Style =
 
 // Turns romanized Japanese into kana, and the keys . , ? and ! into 。、？ and ！. Everything else
 // stays as it is. So does a letter, a hyphen or one of those keys that has a backslash before it,
-// and a full stop or a comma that's straight after a digit.
+// and a full stop, a comma or a hyphen that's straight after a digit.
 pub fn to_kana(text: Str, script: Script = :by_case) -> Text { convert(:to_kana(script), text) }
 
 // Turns kana into Roman letters, and 。、？ and ！ into their keys. Kanji and other text stay as

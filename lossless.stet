@@ -9,8 +9,9 @@ import ./typing
 pub fn advance(held: Held, char: Char) -> Step {
   claim if is_unfinished(held) { is_unfinished(result.held) }
 
-  // "3." types itself. So its full stop needs no backslash, and it can't stand for 3。.
-  is_in_number = held.is_at_digit() and punctuation.is_stop_or_comma(char)
+  // "3." types itself. So its full stop needs no backslash, and it can't stand for 3。. The same
+  // goes for "3-" and 3ー.
+  is_in_number = held.is_at_digit() and punctuation.stays_after_digit(char)
   (if is_in_number { settle([char]) } else { add_char(held, char) }).noting_digit(held)
 }
 

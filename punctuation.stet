@@ -18,6 +18,6 @@ pub table key_for(mark: Char) -> Char? {
   else => none
 }
 
-// Whether this is a full stop or a comma, as a key or as a mark. Straight after a digit, typing and
-// the lossless style both leave one as it is.
-pub fn is_stop_or_comma(char: Char) -> Bool { char is '.' | ',' | '。' | '、' }
+// Whether this is a full stop, a comma or a hyphen, or what one of those types. Straight after a
+// digit, typing and the lossless style both leave one as it is.
+pub fn stays_after_digit(char: Char) -> Bool { char is '.' | ',' | '-' | '。' | '、' | 'ー' }

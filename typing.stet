@@ -22,7 +22,7 @@ pub fn press(script: Script, held: Held, key: Char) -> Step {
     result.settled is ['ん' | 'ン', ..]
   }
 
-  is_in_number = held.is_at_digit() and punctuation.is_stop_or_comma(key)
+  is_in_number = held.is_at_digit() and punctuation.stays_after_digit(key)
   (if is_in_number { settle([key]) } else { add_key(script, held, key) }).noting_digit(held)
 }
 
