@@ -31,4 +31,15 @@ fn main() {
 
   marked = "はい、そうです。".repeat(45_000)
   timed("marks", 20s, () => kana.check(kana.romanize(marked), marked, :strict) == :match)
+
+  unmarked = "hai sou desu ".repeat(45_000)
+  timed("marks left out", 20s, () => kana.check(unmarked, marked, :loose) == :match)
+  timed("a run of marks", 20s, () => finds_at_end("ai", "", "あ" + "、".repeat(350_000) + "い"))
+
+  titles = "ほしのおうじ".repeat(60_000)
+  timed(
+    "long vowels",
+    20s,
+    () => kana.check("hoshi no ōji ".repeat(60_000), titles, :strict) == :match,
+  )
 }

@@ -20,6 +20,7 @@ fn main() {
   )
   check("a run of n", :to_kana(:by_case), "nnnnnnnnnnnnnnnnnnnn", "んんんんんんんんんん")
   check("marks", :to_kana(:by_case), "hai,1,000.5en desu.e?", "はい、1,000.5えん です。え？")
+  check("slips", :to_kana(:by_case), "ksjxtshknb 090-1234 ", "ksjxtshkんb 090-1234 ")
   check("marks for readers", :romanize(:hepburn), "はい、3。ｿｳ｡え？", "hai,3.sō.e?")
   check("lossless marks", :romanize(:lossless), "はい、3。3.5!え？", `hai,3。3.5\!e?`)
   check("hepburn", :romanize(:hepburn), "きんようにラーメン ", "kin'yōnirāmen ")
