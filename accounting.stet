@@ -6,7 +6,7 @@ import ./kana_sets { katakana }
 import ./keyboard { kana_for }
 import ./latin { is_consonant, is_vowel }
 import ./runs { first_step }
-import ./step { Held }
+import ./step { Held, Step }
 import ./typing {
   Script, add_key, is_unfinished, needs_escape, press, release, without_length_mark,
 }
@@ -94,18 +94,38 @@ internal proof fn typing_accounts(script: Script, held: Held, keys: [Char]) {
   typing_accounts(script, next.held, keys[1..])
   first_step(:to_kana(script), held, keys[0], keys[1..])
   text = converted(:to_kana(script), next.held, keys[1..])
-  if held.is_at_digit() and keys[0] is '.' | ',' {
+  if held.is_at_digit() and keys[0] is '.' | ',' | '-' {
     add_unchanged([keys[0]], keys[1..], text)
+  } else if held.ends_in_slip {
+    key_ignores_digit(script, held, keys[0])
+    slip_accounts(script, Held { ..held, follows_digit: false }, keys[0], keys[1..], text)
   } else {
     key_ignores_digit(script, held, keys[0])
     press_accounts(script, Held { ..held, follows_digit: false }, keys[0], keys[1..], text)
   }
 }
 
+// The letters before a slip come out as they are, and the key follows the slip alone.
+proof fn slip_accounts(script: Script, held: Held, key: Char, keys: [Char], text: [Char]) {
+  spec next = add_key(script, held, key)
+
+  require is_unfinished(held), held.ends_in_slip, accounts_from(next.held, keys, text)
+
+  claim accounts_from(held, [key] + keys, next.settled + text)
+
+  (stray, slip) = (held.chars[..held.chars.size - 1], held.chars[held.chars.size - 1])
+  settled = add_key(script, Held { chars: [slip] }, key).settled
+  press_accounts(script, Held { chars: [slip] }, key, keys, text)
+  add_unchanged(stray, [slip] + ([key] + keys), settled + text)
+  prove held.chars + ([key] + keys) == stray + ([slip] + ([key] + keys))
+  prove next.settled + text == stray + (settled + text)
+}
+
 proof fn press_accounts(script: Script, held: Held, key: Char, keys: [Char], text: [Char]) {
   spec next = add_key(script, held, key)
 
-  require is_unfinished(held), not held.follows_digit, accounts_from(next.held, keys, text)
+  require is_unfinished(held), not held.follows_digit, not held.ends_in_slip
+  require accounts_from(next.held, keys, text)
 
   claim accounts_from(held, [key] + keys, next.settled + text)
 
@@ -113,7 +133,7 @@ proof fn press_accounts(script: Script, held: Held, key: Char, keys: [Char], tex
   kind_of_press(script, held, key)
   if held.chars.is_empty() {
     first_key_accounts(script, key, keys, text)
-  } else if next.settled == [] and next.held == Held { ..held, chars: held.chars + [key] } {
+  } else if only_holds(held, key, next) {
     // The key is only held, so the same keys are still to be accounted for.
     prove next.held.chars + keys == held.chars + ([key] + keys)
   } else if held.chars is ['n' | 'N'] and held.follows_n and key is '\'' | '’' {
@@ -134,14 +154,14 @@ proof fn press_accounts(script: Script, held: Held, key: Char, keys: [Char], tex
 
 // The branches of `press_accounts` leave nothing out.
 proof fn kind_of_press(script: Script, held: Held, key: Char) {
-  require is_unfinished(held), not held.follows_digit
+  require is_unfinished(held), not held.follows_digit, not held.ends_in_slip
 
   spec next = add_key(script, held, key)
   spec afresh = add_key(script, Held {}, key)
 
   claim if held.chars.is_empty() {
     held == Held {}
-  } else if next.settled == [] and next.held == Held { ..held, chars: held.chars + [key] } {
+  } else if only_holds(held, key, next) {
     key is not ('\'' | '’')
   } else if held.chars is ['n' | 'N'] and held.follows_n and key is '\'' | '’' {
     next.settled == [] and next.held == Held {}
@@ -157,6 +177,12 @@ proof fn kind_of_press(script: Script, held: Held, key: Char) {
   }
 
   syllable_is_piece(script, held, key)
+}
+
+spec fn only_holds(held: Held, key: Char, next: Step) -> Bool {
+  next.settled == []
+    and next.held.chars == held.chars + [key]
+    and next.held.follows_n == held.follows_n
 }
 
 proof fn syllable_is_piece(script: Script, held: Held, key: Char) {
@@ -206,6 +232,13 @@ proof fn release_accounts(script: Script, held: Held, keys: [Char], text: [Char]
       prove held.chars + keys == held.chars[..1] + (rest + keys)
       add_piece(held.chars[..1], none, n, rest + keys, rest + text)
     }
+  } else if held.chars is [.., 'n' | 'N'] {
+    size = held.chars.size - 1
+    (stray, n) = (held.chars[..size], release(script, held)[size..])
+    prove release(script, held) + text == stray + (n + text)
+    prove held.chars + keys == stray + (held.chars[size..] + keys)
+    add_piece(held.chars[size..], none, n, keys, text)
+    add_unchanged(stray, held.chars[size..] + keys, n + text)
   } else {
     add_unchanged(held.chars, keys, text)
   }

@@ -5,9 +5,10 @@ import ./runs { first_step, runs_join }
 import ./step { Held, Step }
 import ./typing { Script, add_key, is_unfinished, press, release }
 
-// Any key but a full stop or a comma straight after a digit is typed as if there were no digit.
+// Any key but a full stop, a comma or a hyphen straight after a digit is typed as if there were no
+// digit.
 internal proof fn key_ignores_digit(script: Script, held: Held, key: Char) {
-  require is_unfinished(held), not (held.is_at_digit() and key is '.' | ',')
+  require is_unfinished(held), not (held.is_at_digit() and key is '.' | ',' | '-')
 
   spec next = press(script, held, key)
   spec plain = add_key(script, Held { ..held, follows_digit: false }, key)
@@ -18,7 +19,7 @@ internal proof fn key_ignores_digit(script: Script, held: Held, key: Char) {
 
 // So unless the keys start with one of those, the digit changes nothing.
 internal proof fn keys_ignore_digit(script: Script, held: Held, keys: [Char]) {
-  require is_unfinished(held), not (held.is_at_digit() and keys is ['.' | ',', ..])
+  require is_unfinished(held), not (held.is_at_digit() and keys is ['.' | ',' | '-', ..])
   decreases keys.size
 
   spec plain = Held { ..held, follows_digit: false }
@@ -28,11 +29,42 @@ internal proof fn keys_ignore_digit(script: Script, held: Held, keys: [Char]) {
   if keys.is_empty() or not held.follows_digit { return }
   next = press(script, held, keys[0])
   prove keys == [keys[0]] + keys[1..]
-  key_ignores_digit(script, held, keys[0])
-  key_ignores_digit(script, plain, keys[0])
-  first_step(:to_kana(script), held, keys[0], keys[1..])
-  first_step(:to_kana(script), plain, keys[0], keys[1..])
+  both_press_alike(script, held, keys[0])
   if next.settled == [] { keys_ignore_digit(script, next.held, keys[1..]) }
+  plain_next = press(script, plain, keys[0])
+  prove converted(:to_kana(script), next.held, keys[1..])
+    == converted(:to_kana(script), plain_next.held, keys[1..])
+  first_key(script, held, keys[0], keys[1..])
+  first_key(script, plain, keys[0], keys[1..])
+}
+
+proof fn both_press_alike(script: Script, held: Held, key: Char) {
+  require is_unfinished(held),
+    held.follows_digit,
+    not (held.is_at_digit() and key is '.' | ',' | '-')
+
+  spec next = press(script, held, key)
+  spec plain = press(script, Held { ..held, follows_digit: false }, key)
+
+  claim next.settled == plain.settled
+  claim if next.settled == [] {
+    next.held.chars != [] and plain.held == Held { ..next.held, follows_digit: false }
+  } else {
+    plain.held == next.held
+  }
+
+  key_ignores_digit(script, held, key)
+  key_ignores_digit(script, Held { ..held, follows_digit: false }, key)
+}
+
+// `first_step`, in terms of `press`.
+proof fn first_key(script: Script, held: Held, key: Char, rest: [Char]) {
+  spec next = press(script, held, key)
+
+  claim converted(:to_kana(script), held, [key] + rest)
+    == next.settled + converted(:to_kana(script), next.held, rest)
+
+  first_step(:to_kana(script), held, key, rest)
 }
 
 internal proof fn number_splits(
@@ -51,16 +83,33 @@ internal proof fn number_splits(
 
   held = held_after(conversion, Held {}, before)
   last_key_is_known(script, before)
-  digit_settles(script, held, digit)
   prove before + [digit, key] + after == before + ([digit] + ([key] + after))
   runs_join(conversion, Held {}, before, [digit] + ([key] + after))
-  first_step(conversion, held, digit, [key] + after)
-  first_step(conversion, Held { follows_digit: true }, key, after)
-  rest = converted(conversion, Held {}, after)
+  digit_is_typed(script, held, digit, [key] + after)
+  key_stays(script, key, after)
+}
+
+proof fn key_stays(script: Script, key: Char, after: [Char]) {
+  require key is '.' | ',' | '-'
+
+  claim converted(:to_kana(script), Held { follows_digit: true }, [key] + after)
+    == [key] + converted(:to_kana(script), Held {}, after)
+
   prove press(script, Held { follows_digit: true }, key) == Step { settled: [key] }
-  prove converted(conversion, Held { follows_digit: true }, [key] + after) == [key] + rest
-  prove converted(conversion, held, [digit] + ([key] + after))
-    == release(script, held) + [digit, key] + rest
+
+  first_step(:to_kana(script), Held { follows_digit: true }, key, after)
+}
+
+proof fn digit_is_typed(script: Script, held: Held, digit: Char, after: [Char]) {
+  require is_unfinished(held), digit is '0'..='9'
+
+  claim converted(:to_kana(script), held, [digit] + after)
+    == release(script, held)
+      + [digit]
+      + converted(:to_kana(script), Held { follows_digit: true }, after)
+
+  digit_settles(script, held, digit)
+  first_step(:to_kana(script), held, digit, after)
 }
 
 internal proof fn mark_splits(

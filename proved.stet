@@ -15,7 +15,8 @@ import ./round_trip { release_is_typed, settled_is_typed, typed_after }
 import ./runs { first_step, one_step, runs_join, same_code_points }
 import ./step { Held }
 import ./syllabic_n {
-  is_n_or_ny, n_is_held, n_is_released, na_row, other_key_after_n, vowel_after_n, y_is_held,
+  is_n_or_ny, key_after_slip, n_is_held, n_is_released, na_row, other_key_after_n, vowel_after_n,
+  y_is_held,
 }
 import ./typing
 
@@ -72,27 +73,53 @@ pub fn cut_in_two(converter: Converter, first: Str, second: Str) -> Bool {
   at_once.settled == settled and at_once.pending == late.pending and whole == cut
 }
 
-// Typing an n settles what was pending before it and no more, and leaves the n pending.
+// Typing an n leaves it pending. What was pending before it comes to what it would have at a
+// finish, and is settled, except for any consonants that the n is a slip after.
 pub proof fn n_is_pending(converter: Converter, script: Script, n: Char) {
   spec now = seen(converter)
   spec next = seen_after(converter, n)
 
   require converter.conversion == :to_kana(script), n is 'n' | 'N', now.pending != ['\\']
 
-  claim next.settled == now.preview and next.pending == [n]
+  claim next.pending.last() == n
+  claim next.settled + next.pending[..next.pending.size - 1] == now.preview
+  claim if now.pending is [] | ['n' | 'N', ..] | [.., 'n' | 'N'] { next.pending == [n] }
 
   // Finishing would make it ん, unless it's the second n of "nn", whose ん has just been settled.
   claim next.preview
-    == if now.pending is ['n' | 'N'] and not now.preview.is_empty() {
-      []
-    } else if script == :katakana or (script == :by_case and n == 'N') {
-      ['ン']
-    } else {
-      ['ん']
-    }
+    == next.pending[..next.pending.size - 1]
+      + if now.pending is [.., 'n' | 'N'] and not now.preview.is_empty() {
+        []
+      } else if script == :katakana or (script == :by_case and n == 'N') {
+        ['ン']
+      } else {
+        ['ん']
+      }
 
   n_is_held(script, converter.held, n)
   n_is_released(script, converter.held)
+  n_is_released(script, typing.press(script, converter.held, n).held)
+}
+
+// An n that's pending after other letters, as in "kn", does what it would `alone`, and they come
+// out first as they were typed. So the next three laws cover it too.
+pub proof fn n_after_letters(converter: Converter, alone: Converter, script: Script, key: Char) {
+  spec now = seen(converter)
+  spec next = seen_after(converter, key)
+  spec next_alone = seen_after(alone, key)
+
+  require converter.conversion == :to_kana(script), alone.conversion == :to_kana(script)
+  require now.pending is [_, .., 'n' | 'N']
+  require seen(alone).pending == now.pending[now.pending.size - 1..],
+    not seen(alone).preview.is_empty()
+
+  spec letters = now.pending[..now.pending.size - 1]
+
+  claim now.preview == letters + seen(alone).preview
+  claim next.settled == letters + next_alone.settled
+  claim next.pending == next_alone.pending and next.preview == next_alone.preview
+
+  key_after_slip(script, converter.held, alone.held, key)
 }
 
 // A y leaves a pending n as it was.

@@ -95,7 +95,7 @@ proof fn advance_is_typed(held: Held, char: Char, rest: [Char]) {
     == chars[..size] + typed_after(next.held.follows_digit, rest)
 
   before = Held { follows_digit: held.follows_digit }
-  if held.is_at_digit() and char is '.' | ',' | '。' | '、' {
+  if held.is_at_digit() and char is '.' | ',' | '-' | '。' | '、' | 'ー' {
     first_step(:to_kana(:by_case), before, char, rest)
   } else {
     step_is_typed(held, char, rest)
@@ -104,13 +104,14 @@ proof fn advance_is_typed(held: Held, char: Char, rest: [Char]) {
   }
 }
 
-// A step only starts with a full stop or a comma for a mark, and only ends in a digit for a digit.
+// A step only starts with a full stop, a comma or a hyphen for what that types, and only ends in a
+// digit for a digit.
 proof fn ends_of_step(held: Held, char: Char) {
   require is_unfinished(held)
 
   spec next = add_char(held, char)
 
-  claim if next.settled is ['.' | ',', ..] { held.chars == [] and char is '。' | '、' }
+  claim if next.settled is ['.' | ',' | '-', ..] { held.chars == [] and char is '。' | '、' | 'ー' }
   claim match next.settled.last() {
     some(key) => key.is_digit() == char.is_digit()
     none => next.held.chars == held.chars + [char]
@@ -131,9 +132,9 @@ proof fn kana_has_letters(kana: Char, next: Char) {
   if keys_for([kana]) is some(keys) { chart_is_right([kana], keys) }
 }
 
-// The keys don't start with a full stop or a comma, or end in a digit.
+// The keys don't start with a full stop, a comma or a hyphen, or end in a digit.
 fn has_no_number_ends(keys: [Char]) -> Bool {
-  keys.size > 0 and keys[0] is not ('.' | ',') and not keys[keys.size - 1].is_digit()
+  keys.size > 0 and keys[0] is not ('.' | ',' | '-') and not keys[keys.size - 1].is_digit()
 }
 
 // The step holds the last of the characters, and what it settles types the others.
@@ -234,6 +235,9 @@ proof fn n_is_typed(n: Char, key: Char, rest: [Char]) {
   require key.lower_ascii() is not ('y' | 'n' | '\'' | '’')
   claim typed([in_case_of(n, 'n'), key] + rest) == [n] + typed([key] + rest)
 
+  afresh = typing.press(:by_case, Held {}, key)
+  prove typing.press(:by_case, Held { chars: [in_case_of(n, 'n')] }, key)
+    == Step { settled: [n] + afresh.settled, held: afresh.held }
   two_keys(in_case_of(n, 'n'), key, rest)
   first_step(:to_kana(:by_case), Held {}, key, rest)
 }
@@ -242,6 +246,9 @@ proof fn small_tsu_is_typed(tsu: Char, letter: Char, key: Char, rest: [Char]) {
   require is_small_tsu(tsu), is_consonant(key), letter is not ('n' | 'm')
   require letter == if key is 'c' | 'C' { 't' } else { key.lower_ascii() }
   claim typed([in_case_of(tsu, letter), key] + rest) == [tsu] + typed([key] + rest)
+
+  prove typing.press(:by_case, Held { chars: [in_case_of(tsu, letter)] }, key)
+    == Step { settled: [tsu], held: Held { chars: [key] } }
 
   two_keys(in_case_of(tsu, letter), key, rest)
   first_step(:to_kana(:by_case), Held {}, key, rest)
@@ -271,14 +278,14 @@ proof fn two_keys(first: Char, second: Char, rest: [Char]) {
 // # The chart
 
 // The keys type the syllable and leave nothing pending, and they start as ん and っ expect. Neither
-// they nor the syllable can be taken for part of a number.
+// they nor the syllable can be taken for part of a number, except for the hyphen that types ー.
 spec fn is_right(syllable: [Char], keys: [Char]) -> Bool {
   settled_by(:to_kana(:by_case), Held {}, keys) == syllable
     and held_after(:to_kana(:by_case), Held {}, keys) == Held {}
     and syllable.size > 0
     and starts_as_expected(keys, syllable[0])
     and typing.without_length_mark(keys[0]) is none
-    and has_no_number_ends(keys)
+    and (has_no_number_ends(keys) or (syllable, keys) is (['ー'], ['-']))
     and has_no_number_ends(syllable)
 }
 
@@ -313,7 +320,7 @@ fn check_entry(syllable: [Char], keys: [Char]) -> Bool {
   settled == syllable
     and converter.held == Held {}
     and typing.without_length_mark(key) is none
-    and has_no_number_ends(keys)
+    and (has_no_number_ends(keys) or (syllable, keys) is (['ー'], ['-']))
     and has_no_number_ends(syllable)
     and (is_vowel(first_letter(first)) or key == spell(first)[0])
 }

@@ -24,25 +24,30 @@ internal proof fn n_is_held(script: Script, held: Held, n: Char) {
 
   spec next = press(script, held, n)
 
-  claim next.settled == release(script, held) and next.held.chars == [n]
-  claim next.held.follows_n == (held.chars is ['n' | 'N'] and not held.follows_n)
+  claim next.held.chars.last() == n
+  claim next.settled + next.held.chars[..next.held.chars.size - 1] == release(script, held)
+  claim if held.chars is [] | ['n' | 'N', ..] | [.., 'n' | 'N'] { next.held.chars == [n] }
+  claim next.held.follows_n == (held.chars is [.., 'n' | 'N'] and not held.follows_n)
 }
 
 internal proof fn n_is_released(script: Script, held: Held) {
-  claim if held.chars is [n] and n is 'n' | 'N' {
+  require is_unfinished(held)
+
+  claim if held.chars is [.., n] and n is 'n' | 'N' {
     release(script, held)
-      == if held.follows_n {
-        []
-      } else if script == :katakana or (script == :by_case and n == 'N') {
-        ['ン']
-      } else {
-        ['ん']
-      }
+      == held.chars[..held.chars.size - 1]
+        + if held.follows_n {
+          []
+        } else if script == :katakana or (script == :by_case and n == 'N') {
+          ['ン']
+        } else {
+          ['ん']
+        }
   }
 }
 
 internal proof fn y_is_held(script: Script, held: Held, y: Char) {
-  require held.chars is ['n' | 'N'], y is 'y' | 'Y'
+  require is_unfinished(held), held.chars is ['n' | 'N'], y is 'y' | 'Y'
 
   spec next = press(script, held, y)
 
@@ -51,7 +56,7 @@ internal proof fn y_is_held(script: Script, held: Held, y: Char) {
 }
 
 internal proof fn vowel_after_n(script: Script, held: Held, vowel: Char) {
-  require is_n_or_ny(held.chars), na_row(vowel) is not none
+  require is_unfinished(held), is_n_or_ny(held.chars), na_row(vowel) is not none
 
   spec next = press(script, held, vowel)
 
@@ -81,7 +86,8 @@ proof fn n_row_is_typed(key: Char, vowel: Char) {
 }
 
 internal proof fn other_key_after_n(script: Script, held: Held, key: Char) {
-  require is_n_or_ny(held.chars),
+  require is_unfinished(held),
+    is_n_or_ny(held.chars),
     na_row(key) is none,
     held.chars.size == 2 or key is not ('y' | 'Y')
 
@@ -93,4 +99,19 @@ internal proof fn other_key_after_n(script: Script, held: Held, key: Char) {
   } else {
     next.settled == release(script, held) + afresh.settled and next.held.chars == afresh.held.chars
   }
+}
+
+internal proof fn key_after_slip(script: Script, held: Held, alone: Held, key: Char) {
+  require is_unfinished(held), held.chars is [_, .., 'n' | 'N']
+  require is_unfinished(alone),
+    alone.chars == held.chars[held.chars.size - 1..],
+    not alone.follows_n
+
+  spec stray = held.chars[..held.chars.size - 1]
+  spec next = press(script, held, key)
+  spec next_alone = press(script, alone, key)
+
+  claim release(script, held) == stray + release(script, alone)
+  claim next.settled == stray + next_alone.settled and next.held.chars == next_alone.held.chars
+  claim release(script, next.held) == release(script, next_alone.held)
 }

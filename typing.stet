@@ -14,7 +14,10 @@ pub fn press(script: Script, held: Held, key: Char) -> Step {
   claim if is_unfinished(held) { is_unfinished(result.held) }
 
   // An n is held, unless it's escaped. By itself it settles nothing.
-  claim if key is 'n' | 'N' and held.chars is not ['\\'] { result.held.chars.last() == key }
+  claim if key is 'n' | 'N' and is_unfinished(held) and held.chars is not ['\\'] {
+    result.held.chars.last() == key
+  }
+
   claim if key is 'n' | 'N' and held.chars.is_empty() { result.settled.is_empty() }
 
   // It's ん as soon as a key comes that can't make a syllable of it.

@@ -94,7 +94,9 @@ pub fn Target.ways_from(self, place: Place) -> List<Way> {
 
   if unit.char == 'へ' { ways.push(Way { letters: ['e'], to, is_particle: true }) }
   ways.append(ways.filter_map(way => starting_long_vowel(@units, way)))
+  prove every way in ways { way.to.at > place.at }
   ways.append(ways.flat_map(way => with_length_marks(@units, way)))
+  prove every way in ways { way.to.at > place.at }
 
   if place.lengthens and @units.get(place.at - 1)?.long_vowel is some(vowel) {
     for letters in take lengtheners(vowel, @strictness) { ways.push(Way { letters, to }) }
@@ -106,6 +108,8 @@ pub fn Target.ways_from(self, place: Place) -> List<Way> {
 }
 
 fn Target.syllabic_n(self, to: Place) -> List<Way> {
+  claim every way in result { way.to == to }
+
   var ways = ["nn", "n'", "n’"].map(letters => Way { letters: letters.char_list(), to })
   ways.push(Way { letters: ['n'], to, must_stay_apart: @strictness == :strict })
   for owed in @initials_at(to) {
@@ -116,6 +120,8 @@ fn Target.syllabic_n(self, to: Place) -> List<Way> {
 }
 
 fn Target.small_tsu(self, to: Place) -> List<Way> {
+  claim every way in result { way.to == to }
+
   var ways = List<Way>()
   for owed in @initials_at(to) {
     ways.push(Way { letters: [owed], to, owed })
@@ -165,6 +171,8 @@ fn syllables(units: [Unit], place: Place) -> List<Way> {
 // If a way spells out a kana that lengthens a vowel, that kana may start a long vowel instead, as
 // the お of のおう does in "noō".
 fn starting_long_vowel(units: [Unit], way: Way) -> Way? {
+  claim if result is some(other) { other.to.at == way.to.at }
+
   to = way.to.afresh(units)
   if to == way.to { none } else { Way { ..way, to } }
 }
