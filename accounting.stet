@@ -117,8 +117,6 @@ proof fn slip_accounts(script: Script, held: Held, key: Char, keys: [Char], text
   settled = add_key(script, Held { chars: [slip] }, key).settled
   press_accounts(script, Held { chars: [slip] }, key, keys, text)
   add_unchanged(stray, [slip] + ([key] + keys), settled + text)
-  prove held.chars + ([key] + keys) == stray + ([slip] + ([key] + keys))
-  prove next.settled + text == stray + (settled + text)
 }
 
 proof fn press_accounts(script: Script, held: Held, key: Char, keys: [Char], text: [Char]) {

@@ -83,7 +83,6 @@ internal proof fn number_splits(
 
   held = held_after(conversion, Held {}, before)
   last_key_is_known(script, before)
-  prove before + [digit, key] + after == before + ([digit] + ([key] + after))
   runs_join(conversion, Held {}, before, [digit] + ([key] + after))
   digit_is_typed(script, held, digit, [key] + after)
   key_stays(script, key, after)

@@ -98,7 +98,6 @@ pub proof fn n_is_pending(converter: Converter, script: Script, n: Char) {
 
   n_is_held(script, converter.held, n)
   n_is_released(script, converter.held)
-  n_is_released(script, typing.press(script, converter.held, n).held)
 }
 
 // An n that's pending after other letters, as in "kn", does what it would `alone`, and they come

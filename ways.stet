@@ -94,9 +94,7 @@ pub fn Target.ways_from(self, place: Place) -> List<Way> {
 
   if unit.char == 'へ' { ways.push(Way { letters: ['e'], to, is_particle: true }) }
   ways.append(ways.filter_map(way => starting_long_vowel(@units, way)))
-  prove every way in ways { way.to.at > place.at }
   ways.append(ways.flat_map(way => with_length_marks(@units, way)))
-  prove every way in ways { way.to.at > place.at }
 
   if place.lengthens and @units.get(place.at - 1)?.long_vowel is some(vowel) {
     for letters in take lengtheners(vowel, @strictness) { ways.push(Way { letters, to }) }
