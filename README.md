@@ -38,8 +38,8 @@ expect converter.finish() == kana.Progress { settled: "ん", pending: "" }
 
 In typing, a consonant that can't continue the pending ones leaves them pending in front of it, so a
 backspace can mend the slip: `ks`, a backspace and `a` type か. Any other key settles them as Latin
-letters. So only the latest slip can be mended, and `ksj`, two backspaces and `a` type kあ. A っ or a
-ん is settled at once, as in `kk`, and so are pending letters that begin with `n`.
+letters. So only the latest slip can be mended, and `ksj`, two backspaces and `a` type kあ. Nor can
+a consonant be undone if it made a っ or a ん, as in `kk`, or broke off letters that begin with `n`.
 
 demo/main.stet shows each keystroke. Run it with `stet run demo/main.stet -- konnichiha`.
 
@@ -154,12 +154,12 @@ part of two long vowels at once. So のおう is `nōu` or `noō`, and not `nō�
 
 Strictly, a single `n` isn't ん if the very next letter is a vowel or a y that starts the spelling of a
 kana other than っ. So `kinen` is wrong for きんえん, which needs `kin'en`, `kinnen` or `kin en`. Since
-Japanese keyboards type ん as `nn`, that always counts. So a quiz accepts `konnyaku` for こんやく, though
-it also spells こんにゃく.
+Japanese keyboards type ん as `nn`, that always counts. So a quiz accepts `konnyaku` for こんやく,
+though it also spells こんにゃく.
 
 A mark that the letters leave out counts as a space in the text does, and is never at either end of a
 found part. So loosely, `hai so` finds はい、そう in 「はい、そうです。」. Typing a mark that the text
-doesn't have there is still wrong, and any other punctuation is always needed.
+doesn't have there is still wrong, and so is leaving out punctuation that the table doesn't list.
 
 The text's half-width forms, voicing marks and iteration marks are read as the styles for readers read
 them, so `gaido` matches ｶﾞｲﾄﾞ, and `isuzu` matches いすゞ.
@@ -168,7 +168,7 @@ With no dictionary, any は or へ but a first one may be a particle, so `gowan`
 aren't read, so 東京タワー needs `東京tawā`. To find it by its sound, search its reading.
 
 A call's time grows with the length of the text, and at worst with that times the number of letters,
-as when many n's meet many ん's.
+as when many n's meet many ん's, or loosely, many full stops meet many 。.
 
 ## What's proved
 The claims are in kana.stet and proved.stet, and are about the calls that you make, except for one in
@@ -186,10 +186,14 @@ then や give `honya`, which types ほにゃ. Nor is anything proved once you de
 - **The lossless style in a converter.** What `feed` has settled converts back whatever is written
   after it, so a `backspace` can't change its meaning. `preview` converts back to what's pending. Join
   the pieces before you convert them back, since the `.` of `3.` would be 。 by itself.
-- **A pending n.** When you feed an `n` with no backslash to escape it, whatever was pending is
-  settled, and the `n` is left pending. It still is after one `y`. A vowel then makes a syllable that
-  starts with な, に, ぬ, ね or の. Any other key, or finishing, makes it ん, though `nn` makes only one.
-  The rest of such a syllable, and which set it's in, are only tested.
+- **A pending n.** When you feed an `n` with no backslash to escape it, it's left pending. It still is
+  after one `y`. A vowel then makes a syllable that starts with な, に, ぬ, ね or の. Any other key, or
+  finishing, makes it ん, though `nn` makes only one. Letters that are pending in front of it, as in
+  `kn`, come out first and change none of that. The rest of such a syllable, and which set it's in,
+  are only tested.
+- **Mending a slip.** If the pending letters begin a syllable in the chart, and not with an `n`, any
+  consonant either settles just a っ or a ん, or settles nothing and is wholly undone by a `backspace`.
+  Which consonants make a っ or a ん, and what the key after a slip settles, are only tested.
 - **Nothing typed vanishes.** Every key comes out in order, as itself, as its mark or in the kana that
   it helps to spell, unless it's a backslash that escapes the next one. accounting.stet lists the
   ways to spell kana. It's only tested that letters which spell kana do become kana, and that the
