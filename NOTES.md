@@ -90,8 +90,10 @@ None.
   - Strictly, only a space or ・ in the letters keeps a single n apart from a vowel, and not one in the
     text. So "kinen" is wrong for きん えん.
   - は and へ are first if nothing before them took a letter, as after an opening space.
-  - An apostrophe is ' or ’, a hyphen is the ASCII one, and ･ is ignored as ・ is. A macron or a
-    circumflex has to be built into its vowel, as in typing.
+  - The apostrophe that spells ん or っ may be ' or ’, so "a’" matches あっ. One that's in the text
+    matches only itself, so "let’s go" is wrong for "Let's Go".
+  - A hyphen is the ASCII one, and ･ is ignored as ・ is. A macron or a circumflex has to be built
+    into its vowel, as in typing.
   - A voicing mark that's separate in the text matches any form of that mark, so は゜ matches はﾟ.
   - Voicing and iteration marks are read in the text, and not in the letters, so "か゛" is wrong for
     が. "ｶﾞ" does match が, as its counterpart, so a search for ｶ finds が.
@@ -101,6 +103,8 @@ None.
   - One of the four keys matches its mark in either width, even after a digit, so "3." matches 3。.
     A mark in the letters doesn't match its key in the text, and is never ignored.
   - Loosely, a vowel may be short even if its syllable is typed in kana, so ビル matches ビール.
-  - Case is ignored in every alphabet, but a full-width letter doesn't match an ASCII one.
+  - Case is ignored where a letter's other case is one letter, so "МОСКВА" matches Москва, but
+    "STRASSE" is wrong for straße and "istanbul" for İstanbul. A full-width letter doesn't match an
+    ASCII one.
   - Loosely, a hyphen may still stand for ー or for itself, so "-men" finds ーメン in ラーメン.
   - Whatever matches strictly matches loosely.
