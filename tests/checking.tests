@@ -86,6 +86,8 @@ test either_way {
   "kinnen", "きんえん"                     => :match
   "kin en", "きんえん"                     => :match
   "kin・en", "きんえん"                    => :match
+  "kin'ō", "きんおう"                      => :match
+  "kin ō", "きんおう"                      => :match
   "kiんen", "きんえん"                     => :match
   "kinえん", "きんえん"                    => :match
   "konnyaku", "こんやく"                   => :match
@@ -109,6 +111,7 @@ test either_way {
   "ki'te", "きって"                        => :wrong
   "a", "あっ"                              => :match
   "a'", "あっ"                             => :match
+  "a’", "あっ"                             => :match
   "at", "あっ"                             => :wrong
   "o", "っを"                              => :match
   "wwo", "っを"                            => :match
@@ -167,6 +170,11 @@ test either_way {
   "\\", "Tシャツ"                          => :unfinished
   "\\東", "東"                             => :wrong
   "CAFÉ", "café"                           => :match
+  "МОСКВА", "Москва"                       => :match
+  "istanbul", "İstanbul"                   => :wrong
+  "STRASSE", "straße"                      => :wrong
+  "let's go", "Let's Go"                   => :match
+  "let’s go", "Let's Go"                   => :wrong
   "t", "Ｔ"                                => :wrong
   "｡", "。"                                => :match
   "。", "｡"                                => :match
@@ -196,6 +204,7 @@ test strictly_and_loosely {
   "kine", "きんえん"           => (:wrong, :unfinished)
   "kinen", "きん えん"         => (:wrong, :match)
   "kin-en", "きんえん"         => (:wrong, :match)
+  "kinō", "きんおう"           => (:wrong, :match)
   "tani", "たんい"             => (:wrong, :match)
   "tany", "たんい"             => (:wrong, :unfinished)
   "konya", "こんや"            => (:wrong, :match)
@@ -215,4 +224,9 @@ test "all the keys that type a syllable match it, in either set" {
     expect (letters, strictly(letters, hiragana)) == (letters, :match)
     expect (letters, strictly(letters, to_katakana(hiragana))) == (letters, :match)
   }
+}
+
+test "some keys that type a word don't match it" {
+  expect kana.to_kana("konn'ya") == "こんや"
+  expect either_way("konn'ya", "こんや") == :wrong
 }

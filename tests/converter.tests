@@ -138,3 +138,55 @@ test "any key but a backspace settles the consonants before a slip as Latin lett
   expect converter.feed(slipped).settled == ""
   expect converter.feed(key) == Progress { settled, pending }
 }
+
+test "in romanizing, a backspace takes back one kana of those that are pending" {
+  var converter = Converter.new(:romanize(:hepburn))
+  expect converter.feed("とう").settled == ""
+  expect converter.backspace() == Progress { settled: "", pending: "と" }
+  expect converter.preview() == "to"
+}
+
+test "in romanizing, what follows a backspace joins what's pending, and not what's settled" {
+  (first, second, letters) =
+    each(("きょ", "ゃ", "kya"), ("とか", "う", "tou"), ("きんん", "えん", "kinen"))
+  var converter = Converter.new(:romanize(:hepburn))
+  early = converter.feed(first).settled
+  expect converter.backspace() is not none
+  expect early + converter.feed(second).settled + converter.finish().settled == letters
+}
+
+test "in romanizing, one backspace takes back a kana along with its voicing mark" {
+  var converter = Converter.new(:romanize(:hepburn))
+  expect converter.feed("ｶ").settled == ""
+  expect converter.feed("ﾞ") == Progress { settled: "", pending: "ガ" }
+  expect converter.preview() == "ga"
+  expect converter.backspace() == Progress { settled: "", pending: "" }
+}
+
+test "in widening, a voicing mark doesn't join a kana that was taken back" {
+  var converter = Converter.new(:widen)
+  expect converter.feed("ｶ").settled == ""
+  expect converter.backspace() == Progress { settled: "", pending: "" }
+  expect converter.feed("ﾞ") == Progress { settled: "゛", pending: "" }
+}
+
+test "changing the kana set leaves nothing to take back" {
+  var converter = Converter.new(:to_katakana)
+  expect converter.feed("か") == Progress { settled: "カ", pending: "" }
+  expect converter.backspace() is none
+}
+
+test "an n that's a slip can be the first of a double n" {
+  var converter = Converter.new()
+  expect converter.feed("kn").settled == ""
+  expect converter.feed("n") == Progress { settled: "kん", pending: "n" }
+  expect converter.preview() == ""
+  expect converter.feed("a") == Progress { settled: "な", pending: "" }
+}
+
+test "a backslash after a slip settles it, and still escapes the next key" {
+  var converter = Converter.new()
+  expect converter.feed("ks").settled == ""
+  expect converter.feed(`\`) == Progress { settled: "ks", pending: `\` }
+  expect converter.feed("a") == Progress { settled: "a", pending: "" }
+}

@@ -52,6 +52,11 @@ test "any two characters of the kana blocks convert back, alone and after ん or
   }
 }
 
+test "a backslash in the text is escaped, and converts back" {
+  expect lossless(`C:\data`) == `\C:\\\d\a\t\a`
+  expect to_kana(`\C:\\\d\a\t\a`) == `C:\data`
+}
+
 test "any text converts back" (text: Text) { expect to_kana(lossless(text)) == text }
 
 test "text converts back when the kana after ん or っ is taken back and replaced" {

@@ -28,6 +28,7 @@ test to_kana {
   "2027-01-07", :by_case       => "2027-01-07"
   "3--", :by_case              => "3-ー"
   "3ji-", :by_case             => "3じー"
+  "3k-", :by_case              => "3kー"
   "-5", :by_case               => "ー5"
   "３-４", :by_case            => "３ー４"
 

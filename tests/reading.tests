@@ -134,6 +134,11 @@ test "other long vowels are written as one" {
   expect passport("よこおー よこおゝ") == "yokoo yokoo"
 }
 
+test "the parts of a name run together, unless they're romanized separately" {
+  expect hepburn("いのうえ") == "inōe" and passport("いのうえ") == "inoe"
+  expect passport("いの") == "ino" and passport("うえ") == "ue"
+}
+
 test "a passport お is pending until it's known whether a kana follows" {
   var converter = Converter.new(:romanize(:passport))
   expect converter.feed("よ").settled + converter.feed("こ").settled == "yo"

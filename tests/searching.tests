@@ -45,6 +45,11 @@ test loosely {
   "ns", "ジョン・スミス"      => "ジョ|ン・ス|ミス"
   "a", "っあっ"               => "っ|あ|っ"
   "k ", "か"                  => "nothing"
+
+  // Other ways to write a word aren't found.
+  "tshatsu", "Ｔシャツ"       => "nothing"
+  "shatsu", "Ｔシャツ"        => "Ｔ|シャツ|"
+  "sugoi", "すご〜い"         => "nothing"
 }
 
 test strictly {

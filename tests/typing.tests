@@ -111,5 +111,6 @@ test "a long vowel is typed in full, or with a hyphen, a macron or a circumflex"
 test "a backslash keeps the next letter as it is" {
   expect typed(`\TSHATSU \a\-\ō\\ n\a`) == `Tシャツ a-ō\ んa`
   expect typed(`\1 \あ \`) == `\1 \あ \`
+  expect typed(`C:\data`) == "C:dあた"
   expect keystrokes(`\ka`) == `|\ k| あ| |`
 }
