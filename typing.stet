@@ -13,18 +13,6 @@ pub type Script = by_case | hiragana | katakana
 pub fn press(script: Script, held: Held, key: Char) -> Step {
   claim if is_unfinished(held) { is_unfinished(result.held) }
 
-  // An n is held, unless it's escaped. By itself it settles nothing.
-  claim if key is 'n' | 'N' and is_unfinished(held) and held.chars is not ['\\'] {
-    result.held.chars.last() == key
-  }
-
-  claim if key is 'n' | 'N' and held.chars.is_empty() { result.settled.is_empty() }
-
-  // It's ん as soon as a key comes that can't make a syllable of it.
-  claim if held.chars is ['n' | 'N'] and not held.follows_n and not can_follow_n(key) {
-    result.settled is ['ん' | 'ン', ..]
-  }
-
   is_in_number = held.is_at_digit() and punctuation.stays_after_digit(key)
   (if is_in_number { settle([key]) } else { add_key(script, held, key) }).noting_digit(held)
 }
@@ -54,8 +42,6 @@ internal fn follow(script: Script, held: Held, key: Char) -> Step {
 
 // Returns what the held letters come to when nothing completes them.
 pub fn release(script: Script, held: Held) -> List<Char> {
-  claim if held.chars is ['n' | 'N'] and not held.follows_n { result is ['ん' | 'ン'] }
-
   if held.ends_in_slip and held.chars is [.., n] and n is 'n' | 'N' {
     return held.chars[..held.chars.size - 1] + in_script(script, [n], ['ん'])
   }
@@ -174,8 +160,4 @@ pub spec fn is_unfinished(held: Held) -> Bool {
   } else {
     held.chars is [] | ['\\'] or keyboard.is_beginning(held.chars)
   }
-}
-
-spec fn can_follow_n(key: Char) -> Bool {
-  key is 'y' | 'Y' or is_vowel(key) or without_length_mark(key) is not none
 }
