@@ -1,14 +1,16 @@
 // What it means that nothing typed vanishes, and the proof of it.
 
-import ./digits { key_ignores_digit }
+import ./digits { without_digit }
 import ./kana { converted }
 import ./kana_sets { katakana }
 import ./keyboard { kana_for }
 import ./latin { is_consonant, is_vowel }
+import ./numbers { is_at_digit }
 import ./runs { first_step }
 import ./step { Held, Step }
 import ./typing {
-  Script, add_key, is_unfinished, needs_escape, press, release, without_length_mark,
+  Letters, Script, add_key, advance, all_letters, is_unfinished, needs_escape, release,
+  start_afresh, without_length_mark,
 }
 
 // Whether the keys and the text can be cut into as many pieces, none of them empty, so that each
@@ -71,8 +73,10 @@ spec fn spells_syllable(keys: [Char], text: [Char]) -> Bool {
 // after it, may instead belong to the ん that came before this text.
 internal spec fn accounts_from(held: Held, keys: [Char], text: [Char]) -> Bool {
   accounts_for(held.chars + keys, text)
-    or (held.follows_n and held.chars.size > 0 and accounts_for(held.chars[1..] + keys, text))
-    or (held.follows_n
+    or (held.follows == :first_n
+      and held.chars.size > 0
+      and accounts_for(held.chars[1..] + keys, text))
+    or (held.follows == :first_n
       and held.chars.size == 1
       and keys is ['\'' | '’', ..]
       and accounts_for(keys[1..], text))
@@ -89,55 +93,72 @@ internal proof fn typing_accounts(script: Script, held: Held, keys: [Char]) {
     return
   }
 
-  next = press(script, held, keys[0])
+  next = advance(script, held, keys[0])
   prove keys == [keys[0]] + keys[1..]
   typing_accounts(script, next.held, keys[1..])
   first_step(:to_kana(script), held, keys[0], keys[1..])
   text = converted(:to_kana(script), next.held, keys[1..])
-  if held.is_at_digit() and keys[0] is '.' | ',' | '-' {
+  if is_at_digit(held) and keys[0] is '.' | ',' | '-' {
     add_unchanged([keys[0]], keys[1..], text)
-  } else if held.ends_in_slip {
-    key_ignores_digit(script, held, keys[0])
-    slip_accounts(script, Held { ..held, follows_digit: false }, keys[0], keys[1..], text)
+  } else if has_no_slip(held) {
+    advance_adds_key(script, held, keys[0])
+    key_accounts(script, without_digit(held), keys[0], keys[1..], text)
   } else {
-    key_ignores_digit(script, held, keys[0])
-    press_accounts(script, Held { ..held, follows_digit: false }, keys[0], keys[1..], text)
+    slip_accounts(script, held, keys[0], keys[1..], text)
   }
+}
+
+spec fn has_no_slip(held: Held) -> Bool {
+  held.chars.size <= 1 or keyboard.begins_syllable(typing.lower_case(held.chars))
+}
+
+// Outside a number, `advance` is `add_key` after any stray letters, and only notes a digit besides.
+proof fn advance_adds_key(script: Script, held: Held, key: Char) {
+  require is_unfinished(held), not (is_at_digit(held) and key is '.' | ',' | '-')
+
+  spec next = advance(script, held, key)
+  spec at = if has_no_slip(held) { 0 } else { held.chars.size - 1 }
+  spec plain =
+    add_key(script, Letters { chars: held.chars[at..], follows_n: held.follows == :first_n }, key)
+
+  claim next.settled == held.chars[..at] + plain.settled and without_digit(next.held) == plain.held
+  claim at == 0 or (held.follows != :first_n and is_consonant(held.chars[at]))
 }
 
 // The letters before a slip come out as they are, and the key follows the slip alone.
 proof fn slip_accounts(script: Script, held: Held, key: Char, keys: [Char], text: [Char]) {
-  spec next = add_key(script, held, key)
+  spec next = advance(script, held, key)
 
-  require is_unfinished(held), held.ends_in_slip, accounts_from(next.held, keys, text)
+  require is_unfinished(held), not has_no_slip(held), accounts_from(next.held, keys, text)
 
   claim accounts_from(held, [key] + keys, next.settled + text)
 
   (stray, slip) = (held.chars[..held.chars.size - 1], held.chars[held.chars.size - 1])
-  settled = add_key(script, Held { chars: [slip] }, key).settled
-  press_accounts(script, Held { chars: [slip] }, key, keys, text)
+  settled = add_key(script, Letters { chars: [slip] }, key).settled
+  advance_adds_key(script, held, key)
+  key_accounts(script, Held { chars: [slip] }, key, keys, text)
   add_unchanged(stray, [slip] + ([key] + keys), settled + text)
 }
 
-proof fn press_accounts(script: Script, held: Held, key: Char, keys: [Char], text: [Char]) {
-  spec next = add_key(script, held, key)
+proof fn key_accounts(script: Script, held: Held, key: Char, keys: [Char], text: [Char]) {
+  spec next = add_key(script, all_letters(held), key)
 
-  require is_unfinished(held), not held.follows_digit, not held.ends_in_slip
+  require is_unfinished(held), held.follows != :digit, has_no_slip(held)
   require accounts_from(next.held, keys, text)
 
   claim accounts_from(held, [key] + keys, next.settled + text)
 
-  afresh = add_key(script, Held {}, key)
-  kind_of_press(script, held, key)
+  afresh = start_afresh(script, key)
+  kind_of_step(script, held, key)
   if held.chars.is_empty() {
     first_key_accounts(script, key, keys, text)
   } else if only_holds(held, key, next) {
     // The key is only held, so the same keys are still to be accounted for.
     prove next.held.chars + keys == held.chars + ([key] + keys)
-  } else if held.chars is ['n' | 'N'] and held.follows_n and key is '\'' | '’' {
+  } else if held.chars is ['n' | 'N'] and held.follows == :first_n and key is '\'' | '’' {
     // The apostrophe of "nn'" belongs to the ん that's already settled.
     prove accounts_for(keys, next.settled + text)
-  } else if next.held.follows_n {
+  } else if next.held.follows == :first_n {
     double_n_accounts(held.chars[0], key, next.settled[0], keys, text)
   } else if next.held == Held {} and is_piece(held.chars + [key], none, next.settled) {
     add_piece(held.chars + [key], none, next.settled, keys, text)
@@ -150,20 +171,20 @@ proof fn press_accounts(script: Script, held: Held, key: Char, keys: [Char], tex
   }
 }
 
-// The branches of `press_accounts` leave nothing out.
-proof fn kind_of_press(script: Script, held: Held, key: Char) {
-  require is_unfinished(held), not held.follows_digit, not held.ends_in_slip
+// The branches of `key_accounts` leave nothing out.
+proof fn kind_of_step(script: Script, held: Held, key: Char) {
+  require is_unfinished(held), held.follows != :digit, has_no_slip(held)
 
-  spec next = add_key(script, held, key)
-  spec afresh = add_key(script, Held {}, key)
+  spec next = add_key(script, all_letters(held), key)
+  spec afresh = start_afresh(script, key)
 
   claim if held.chars.is_empty() {
     held == Held {}
   } else if only_holds(held, key, next) {
     key is not ('\'' | '’')
-  } else if held.chars is ['n' | 'N'] and held.follows_n and key is '\'' | '’' {
+  } else if held.chars is ['n' | 'N'] and held.follows == :first_n and key is '\'' | '’' {
     next.settled == [] and next.held == Held {}
-  } else if next.held.follows_n {
+  } else if next.held.follows == :first_n {
     held.chars is ['n' | 'N']
       and key is 'n' | 'N'
       and next.held.chars == [key]
@@ -178,21 +199,19 @@ proof fn kind_of_press(script: Script, held: Held, key: Char) {
 }
 
 spec fn only_holds(held: Held, key: Char, next: Step) -> Bool {
-  next.settled == []
-    and next.held.chars == held.chars + [key]
-    and next.held.follows_n == held.follows_n
+  next.settled == [] and next.held.chars == held.chars + [key] and next.held.follows == held.follows
 }
 
 proof fn syllable_is_piece(script: Script, held: Held, key: Char) {
   require held.chars.size <= 3
 
-  claim if typing.add_vowel(script, held, key) is some(next) {
+  claim if typing.add_vowel(script, held.chars, key) is some(next) {
     next.held == Held {} and is_piece(held.chars + [key], none, next.settled)
   }
 }
 
 proof fn first_key_accounts(script: Script, key: Char, keys: [Char], text: [Char]) {
-  spec next = add_key(script, Held {}, key)
+  spec next = start_afresh(script, key)
 
   require accounts_from(next.held, keys, text)
 
@@ -203,7 +222,7 @@ proof fn first_key_accounts(script: Script, key: Char, keys: [Char], text: [Char
 
 proof fn double_n_accounts(first: Char, second: Char, n: Char, keys: [Char], text: [Char]) {
   require first is 'n' | 'N', second is 'n' | 'N', n is 'ん' | 'ン'
-  require accounts_from(Held { chars: [second], follows_n: true }, keys, text)
+  require accounts_from(Held { chars: [second], follows: :first_n }, keys, text)
 
   claim accounts_for([first, second] + keys, [n] + text)
 
@@ -224,7 +243,7 @@ proof fn release_accounts(script: Script, held: Held, keys: [Char], text: [Char]
   if held.chars is ['n' | 'N', ..] {
     rest = held.chars[1..]
     add_unchanged(rest, keys, text)
-    if not held.follows_n {
+    if held.follows != :first_n {
       n = release(script, held)[..1]
       prove release(script, held) + text == n + (rest + text)
       prove held.chars + keys == held.chars[..1] + (rest + keys)

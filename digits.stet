@@ -1,65 +1,57 @@
 // Lemmas on the keys that type marks, and on what a digit does to the keys after it.
 
 import ./kana { Conversion, converted, held_after }
+import ./numbers { is_at_digit }
 import ./runs { first_step, runs_join }
 import ./step { Held, Step }
-import ./typing { Script, add_key, is_unfinished, press, release }
+import ./typing { Script, advance, is_unfinished, release }
 
-// Any key but a full stop, a comma or a hyphen straight after a digit is typed as if there were no
-// digit.
-internal proof fn key_ignores_digit(script: Script, held: Held, key: Char) {
-  require is_unfinished(held), not (held.is_at_digit() and key is '.' | ',' | '-')
-
-  spec next = press(script, held, key)
-  spec plain = add_key(script, Held { ..held, follows_digit: false }, key)
-
-  claim next.settled == plain.settled and plain.held == Held { ..next.held, follows_digit: false }
-  claim if held.follows_digit and next.settled == [] { next.held.chars != [] }
+// What would be held if no digit had come before it.
+internal spec fn without_digit(held: Held) -> Held {
+  if held.follows == :digit { Held { chars: held.chars } } else { held }
 }
 
-// So unless the keys start with one of those, the digit changes nothing.
+// Unless the keys start with a full stop, a comma or a hyphen straight after a digit, they're typed
+// as if there were no digit.
 internal proof fn keys_ignore_digit(script: Script, held: Held, keys: [Char]) {
-  require is_unfinished(held), not (held.is_at_digit() and keys is ['.' | ',' | '-', ..])
+  require is_unfinished(held), not (is_at_digit(held) and keys is ['.' | ',' | '-', ..])
   decreases keys.size
 
-  spec plain = Held { ..held, follows_digit: false }
+  spec plain = without_digit(held)
 
   claim converted(:to_kana(script), held, keys) == converted(:to_kana(script), plain, keys)
 
-  if keys.is_empty() or not held.follows_digit { return }
-  next = press(script, held, keys[0])
+  if keys.is_empty() or held.follows != :digit { return }
+  next = advance(script, held, keys[0])
   prove keys == [keys[0]] + keys[1..]
-  both_press_alike(script, held, keys[0])
+  key_ignores_digit(script, held, keys[0])
   if next.settled == [] { keys_ignore_digit(script, next.held, keys[1..]) }
-  plain_next = press(script, plain, keys[0])
+  plain_next = advance(script, plain, keys[0])
   prove converted(:to_kana(script), next.held, keys[1..])
     == converted(:to_kana(script), plain_next.held, keys[1..])
   first_key(script, held, keys[0], keys[1..])
   first_key(script, plain, keys[0], keys[1..])
 }
 
-proof fn both_press_alike(script: Script, held: Held, key: Char) {
+proof fn key_ignores_digit(script: Script, held: Held, key: Char) {
   require is_unfinished(held),
-    held.follows_digit,
-    not (held.is_at_digit() and key is '.' | ',' | '-')
+    held.follows == :digit,
+    not (is_at_digit(held) and key is '.' | ',' | '-')
 
-  spec next = press(script, held, key)
-  spec plain = press(script, Held { ..held, follows_digit: false }, key)
+  spec next = advance(script, held, key)
+  spec plain = advance(script, without_digit(held), key)
 
   claim next.settled == plain.settled
   claim if next.settled == [] {
-    next.held.chars != [] and plain.held == Held { ..next.held, follows_digit: false }
+    next.held.chars != [] and plain.held == without_digit(next.held)
   } else {
     plain.held == next.held
   }
-
-  key_ignores_digit(script, held, key)
-  key_ignores_digit(script, Held { ..held, follows_digit: false }, key)
 }
 
-// `first_step`, in terms of `press`.
+// `first_step`, in terms of `advance`.
 proof fn first_key(script: Script, held: Held, key: Char, rest: [Char]) {
-  spec next = press(script, held, key)
+  spec next = advance(script, held, key)
 
   claim converted(:to_kana(script), held, [key] + rest)
     == next.settled + converted(:to_kana(script), next.held, rest)
@@ -91,12 +83,12 @@ internal proof fn number_splits(
 proof fn key_stays(script: Script, key: Char, after: [Char]) {
   require key is '.' | ',' | '-'
 
-  claim converted(:to_kana(script), Held { follows_digit: true }, [key] + after)
+  claim converted(:to_kana(script), Held { follows: :digit }, [key] + after)
     == [key] + converted(:to_kana(script), Held {}, after)
 
-  prove press(script, Held { follows_digit: true }, key) == Step { settled: [key] }
+  prove advance(script, Held { follows: :digit }, key) == Step { settled: [key] }
 
-  first_step(:to_kana(script), Held { follows_digit: true }, key, after)
+  first_step(:to_kana(script), Held { follows: :digit }, key, after)
 }
 
 proof fn digit_is_typed(script: Script, held: Held, digit: Char, after: [Char]) {
@@ -105,7 +97,7 @@ proof fn digit_is_typed(script: Script, held: Held, digit: Char, after: [Char]) 
   claim converted(:to_kana(script), held, [digit] + after)
     == release(script, held)
       + [digit]
-      + converted(:to_kana(script), Held { follows_digit: true }, after)
+      + converted(:to_kana(script), Held { follows: :digit }, after)
 
   digit_settles(script, held, digit)
   first_step(:to_kana(script), held, digit, after)
@@ -143,7 +135,7 @@ proof fn last_key_is_known(script: Script, keys: [Char]) {
   spec held = held_after(:to_kana(script), Held {}, keys)
 
   claim is_unfinished(held)
-  claim if held.is_at_digit() { keys is [.., '0'..='9'] }
+  claim if is_at_digit(held) { keys is [.., '0'..='9'] }
   claim if held.chars is ['\\'] { keys is [.., '\\'] }
 
   last = keys.last() else return
@@ -155,26 +147,25 @@ proof fn last_key_is_known(script: Script, keys: [Char]) {
 proof fn key_is_known(script: Script, held: Held, key: Char) {
   require is_unfinished(held)
 
-  spec next = press(script, held, key)
+  spec next = advance(script, held, key)
 
-  claim if next.held.is_at_digit() { key is '0'..='9' }
+  claim if is_at_digit(next.held) { key is '0'..='9' }
   claim if next.held.chars is ['\\'] { key == '\\' }
 }
 
 proof fn digit_settles(script: Script, held: Held, digit: Char) {
   require is_unfinished(held), digit is '0'..='9'
 
-  spec next = press(script, held, digit)
+  spec next = advance(script, held, digit)
 
-  claim next.settled == release(script, held) + [digit]
-    and next.held == Held { follows_digit: true }
+  claim next.settled == release(script, held) + [digit] and next.held == Held { follows: :digit }
 }
 
 proof fn mark_settles(script: Script, held: Held, key: Char, mark: Char) {
   require is_unfinished(held), is_key_of(key, mark), held.chars is not ['\\']
-  require key is '?' | '!' or not held.is_at_digit()
+  require key is '?' | '!' or not is_at_digit(held)
 
-  spec next = press(script, held, key)
+  spec next = advance(script, held, key)
 
   claim next.settled == release(script, held) + [mark] and next.held == Held {}
 }

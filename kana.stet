@@ -136,12 +136,10 @@ pub fn Converter.backspace(edit self) -> Progress? {
       and progress.settled == ""
       and progress.pending == @pending()
       and @held.chars == (old @held.chars)[..old @held.chars.size - 1]
-      and @held.follows_digit == old @held.follows_digit
+      and (@held.follows == :digit) == (old @held.follows == :digit)
   }
 
-  _ = try @held.chars.pop()
-  @held.ends_in_slip = false
-  if @held.chars.is_empty() { @held.follows_n = false }
+  _ = try @held.pop()
   Progress { settled: "", pending: @pending() }
 }
 
@@ -160,7 +158,7 @@ internal fn advance(conversion: Conversion, held: Held, char: Char) -> Step {
   claim if can_hold(conversion, held) { can_hold(conversion, result.held) }
 
   match conversion {
-    :to_kana(script) => typing.press(script, held, char)
+    :to_kana(script) => typing.advance(script, held, char)
     :romanize(style) => match reading_rules(style) {
       some(rules) => reading.advance(rules, held, char)
       none => lossless.advance(held, char)

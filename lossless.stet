@@ -1,6 +1,7 @@
 // Romanizes kana as the keys that would type them, so that `to_kana` gives the same text back.
 
 import ./latin { is_consonant, is_vowel }
+import ./numbers
 import ./punctuation
 import ./spellings
 import ./step { Held, Step, hold, settle }
@@ -9,10 +10,7 @@ import ./typing
 pub fn advance(held: Held, char: Char) -> Step {
   claim if is_unfinished(held) { is_unfinished(result.held) }
 
-  // "3." types itself. So its full stop needs no backslash, and it can't stand for 3。. The same
-  // goes for "3-" and 3ー.
-  is_in_number = held.is_at_digit() and punctuation.stays_after_digit(char)
-  (if is_in_number { settle([char]) } else { add_char(held, char) }).noting_digit(held)
+  numbers.advance(held, char, () => add_char(held, char))
 }
 
 // Handles a character by the kana that are held, whatever was settled before them.

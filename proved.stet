@@ -359,9 +359,9 @@ pub fn pending_converts_back(converter: Converter) -> Bool {
 
 // What some keys type when they follow all that a converter has settled.
 fn typed_back(writer: Converter, keys: [Char]) -> List<Char> {
-  claim result == typed_after(writer.held.follows_digit, keys)
+  claim result == typed_after(writer.held.follows == :digit, keys)
 
-  if not writer.held.follows_digit { return typed_in(:by_case, keys) }
+  if writer.held.follows != :digit { return typed_in(:by_case, keys) }
   proof first_step(:to_kana(:by_case), Held {}, '0', keys)
   copy typed_in(:by_case, ['0'] + keys)[1..]
 }

@@ -17,7 +17,3 @@ pub table key_for(mark: Char) -> Char? {
   '！' => '!'
   else => none
 }
-
-// Whether this is a full stop, a comma or a hyphen, or what one of those types. Straight after a
-// digit, typing and the lossless style both leave one as it is.
-pub fn stays_after_digit(char: Char) -> Bool { char is '.' | ',' | '-' | '。' | '、' | 'ー' }

@@ -11,6 +11,7 @@ import ./lossless {
   is_small_tsu, is_unfinished, spell, spell_before,
 }
 import ./punctuation
+import ./numbers { is_at_digit }
 import ./runs { first_step, runs_join, same_code_points }
 import ./spellings { Chart, keys_for }
 import ./step { Held, Step }
@@ -18,7 +19,11 @@ import ./typing
 
 // What some keys type, straight after a digit or not.
 internal spec fn typed_after(digit: Bool, keys: [Char]) -> [Char] {
-  converted(:to_kana(:by_case), Held { follows_digit: digit }, keys)
+  converted(:to_kana(:by_case), nothing_held(digit), keys)
+}
+
+spec fn nothing_held(digit: Bool) -> Held {
+  Held { follows: if digit { :digit } else { :other } }
 }
 
 internal spec fn typed(keys: [Char]) -> [Char] { typed_after(false, keys) }
@@ -30,11 +35,11 @@ internal proof fn settled_is_typed(held: Held, text: [Char], rest: [Char]) {
 
   spec keys = settled_by(:romanize(:lossless), held, text)
   spec after = held_after(:romanize(:lossless), held, text)
-  spec back = typed_after(held.follows_digit, keys)
+  spec back = typed_after(held.follows == :digit, keys)
 
   claim is_unfinished(after) and back + after.chars == held.chars + text
-  claim typed_after(held.follows_digit, keys + rest)
-    == back + typed_after(after.follows_digit, rest)
+  claim typed_after(held.follows == :digit, keys + rest)
+    == back + typed_after(after.follows == :digit, rest)
 
   last = text.last() else return
   earlier = text[..text.size - 1]
@@ -46,8 +51,8 @@ internal proof fn settled_is_typed(held: Held, text: [Char], rest: [Char]) {
   settled_is_typed(held, earlier, next.settled)
   settled_is_typed(held, earlier, next.settled + rest)
   step_converts_back(between, last, rest)
-  early = typed_after(held.follows_digit, early_keys)
-  late = typed_after(between.follows_digit, next.settled)
+  early = typed_after(held.follows == :digit, early_keys)
+  late = typed_after(between.follows == :digit, next.settled)
   prove back == early + late
   prove back + after.chars == early + (late + after.chars)
   prove back + after.chars == (early + between.chars) + [last]
@@ -58,12 +63,12 @@ internal proof fn release_is_typed(held: Held) {
 
   spec keys = lossless.release(held)
 
-  claim typed(keys) == held.chars and typed_after(held.follows_digit, keys) == held.chars
+  claim typed(keys) == held.chars and typed_after(held.follows == :digit, keys) == held.chars
 
   if held.chars.last() is some(kana) { character_is_typed(kana, []) }
   if held.chars is [lead, kana] { neighbor_is_typed(lead, kana, spell(kana)) }
   if held.chars is [first, ..] { kana_has_letters(first, held.chars[held.chars.size - 1]) }
-  keys_ignore_digit(:by_case, Held { follows_digit: held.follows_digit }, keys)
+  keys_ignore_digit(:by_case, nothing_held(held.follows == :digit), keys)
 }
 
 // # One character
@@ -72,11 +77,11 @@ proof fn step_converts_back(held: Held, char: Char, rest: [Char]) {
   require is_unfinished(held)
 
   spec next = lossless.advance(held, char)
-  spec back = typed_after(held.follows_digit, next.settled)
+  spec back = typed_after(held.follows == :digit, next.settled)
 
   claim back + next.held.chars == held.chars + [char]
-  claim typed_after(held.follows_digit, next.settled + rest)
-    == back + typed_after(next.held.follows_digit, rest)
+  claim typed_after(held.follows == :digit, next.settled + rest)
+    == back + typed_after(next.held.follows == :digit, rest)
 
   advance_is_typed(held, char, [])
   advance_is_typed(held, char, rest)
@@ -91,11 +96,11 @@ proof fn advance_is_typed(held: Held, char: Char, rest: [Char]) {
   spec size = chars.size - next.held.chars.size
 
   claim size >= 0 and chars[size..] == next.held.chars
-  claim typed_after(held.follows_digit, next.settled + rest)
-    == chars[..size] + typed_after(next.held.follows_digit, rest)
+  claim typed_after(held.follows == :digit, next.settled + rest)
+    == chars[..size] + typed_after(next.held.follows == :digit, rest)
 
-  before = Held { follows_digit: held.follows_digit }
-  if held.is_at_digit() and char is '.' | ',' | '-' | '。' | '、' | 'ー' {
+  before = nothing_held(held.follows == :digit)
+  if is_at_digit(held) and char is '.' | ',' | '-' | '。' | '、' | 'ー' {
     first_step(:to_kana(:by_case), before, char, rest)
   } else {
     step_is_typed(held, char, rest)
@@ -235,8 +240,8 @@ proof fn n_is_typed(n: Char, key: Char, rest: [Char]) {
   require key.lower_ascii() is not ('y' | 'n' | '\'' | '’')
   claim typed([in_case_of(n, 'n'), key] + rest) == [n] + typed([key] + rest)
 
-  afresh = typing.press(:by_case, Held {}, key)
-  prove typing.press(:by_case, Held { chars: [in_case_of(n, 'n')] }, key)
+  afresh = typing.advance(:by_case, Held {}, key)
+  prove typing.advance(:by_case, Held { chars: [in_case_of(n, 'n')] }, key)
     == Step { settled: [n] + afresh.settled, held: afresh.held }
   two_keys(in_case_of(n, 'n'), key, rest)
   first_step(:to_kana(:by_case), Held {}, key, rest)
@@ -247,7 +252,7 @@ proof fn small_tsu_is_typed(tsu: Char, letter: Char, key: Char, rest: [Char]) {
   require letter == if key is 'c' | 'C' { 't' } else { key.lower_ascii() }
   claim typed([in_case_of(tsu, letter), key] + rest) == [tsu] + typed([key] + rest)
 
-  prove typing.press(:by_case, Held { chars: [in_case_of(tsu, letter)] }, key)
+  prove typing.advance(:by_case, Held { chars: [in_case_of(tsu, letter)] }, key)
     == Step { settled: [tsu], held: Held { chars: [key] } }
 
   two_keys(in_case_of(tsu, letter), key, rest)
@@ -266,7 +271,7 @@ proof fn syllable_is_typed(syllable: [Char], keys: [Char], rest: [Char]) {
 proof fn two_keys(first: Char, second: Char, rest: [Char]) {
   require first == '\\' or is_consonant(first)
 
-  spec next = typing.press(:by_case, Held { chars: [first] }, second)
+  spec next = typing.advance(:by_case, Held { chars: [first] }, second)
 
   claim typed([first, second] + rest)
     == next.settled + converted(:to_kana(:by_case), next.held, rest)

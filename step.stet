@@ -1,20 +1,22 @@
 // Every conversion reads one character at a time, and answers with a Step.
 
 // The characters that could still become several things.
-pub data Held {
-  chars: List<Char> = [],
-  // In typing, whether they start with the second n of "nn", whose ん has already been written.
-  follows_n: Bool = false,
-  // In typing, whether the last is a slip: a consonant that can't continue the others. They're only
-  // held in case a backspace takes it back.
-  ends_in_slip: Bool = false,
-  // In typing and the lossless style, whether the last character that was settled is a digit. It's
-  // kept while others are held, since a backspace could take those back.
-  follows_digit: Bool = false,
-}
+pub data Held { chars: List<Char> = [], follows: Follows = :other }
 
-// Whether the next character comes straight after a digit.
-pub fn Held.is_at_digit(self) -> Bool { @follows_digit and @chars.is_empty() }
+// What was settled last, where that changes what the next characters become. A conversion that
+// doesn't care leaves it as `other`.
+pub type Follows =
+  | digit    // In typing and the lossless style. numbers.stet has the rule.
+  | first_n  // In typing, the first n of "nn". The held characters start with the second.
+  | other
+
+// Takes back the last character. Once the second n of "nn" has gone, the first is like any other
+// ん.
+pub fn Held.pop(edit self) -> Char? {
+  last = try @chars.pop()
+  if @chars.is_empty() and @follows == :first_n { @follows = :other }
+  last
+}
 
 // The text that a character settled, and what's held for the next one.
 pub data Step { settled: List<Char> = [], held: Held = Held {} }
@@ -25,11 +27,5 @@ pub fn hold(take chars: List<Char>) -> Step { Step { held: Held { chars } } }
 
 // The same step, with some other text settled ahead of it.
 pub fn Step.after(take self, take earlier: List<Char>) -> Step {
-  Step { settled: earlier + @settled, held: @held }
-}
-
-// The same step, with `follows_digit` brought up to date from what was held before it.
-pub fn Step.noting_digit(take self, before: Held) -> Step {
-  follows_digit = @settled.last()?.is_digit() else before.follows_digit
-  Step { settled: @settled, held: Held { ..@held, follows_digit } }
+  if earlier.is_empty() { self } else { Step { settled: earlier + @settled, held: @held } }
 }

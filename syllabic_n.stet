@@ -3,7 +3,7 @@
 import ./kana_sets { hiragana }
 import ./keyboard { kana_for }
 import ./step { Held }
-import ./typing { Script, is_unfinished, press, release }
+import ./typing { Script, advance, is_unfinished, release }
 
 // The kana that n makes with each vowel.
 internal table na_row(key: Char) -> Char? {
@@ -22,12 +22,13 @@ internal spec fn is_n_or_ny(letters: [Char]) -> Bool {
 internal proof fn n_is_held(script: Script, held: Held, n: Char) {
   require is_unfinished(held), held.chars != ['\\'], n is 'n' | 'N'
 
-  spec next = press(script, held, n)
+  spec next = advance(script, held, n)
 
   claim next.held.chars.last() == n
   claim next.settled + next.held.chars[..next.held.chars.size - 1] == release(script, held)
   claim if held.chars is [] | ['n' | 'N', ..] | [.., 'n' | 'N'] { next.held.chars == [n] }
-  claim next.held.follows_n == (held.chars is [.., 'n' | 'N'] and not held.follows_n)
+  claim (next.held.follows == :first_n)
+    == (held.chars is [.., 'n' | 'N'] and held.follows != :first_n)
 }
 
 internal proof fn n_is_released(script: Script, held: Held) {
@@ -36,7 +37,7 @@ internal proof fn n_is_released(script: Script, held: Held) {
   claim if held.chars is [.., n] and n is 'n' | 'N' {
     release(script, held)
       == held.chars[..held.chars.size - 1]
-        + if held.follows_n {
+        + if held.follows == :first_n {
           []
         } else if script == :katakana or (script == :by_case and n == 'N') {
           ['ン']
@@ -49,7 +50,7 @@ internal proof fn n_is_released(script: Script, held: Held) {
 internal proof fn y_is_held(script: Script, held: Held, y: Char) {
   require is_unfinished(held), held.chars is ['n' | 'N'], y is 'y' | 'Y'
 
-  spec next = press(script, held, y)
+  spec next = advance(script, held, y)
 
   claim next.settled == [] and next.held == Held { ..held, chars: held.chars + [y] }
   claim release(script, next.held) == release(script, held) + [y]
@@ -58,7 +59,7 @@ internal proof fn y_is_held(script: Script, held: Held, y: Char) {
 internal proof fn vowel_after_n(script: Script, held: Held, vowel: Char) {
   require is_unfinished(held), is_n_or_ny(held.chars), na_row(vowel) is not none
 
-  spec next = press(script, held, vowel)
+  spec next = advance(script, held, vowel)
 
   claim next.settled is [first, ..]
     and hiragana(first) == if held.chars.size == 1 { na_row(vowel) } else { 'に' }
@@ -74,7 +75,7 @@ internal proof fn vowel_after_n(script: Script, held: Held, vowel: Char) {
     }
 
   n_row_is_typed(vowel, plain.lower_ascii())
-  prove typing.add_vowel(script, held, vowel) == next
+  prove typing.add_vowel(script, held.chars, vowel) == next
 }
 
 proof fn n_row_is_typed(key: Char, vowel: Char) {
@@ -91,8 +92,8 @@ internal proof fn other_key_after_n(script: Script, held: Held, key: Char) {
     na_row(key) is none,
     held.chars.size == 2 or key is not ('y' | 'Y')
 
-  spec next = press(script, held, key)
-  spec afresh = press(script, Held {}, key)
+  spec next = advance(script, held, key)
+  spec afresh = advance(script, Held {}, key)
 
   claim if held.chars.size == 1 and key is '\'' | '’' {
     next.settled == release(script, held) and next.held.chars == []
@@ -105,11 +106,11 @@ internal proof fn key_after_slip(script: Script, held: Held, alone: Held, key: C
   require is_unfinished(held), held.chars is [_, .., 'n' | 'N']
   require is_unfinished(alone),
     alone.chars == held.chars[held.chars.size - 1..],
-    not alone.follows_n
+    alone.follows != :first_n
 
   spec stray = held.chars[..held.chars.size - 1]
-  spec next = press(script, held, key)
-  spec next_alone = press(script, alone, key)
+  spec next = advance(script, held, key)
+  spec next_alone = advance(script, alone, key)
 
   claim release(script, held) == stray + release(script, alone)
   claim next.settled == stray + next_alone.settled and next.held.chars == next_alone.held.chars

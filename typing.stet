@@ -1,8 +1,13 @@
 // Turns Roman letters into kana, one key at a time.
+//
+// It holds a backslash, or the consonants that a syllable starts with. A consonant that can't
+// continue those is a slip. It starts a syllable of its own, and the stray letters in front of it
+// are held for one more key, in case a backspace takes the slip back.
 
 import ./kana_sets
 import ./keyboard
 import ./latin { is_consonant, is_vowel }
+import ./numbers
 import ./punctuation
 import ./step { Held, Step, hold, settle }
 
@@ -10,45 +15,64 @@ import ./step { Held, Step, hold, settle }
 // any other is hiragana.
 pub type Script = by_case | hiragana | katakana
 
-pub fn press(script: Script, held: Held, key: Char) -> Step {
+// Some or all of the held letters. With `follows_n`, they start with the second n of "nn", whose ん
+// has already been written.
+internal data Letters { chars: [Char], follows_n: Bool = false }
+
+pub fn advance(script: Script, held: Held, key: Char) -> Step {
   claim if is_unfinished(held) { is_unfinished(result.held) }
 
-  is_in_number = held.is_at_digit() and punctuation.stays_after_digit(key)
-  (if is_in_number { settle([key]) } else { add_key(script, held, key) }).noting_digit(held)
-}
-
-// Handles a key by the letters that are held, whatever was settled before them.
-internal fn add_key(script: Script, held: Held, key: Char) -> Step {
-  // The slip wasn't taken back, so the letters before it come out as they were typed.
-  if held.ends_in_slip and held.chars is [.., slip] {
-    stray = held.chars[..held.chars.size - 1]
-    return follow(script, Held { chars: [slip] }, key).after(stray)
-  }
-
-  follow(script, held, key)
-}
-
-// Handles a key after letters that have no slip.
-internal fn follow(script: Script, held: Held, key: Char) -> Step {
-  if held.chars.is_empty() { return begin(script, key) }
-  if held.chars is ['\\'] and needs_escape(key) { return settle([key]) }
-  if held.chars is [letter] and press_second(script, held, letter, key) is some(next) {
-    return next
-  }
-
-  longer = if is_consonant(key) { add_consonant(held, key) } else { add_vowel(script, held, key) }
-  longer else begin(script, key).after(release(script, held))
+  numbers.advance(held, key, () => {
+    (stray, letters) = split_at_slip(held)
+    add_key(script, letters, key).after(stray)
+  })
 }
 
 // Returns what the held letters come to when nothing completes them.
-pub fn release(script: Script, held: Held) -> List<Char> {
-  if held.ends_in_slip and held.chars is [.., n] and n is 'n' | 'N' {
-    return held.chars[..held.chars.size - 1] + in_script(script, [n], ['ん'])
+pub fn release(script: Script, held: Held) -> List<Char> { break_off(script, all_letters(held)) }
+
+internal fn all_letters(held: Held) -> Letters {
+  Letters { chars: held.chars, follows_n: held.follows == :first_n }
+}
+
+// Returns the stray letters in front of a slip, if there is one, and then those that a key could
+// join.
+inline fn split_at_slip(held: Held) -> (List<Char>, Letters) {
+  if held.chars.size <= 1 or keyboard.begins_syllable(lower_case(held.chars)) {
+    return ([], all_letters(held))
   }
 
-  if held.chars is not ['n' | 'N', ..] { return held.chars }
-  if held.follows_n { return copy held.chars[1..] }
-  in_script(script, held.chars[..1], ['ん']) + held.chars[1..]
+  slip = held.chars.size - 1
+  (copy held.chars[..slip], Letters { chars: held.chars[slip..] })
+}
+
+// A key joins the letters if it can. Otherwise it breaks them off, and starts afresh.
+internal fn add_key(script: Script, letters: Letters, key: Char) -> Step {
+  if letters.chars.is_empty() { return start_afresh(script, key) }
+  if letters.chars is ['\\'] and needs_escape(key) { return settle([key]) }
+  if n_or_small_tsu(script, letters, key) is some(next) { return next }
+
+  joined = if is_consonant(key) {
+    add_consonant(letters, key)
+  } else {
+    add_vowel(script, letters.chars, key)
+  }
+
+  joined else start_afresh(script, key).after(break_off(script, letters))
+}
+
+// Letters that make no syllable come out as they were typed, except that an n is ん. They never
+// have more than one.
+internal fn break_off(script: Script, letters: Letters) -> List<Char> {
+  var chars = copy letters.chars
+  at = chars.find_where(letter => letter is 'n' | 'N') else return chars
+  if letters.follows_n {
+    _ = chars.remove(at)
+  } else {
+    chars[at] = if is_for_katakana(script, [chars[at]]) { 'ン' } else { 'ん' }
+  }
+
+  chars
 }
 
 // Whether a character has to have a backslash before it to be typed as itself.
@@ -58,18 +82,19 @@ pub fn needs_escape(char: Char) -> Bool {
     or punctuation.mark_for(char) is not none
 }
 
-// Handles the pairs in which the first letter is a kana by itself: ん, or the っ of a doubled
-// consonant. Returns none for any other pair.
-fn press_second(script: Script, held: Held, letter: Char, key: Char) -> Step? {
+// Settles a single letter that the key makes a kana by itself: ん, or the っ of a doubled
+// consonant. Returns none for any other letters and key.
+fn n_or_small_tsu(script: Script, letters: Letters, key: Char) -> Step? {
+  [letter] = letters.chars else return none
   match (letter.lower_ascii(), key.lower_ascii()) {
-    ('n', '\'' | '’') => settle(release(script, held))
+    ('n', '\'' | '’') => settle(break_off(script, letters))
     // The second n may start a syllable, as in "onna". If it doesn't, it was part of this ん.
     ('n', 'n') => Step {
-      settled: release(script, held),
-      held: Held { chars: [key], follows_n: not held.follows_n },
+      settled: break_off(script, letters),
+      held: Held { chars: [key], follows: if letters.follows_n { :other } else { :first_n } },
     }
     ('n', second) if is_consonant(second) and second != 'y' =>
-      hold([key]).after(release(script, held))
+      hold([key]).after(break_off(script, letters))
     ('m', 'b' | 'm' | 'p') => hold([key]).after(in_script(script, [letter], ['ん']))
     (first, second) if first == second or (first == 't' and second == 'c') =>
       hold([key]).after(in_script(script, [letter], ['っ']))
@@ -77,29 +102,28 @@ fn press_second(script: Script, held: Held, letter: Char, key: Char) -> Step? {
   }
 }
 
-// Handles a key that has nothing held before it.
-fn begin(script: Script, key: Char) -> Step {
+// Handles a key that has no letters to join.
+internal fn start_afresh(script: Script, key: Char) -> Step {
   if key == '-' { return settle(['ー']) }
   if punctuation.mark_for(key) is some(mark) { return settle([mark]) }
   if key == '\\' or is_consonant(key) { return hold([key]) }
-  add_vowel(script, Held {}, key) else settle([key])
+  add_vowel(script, [], key) else settle([key])
 }
 
-// Holds the key too. If no vowel could make a syllable of it and the held letters, it's a slip,
-// which is only held with letters that don't begin with an n.
-fn add_consonant(held: Held, key: Char) -> Step? {
-  letters = held.chars + [key]
-  ends_in_slip = not keyboard.begins_syllable(lower_case(letters))
-  if ends_in_slip and held.chars is ['n' | 'N', ..] { return none }
-  Step { held: Held { ..held, chars: letters, ends_in_slip } }
+// Holds a consonant with the others, even if it's a slip. But letters that begin with an n don't
+// wait for a backspace, so it returns none for a slip after those.
+fn add_consonant(letters: Letters, key: Char) -> Step? {
+  chars = letters.chars + [key]
+  if chars is ['n' | 'N', ..] and not keyboard.begins_syllable(lower_case(chars)) { return none }
+  Step { held: Held { chars, follows: if letters.follows_n { :first_n } else { :other } } }
 }
 
-// Settles the held letters and the key, if that's a vowel which makes a syllable of them.
-internal fn add_vowel(script: Script, held: Held, key: Char) -> Step? {
+// Settles the consonants and the key, if that's a vowel which makes a syllable of them.
+internal fn add_vowel(script: Script, consonants: [Char], key: Char) -> Step? {
   vowel = without_length_mark(key) else key
   if not is_vowel(vowel) { return none }
 
-  letters = held.chars + [vowel]
+  letters = consonants + [vowel]
   syllable = in_script(script, letters, try keyboard.kana_for(lower_case(letters)))
   if vowel == key { return settle(syllable) }
   settle(syllable + [lengthener(vowel, is_for_katakana(script, letters))])
@@ -133,8 +157,8 @@ table lengthener(vowel: Char, is_katakana: Bool) -> Char {
   _          | false => 'う'
 }
 
-fn in_script(script: Script, letters: [Char], hiragana: [Char]) -> List<Char> {
-  if is_for_katakana(script, letters) { hiragana.map(kana_sets.katakana) } else { copy hiragana }
+fn in_script(script: Script, letters: [Char], take hiragana: List<Char>) -> List<Char> {
+  if is_for_katakana(script, letters) { hiragana.map(kana_sets.katakana) } else { hiragana }
 }
 
 fn is_for_katakana(script: Script, letters: [Char]) -> Bool {
@@ -148,16 +172,14 @@ fn is_for_katakana(script: Script, letters: [Char]) -> Bool {
 // Typing holds nothing but a backslash, or the consonants that a syllable starts with and perhaps a
 // slip after them.
 pub spec fn is_unfinished(held: Held) -> Bool {
-  if held.ends_in_slip {
-    not held.follows_n
-      and held.chars is [.., slip]
-      and is_consonant(slip)
-      and held.chars is not ['n' | 'N', ..]
-      and keyboard.is_beginning(held.chars[..held.chars.size - 1])
-      and not keyboard.begins_syllable(lower_case(held.chars))
-  } else if held.follows_n {
-    not held.follows_digit and held.chars is ['n' | 'N'] | ['n' | 'N', 'y' | 'Y']
+  if held.follows == :first_n {
+    held.chars is ['n' | 'N'] | ['n' | 'N', 'y' | 'Y']
   } else {
-    held.chars is [] | ['\\'] or keyboard.is_beginning(held.chars)
+    held.chars is [] | ['\\']
+      or keyboard.is_beginning(held.chars)
+      or (held.chars is [.., slip]
+        and is_consonant(slip)
+        and held.chars is not ['n' | 'N', ..]
+        and keyboard.is_beginning(held.chars[..held.chars.size - 1]))
   }
 }
