@@ -39,8 +39,11 @@ pub type Target {
 pub fn fold(char: Char) -> Char { kana_sets.hiragana(unicode.fold_char(char)) }
 
 pub fn is_ignored(char: Char, strictness: Strictness) -> Bool {
-  char is ' ' | '\u{3000}' | '・' | '･' or (char == '-' and strictness == :loose)
+  is_space(char) or (char == '-' and strictness == :loose)
 }
+
+// A middle dot counts as a space, since it stands for one between foreign words.
+fn is_space(char: Char) -> Bool { char is ' ' | '\u{3000}' | '・' | '･' }
 
 // Whether the letters needn't have this character of the text, which has been widened.
 fn can_leave_out(char: Char, strictness: Strictness) -> Bool {
@@ -84,24 +87,28 @@ pub fn Target.ways_from(self, place: Place) -> List<Way> {
   to = place.next(@units)
 
   // A space takes no letters. Whatever else can be left out may still be typed.
-  if is_ignored(unit.char, :strict) { return [Way { letters: [], to }] }
-  var ways = syllables(@units, place)
+  if is_space(unit.char) { return [Way { letters: [], to }] }
+
+  // Only a unit's own spellings can begin a long vowel. Letters that stand for the end of one
+  // can't, since no kana is part of two, and the other ways here have no vowel.
+  var ways = with_long_vowels(@units, own_spellings(@units, place))
+  if place.lengthens { ways.append(@ending_long_vowel(place)) }
   if can_leave_out(unit.char, @strictness) { ways.push(Way { letters: [], to }) }
-
-  if unit.char == 'は' {
-    ways.push(Way { letters: ['w', 'a'], to, is_particle: true })
-  }
-
-  if unit.char == 'へ' { ways.push(Way { letters: ['e'], to, is_particle: true }) }
-  ways.append(ways.filter_map(way => starting_long_vowel(@units, way)))
-  ways.append(ways.flat_map(way => with_length_marks(@units, way)))
-
-  if place.lengthens and @units.get(place.at - 1)?.long_vowel is some(vowel) {
-    for letters in take lengtheners(vowel, @strictness) { ways.push(Way { letters, to }) }
-  }
-
   if unit.char is 'ん' | 'ン' { ways.append(@syllabic_n(to)) }
   if unit.char is 'っ' | 'ッ' { ways.append(@small_tsu(to)) }
+  ways
+}
+
+// The other ways to spell a kana that lengthens the vowel before it, as the second o of "too" does.
+fn Target.ending_long_vowel(self, place: Place) -> List<Way> {
+  claim every way in result { way.to == place.next(@units) }
+
+  vowel = @units.get(place.at - 1)?.long_vowel else return []
+  var ways = List<Way>()
+  for letters in take lengtheners(vowel, @strictness) {
+    ways.push(Way { letters, to: place.next(@units) })
+  }
+
   ways
 }
 
@@ -142,7 +149,7 @@ fn starts_with_consonant(units: [Unit], at: Size) -> Bool {
 }
 
 // The ways to spell the next unit, or the next two together, whatever the vowel's length.
-fn syllables(units: [Unit], place: Place) -> List<Way> {
+fn own_spellings(units: [Unit], place: Place) -> List<Way> {
   claim every way in result { way.to.at > place.at }
 
   unit = units.get(place.at) else return []
@@ -163,7 +170,23 @@ fn syllables(units: [Unit], place: Place) -> List<Way> {
     for letters in take in_styles([kana]) { ways.push(Way { letters, to }) }
   }
 
+  if as_particle(unit.char) is some(letters) { ways.push(Way { letters, to, is_particle: true }) }
   ways
+}
+
+table as_particle(char: Char) -> List<Char>? {
+  'は' => ['w', 'a']
+  'へ' => ['e']
+  else => none
+}
+
+// Adds the ways in which these spellings begin a long vowel. The length marks come last, since they
+// go on the ways that are added first too.
+fn with_long_vowels(units: [Unit], take ways: List<Way>) -> List<Way> {
+  var all = ways
+  all.append(all.filter_map(way => starting_long_vowel(units, way)))
+  all.append(all.flat_map(way => with_length_marks(units, way)))
+  all
 }
 
 // If a way spells out a kana that lengthens a vowel, that kana may start a long vowel instead, as
