@@ -4,9 +4,8 @@
 // that reach the same place with the same letters are merged, so the work is at most the size of
 // the text times that of the letters.
 
-import ./latin
-import ./passage { Place }
-import ./typing
+import ./demands { Demand }
+import ./passage { Place, Unit }
 import ./ways { Strictness, Target, Way, fold, is_ignored }
 
 pub type Verdict = match | unfinished | wrong
@@ -19,9 +18,8 @@ type Letters { chars: List<Char>, past_gap: List<Size> }
   claim @past_gap.size == @chars.size + 1
   claim every at, next in @past_gap { at <= next <= @chars.size }
 
-// How many letters have spelled the text before some place, and what the next one has to be.
-// With `touches_n`, the next one is a vowel or a y, straight after an n that must stay apart.
-data Attempt { used: Size, owed: Char? = none, touches_n: Bool = false }
+// How many letters have spelled the text before some place, and what they ask of the next ones.
+data Attempt { used: Size, demand: Demand = :nothing }
 
 // What comes of trying a way. With `half_typed`, the letters end partway through it.
 type Outcome = taken(Attempt) | half_typed | refused
@@ -50,7 +48,7 @@ pub fn check(typed: Str, text: Str, strictness: Strictness) -> Verdict {
   }
 
   is_spelled = sweep.attempts.any(
-    (_, at_end) => at_end.any((last, _) => last.owed is none and letters.are_spent(last.used))
+    (_, at_end) => at_end.any((last, _) => last.demand == :nothing and letters.are_spent(last.used))
   )
   if is_spelled { return :match }
   if sweep.best is not none or letters.are_spent(0) { :unfinished } else { :wrong }
@@ -96,7 +94,7 @@ fn cut(text: Str, start: Size, end: Size) -> Parts {
 
 // Takes each attempt that has reached this unit along each way from it.
 fn Sweep.pass(edit self, at: Size, letters: Letters, target: Target) {
-  proved require @is_within(at, at + 1, letters)
+  proved require at < target.units.size, @is_within(at, at + 1, letters)
 
   claim @is_within(at, at + 1, letters)
 
@@ -105,19 +103,15 @@ fn Sweep.pass(edit self, at: Size, letters: Letters, target: Target) {
 
     place = Place { at, lengthens }
     here = @attempts.swap_remove(place) else continue
-    is_inside = place.is_inside(target.units)
-    could_take_n = place.could_take_n(target.units)
     for way in target.ways_from(place) {
       invariant @is_within(at, at + 1, letters)
 
       for attempt, earliest in here {
         invariant @is_within(at, at + 1, letters)
 
-        if attempt.touches_n and could_take_n { continue }
-
         // A stretch starts with its first letter, and not with a space or a silent っ.
         start = if attempt == fresh { at } else { earliest }
-        runs_out = match letters.try_way(attempt, way, is_inside) {
+        runs_out = match letters.try_way(attempt, way, target.units[at]) {
           :taken(next) => {
             @keep(way.to, next, start)
             letters.end_at(next.used, way.to.is_inside(target.units))
@@ -168,19 +162,19 @@ fn Letters.end_at(self, used: Size, is_inside: Bool) -> Bool {
   if is_inside { used == @chars.size } else { @are_spent(used) }
 }
 
-fn Letters.try_way(self, attempt: Attempt, way: Way, is_inside: Bool) -> Outcome {
+// Tries the next letters against a way that starts at this unit.
+fn Letters.try_way(self, attempt: Attempt, way: Way, unit: Unit) -> Outcome {
   proved require attempt.used <= @chars.size
 
   [first, ..] = way.letters else return :taken(attempt)
-  if attempt.owed is some(owed) and owed != first { return :refused }
+  if not attempt.demand.allows(first, unit.char) { return :refused }
   if way.is_particle and attempt.used == 0 { return :refused }
 
-  from = if is_inside { attempt.used } else { @start_for(first, attempt.used) }
+  from = if unit.ends_pair { attempt.used } else { @start_for(first, attempt.used) }
   rest = @chars[from..]
   if rest.starts_with(way.letters) {
     used = from + way.letters.size
-    touches_n = way.must_stay_apart and @chars.get(used) is some(next) and is_vowel_or_y(next)
-    return :taken(Attempt { used, owed: way.owed, touches_n })
+    return :taken(Attempt { used, demand: way.demand.before(@chars.get(used)) })
   }
 
   if not rest.is_empty() and way.letters.starts_with(rest) { :half_typed } else { :refused }
@@ -194,10 +188,6 @@ fn Letters.start_for(self, first: Char, used: Size) -> Size {
 
   end = @past_gap[used]
   if first == '-' and @chars[used..end].find('-') is some(at) { used + at } else { end }
-}
-
-fn is_vowel_or_y(letter: Char) -> Bool {
-  letter == 'y' or latin.is_vowel(typing.without_length_mark(letter) else letter)
 }
 
 // No attempt has used more letters than there are, and nothing has started past the units that have

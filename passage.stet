@@ -38,12 +38,6 @@ pub fn Place.afresh(self, units: [Unit]) -> Place {
 // Whether it's between the two kana of a syllable.
 pub fn Place.is_inside(self, units: [Unit]) -> Bool { units.get(@at)?.ends_pair else false }
 
-// Whether a single n would make another word with a vowel or y that spells the next unit. That's so
-// of any kana but っ, since the styles write んっや as "nyya".
-pub fn Place.could_take_n(self, units: [Unit]) -> Bool {
-  units.get(@at) is some(unit) and reading.is_kana(unit.char) and unit.char is not ('っ' | 'ッ')
-}
-
 // The first place from here on that splits neither a syllable nor its long vowel.
 pub fn Place.past_syllable(self, units: [Unit]) -> Place {
   end = if @is_inside(units) { @next(units) } else { self }

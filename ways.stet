@@ -1,6 +1,7 @@
 // The ways to spell each part of a text. A spelling of the whole is a chain of these.
 
 import unicode
+import ./demands { Demand }
 import ./kana_sets
 import ./keyboard
 import ./latin { is_consonant }
@@ -18,10 +19,7 @@ pub type Strictness = strict | loose
 pub data Way {
   letters: List<Char>,
   to: Place,
-  // What the next way that has letters must start with, as after the first t of "kitte".
-  owed: Char? = none,
-  // Whether it's a single n for ん that mustn't run into the vowel or y of a kana, as in "kinen".
-  must_stay_apart: Bool = false,
+  demand: Demand = :nothing,
   // Whether it reads は or へ as a particle, which can't come first.
   is_particle: Bool = false,
 }
@@ -31,7 +29,7 @@ pub type Target {
   pub readonly units: List<Unit>,
   strictness: Strictness,
   // For each unit that a ん or a っ may go by, the consonants that a spelling from there can start
-  // with. No other is ever owed, so every way can be carried on to the end of the text.
+  // with. No other is ever demanded, so every way can be carried on to the end of the text.
   initials: Map<Size, List<Char>> = Map(),
 }
 
@@ -116,9 +114,16 @@ fn Target.syllabic_n(self, to: Place) -> List<Way> {
   claim every way in result { way.to == to }
 
   var ways = ["nn", "n'", "n’"].map(letters => Way { letters: letters.char_list(), to })
-  ways.push(Way { letters: ['n'], to, must_stay_apart: @strictness == :strict })
-  for owed in @initials_at(to) {
-    if owed is 'b' | 'm' | 'p' { ways.push(Way { letters: ['m'], to, owed }) }
+  ways.push(Way {
+    letters: ['n'],
+    to,
+    demand: if @strictness == :strict { :apart_from_n } else { :nothing },
+  })
+
+  for initial in @initials_at(to) {
+    if initial is 'b' | 'm' | 'p' {
+      ways.push(Way { letters: ['m'], to, demand: :initial(initial) })
+    }
   }
 
   ways
@@ -128,9 +133,11 @@ fn Target.small_tsu(self, to: Place) -> List<Way> {
   claim every way in result { way.to == to }
 
   var ways = List<Way>()
-  for owed in @initials_at(to) {
-    ways.push(Way { letters: [owed], to, owed })
-    if owed == 'c' { ways.push(Way { letters: ['t'], to, owed }) }
+  for initial in @initials_at(to) {
+    ways.push(Way { letters: [initial], to, demand: :initial(initial) })
+    if initial == 'c' {
+      ways.push(Way { letters: ['t'], to, demand: :initial(initial) })
+    }
   }
 
   if not starts_with_consonant(@units, to.at) {
