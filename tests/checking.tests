@@ -1,8 +1,6 @@
 import kana { Verdict, check, to_katakana }
 import ./keyboard { syllables }
 
-fn strictly(letters: Str, text: Str) -> Verdict { check(letters, text, :strict) }
-
 fn strictly_and_loosely(letters: Str, text: Str) -> (Verdict, Verdict) {
   (check(letters, text, :strict), check(letters, text, :loose))
 }
@@ -183,35 +181,56 @@ test either_way {
 }
 
 test strictly_and_loosely {
-  "tokyo", "とうきょう"        => (:wrong, :match)
-  "tohkyoh", "とうきょう"      => (:wrong, :match)
-  "toukyo", "とうきょう"       => (:unfinished, :match)
-  "obasan", "おばあさん"       => (:wrong, :match)
-  "Shin-Osaka", "しんおおさか" => (:wrong, :match)
-  "bi-ru", "ビル"              => (:wrong, :match)
-  "ai", "あ-い"                => (:wrong, :match)
-  "a- -n", "あーーん"          => (:match, :match)
-  "a---n", "あーーん"          => (:wrong, :match)
-  "k-a", "か"                  => (:wrong, :wrong)
-  "ビル", "ビール"             => (:wrong, :match)
-  "kouhi", "コーヒー"          => (:wrong, :match)
-  "ousaka", "おおさか"         => (:wrong, :match)
-  "kuhki", "くうき"            => (:wrong, :wrong)
-  "ne", "ねぇー"               => (:unfinished, :unfinished)
+  "tokyo", "とうきょう"              => (:wrong, :match)
+  "tohkyoh", "とうきょう"            => (:wrong, :match)
+  "toukyo", "とうきょう"             => (:unfinished, :match)
+  "obasan", "おばあさん"             => (:wrong, :match)
+  "Shin-Osaka", "しんおおさか"       => (:wrong, :match)
+  "bi-ru", "ビル"                    => (:wrong, :match)
+  "ai", "あ-い"                      => (:wrong, :match)
+  "a- -n", "あーーん"                => (:match, :match)
+  "a---n", "あーーん"                => (:wrong, :match)
+  "k-a", "か"                        => (:wrong, :wrong)
+  "ビル", "ビール"                   => (:wrong, :match)
+  "kouhi", "コーヒー"                => (:wrong, :match)
+  "ousaka", "おおさか"               => (:wrong, :match)
+  "kuhki", "くうき"                  => (:wrong, :wrong)
+  "ne", "ねぇー"                     => (:unfinished, :unfinished)
 
   // Strictly, a single n isn't ん just before the vowel or y of a kana.
-  "kinen", "きんえん"          => (:wrong, :match)
-  "kine", "きんえん"           => (:wrong, :unfinished)
-  "kinen", "きん えん"         => (:wrong, :match)
-  "kin-en", "きんえん"         => (:wrong, :match)
-  "kinō", "きんおう"           => (:wrong, :match)
-  "tani", "たんい"             => (:wrong, :match)
-  "tany", "たんい"             => (:wrong, :unfinished)
-  "konya", "こんや"            => (:wrong, :match)
-  "nihone", "にほんへ"         => (:wrong, :match)
-  "KENŌ", "ｹﾝｵｳ"               => (:wrong, :match)
-  "na", "んっあ"               => (:wrong, :match)
-  "nyi", "んっい"              => (:wrong, :match)
+  "kinen", "きんえん"                => (:wrong, :match)
+  "kine", "きんえん"                 => (:wrong, :unfinished)
+  "kinen", "きん えん"               => (:wrong, :match)
+  "kin-en", "きんえん"               => (:wrong, :match)
+  "kinō", "きんおう"                 => (:wrong, :match)
+  "tani", "たんい"                   => (:wrong, :match)
+  "tany", "たんい"                   => (:wrong, :unfinished)
+  "konya", "こんや"                  => (:wrong, :match)
+  "nihone", "にほんへ"               => (:wrong, :match)
+  "KENŌ", "ｹﾝｵｳ"                     => (:wrong, :match)
+  "na", "んっあ"                     => (:wrong, :match)
+  "nyi", "んっい"                    => (:wrong, :match)
+
+  // Loosely, the letters may leave out the text's marks.
+  "hai", "はい。"                    => (:unfinished, :match)
+  "hai sou desu", "はい、そうです。" => (:wrong, :match)
+  "hai,soudesu.", "はい、そうです。" => (:match, :match)
+  "hai soudesu.", "はい、そうです。" => (:wrong, :match)
+  "jon sumisu", "ジョン＝スミス"     => (:wrong, :match)
+  "haisou", "｢ﾊｲ､ｿｳ｣"                => (:wrong, :match)
+  "e?", "え！？"                     => (:wrong, :match)
+
+  // A mark that's left out counts as a space does.
+  "wana", "「はな」"                 => (:wrong, :wrong)
+  "nō", "の、お"                     => (:wrong, :wrong)
+  "atte", "あっ、て"                 => (:wrong, :match)
+  "shimbun", "しん「ぶん」"          => (:wrong, :match)
+
+  // The letters can't add a mark, or leave out other punctuation.
+  "hai.", "はい"                     => (:wrong, :wrong)
+  "hai=", "はい＝"                   => (:wrong, :wrong)
+  "314", "3.14"                      => (:wrong, :wrong)
+  "hai", "『はい』"                  => (:wrong, :wrong)
 }
 
 test "loosely, a long vowel after the same vowel may be short or have an h" {
@@ -221,8 +240,8 @@ test "loosely, a long vowel after the same vowel may be short or have an h" {
 
 test "all the keys that type a syllable match it, in either set" {
   for letters, hiragana in syllables {
-    expect (letters, strictly(letters, hiragana)) == (letters, :match)
-    expect (letters, strictly(letters, to_katakana(hiragana))) == (letters, :match)
+    expect (letters, check(letters, hiragana, :strict)) == (letters, :match)
+    expect (letters, check(letters, to_katakana(hiragana), :strict)) == (letters, :match)
   }
 }
 

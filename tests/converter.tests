@@ -1,11 +1,7 @@
 import kana { Conversion, Converter, Progress, convert, to_kana }
+import ./helpers { spelled }
 
-// Generated text would seldom spell anything, so it's drawn from characters that interact.
 const alphabet: List<Char> = `nnNmktTschyxaioŌ'-\ 東んンっーきキゃうおはゝゞｶﾊｳﾝﾞﾟ.?。3`.char_list()
-
-fn spelled(picks: [u8]) -> Text {
-  Text.from_chars(picks.map(pick => alphabet[Int(pick) % alphabet.size]))
-}
 
 test "it makes no difference how the text is cut up" (
   conversion: Conversion,
@@ -13,7 +9,7 @@ test "it makes no difference how the text is cut up" (
 ) {
   var converter = Converter.new(conversion), whole = "", settled = ""
   for picks in pieces {
-    piece = spelled(picks)
+    piece = spelled(alphabet, picks)
     progress = converter.feed(piece)
     whole += piece
     settled += progress.settled
@@ -26,7 +22,7 @@ test "it makes no difference how the text is cut up" (
 }
 
 test "what's pending in typing is the last letters that were typed" (picks: List<u8>) {
-  text = spelled(picks)
+  text = spelled(alphabet, picks)
   var converter = Converter.new()
   expect text.ends_with(converter.feed(text).pending)
 }
@@ -76,40 +72,58 @@ test "a preview leaves the n pending" {
   expect converter.feed("e").settled == "ね"
 }
 
-// Types the keys, in which < is a backspace, and finishes.
-fn with_corrections(keys: Str) -> Text {
-  var converter = Converter.new(), text = ""
-  for key in keys.chars {
-    if key != '<' {
-      text += converter.feed("{key}").settled
+// Feeds in the characters, in which < is a backspace, and finishes. A backspace that returns none
+// is left in the text.
+fn with_backspaces(conversion: Conversion, chars: Str) -> Text {
+  var converter = Converter.new(conversion), text = ""
+  for char in chars.chars {
+    if char != '<' {
+      text += converter.feed("{char}").settled
     } else if converter.backspace() is none {
-      _ = text.pop()
+      text += "<"
     }
   }
 
   text + converter.finish().settled
 }
 
-test with_corrections {
-  "ks<a"    => "か"
-  "sj<hi"   => "し"
-  "tsh<u"   => "つ"
-  "kn<a"    => "か"
-  "xtsh<u"  => "っ"
-  "KS<A"    => "カ"
-  "ks<j<a"  => "か"
-  "3ks<<.5" => "3.5"
+fn typed_with_backspaces(keys: Str) -> Text { with_backspaces(:to_kana(:by_case), keys) }
+
+test typed_with_backspaces {
+  "ks<a"     => "か"
+  "sj<hi"    => "し"
+  "tsh<u"    => "つ"
+  "kn<a"     => "か"
+  "xtsh<u"   => "っ"
+  "KS<A"     => "カ"
+  "ks<j<a"   => "か"
+  "3ks<<.5"  => "3.5"
 
   // Only the latest slip can be mended.
-  "ksj<a"   => "kさ"
-  "ksj<<a"  => "kあ"
-  "ksh<<a"  => "kあ"
+  "ksj<a"    => "kさ"
+  "ksj<<a"   => "kあ"
+  "ksh<<a"   => "kあ"
 
   // What made a っ or a ん stays settled, and so does what began with an n.
-  "kk<a"    => "っあ"
-  "mb<a"    => "んあ"
-  "nk<a"    => "んあ"
-  "nyk<a"   => "んyあ"
+  "kk<a"     => "っあ"
+  "mb<a"     => "んあ"
+  "nk<a"     => "んあ"
+  "nyk<a"    => "んyあ"
+
+  // What's taken back doesn't come between a digit and the next key, but what's settled does.
+  "3<.5"     => "3<.5"
+  "3ky<<<.5" => "3<.5"
+  "3ks<<<-5" => "3<-5"
+  `3\<<,5`   => "3<,5"
+  "3nn<<.5"  => "3ん<。5"
+  "3kk<<.5"  => "3っ<。5"
+}
+
+test "in the lossless style, a kana that's taken back doesn't come between a digit and a mark" {
+  expect with_backspaces(:romanize(:lossless), "3んき<<<。") == "3<。"
+  expect with_backspaces(:romanize(:lossless), "3き<<.5") == "3<.5"
+  expect with_backspaces(:romanize(:lossless), "3ん<<ー") == "3<ー"
+  expect with_backspaces(:romanize(:lossless), "3きき<<。") == "3ki<."
 }
 
 test "consonants stay pending in front of one that can't continue them" {
@@ -147,12 +161,9 @@ test "in romanizing, a backspace takes back one kana of those that are pending" 
 }
 
 test "in romanizing, what follows a backspace joins what's pending, and not what's settled" {
-  (first, second, letters) =
-    each(("きょ", "ゃ", "kya"), ("とか", "う", "tou"), ("きんん", "えん", "kinen"))
-  var converter = Converter.new(:romanize(:hepburn))
-  early = converter.feed(first).settled
-  expect converter.backspace() is not none
-  expect early + converter.feed(second).settled + converter.finish().settled == letters
+  expect with_backspaces(:romanize(:hepburn), "きょ<ゃ") == "kya"
+  expect with_backspaces(:romanize(:hepburn), "とか<う") == "tou"
+  expect with_backspaces(:romanize(:hepburn), "きんん<えん") == "kinen"
 }
 
 test "in romanizing, one backspace takes back a kana along with its voicing mark" {

@@ -3,8 +3,7 @@
 
 import kana { Style, romanize, widen }
 import unicode
-
-const reading_styles: List<Style> = [:hepburn, :passport, :kunrei, :nihon]
+import ./helpers { between, reading_styles }
 
 // Each mark, and its combining form.
 const marks: List<(Char, Char)> = [
@@ -15,10 +14,6 @@ const marks: List<(Char, Char)> = [
   ('゜', '\u{309A}'),
   ('ﾟ', '\u{309A}'),
 ]
-
-fn between(first: Char, last: Char) -> List<Char> {
-  List.filled_by(Int(last) - Int(first) + 1, at => Char(u32(first) + u32(at)))
-}
 
 fn every_kana() -> List<Char> { between('ぁ', 'ゖ') + between('ァ', 'ヺ') }
 

@@ -1,7 +1,7 @@
 // The rules in NOTES.md that `check` and `search` must always keep. These use no model.
 
 import kana { Strictness, Style, check, romanize, search, to_hiragana, to_katakana, widen }
-import ./helpers { barred }
+import ./helpers { barred, between, spelled }
 
 // Every start of the letters has to be on the way to a match, and has to be found.
 fn expect_typed_to_match(letters: Str, text: Str, strictness: Strictness) {
@@ -28,10 +28,6 @@ fn expect_styles_to_match(text: Str) {
   }
 }
 
-fn between(first: Char, last: Char) -> List<Char> {
-  List.filled_by(Int(last) - Int(first) + 1, at => Char(u32(first) + u32(at)))
-}
-
 const awkward: List<Char> =
   "んンっッーあいうおオをきちてなはへばょぁぃぉゝゞ゛ﾟｳｷｰヷ 　・-\\'nTō東。､？.3".char_list()
 
@@ -48,13 +44,9 @@ test "each style matches any two of the awkward characters" {
   }
 }
 
-fn spelled(picks: [u8]) -> Text {
-  Text.from_chars(picks.map(pick => awkward[Int(pick) % awkward.size]))
-}
-
 test "each style matches longer text, and so does the text itself" (picks: List<u8>) {
   for some_picks in picks.first_items(24).chunks(6) {
-    text = spelled(some_picks)
+    text = spelled(awkward, some_picks)
     expect_styles_to_match(text)
     for letters in [text, to_hiragana(text), to_katakana(text), widen(text)] {
       expect_typed_to_match(letters, text, :strict)
@@ -79,7 +71,7 @@ test "a half-width kana matches its full-width form, each way round" {
 }
 
 test "a word is found whole between any other characters" (picks: List<u8>) {
-  other = spelled(picks.first_items(8))
+  other = spelled(awkward, picks.first_items(8))
   for (letters, word) in [("sushi", "ｽｼ"), ("gyoza", "ぎょうざ"), ("sakka", "サッカー")] {
     expect barred(letters, "{other}𠮷{word}🗼{other}", :loose) == "{other}𠮷|{word}|🗼{other}"
   }
@@ -148,7 +140,7 @@ test "loosely, a mark that's left out is checked and searched as a space would b
   picks: List<u8>,
 ) {
   for some_picks in picks.first_items(24).chunks(3) {
-    kana = some_picks.map(pick => neighbors[Int(pick) % neighbors.size])
+    kana = spelled(neighbors, some_picks).char_list()
     for mark in optional_marks {
       for at in 0..=kana.size {
         (before, after) = (Text.from_chars(kana[..at]), Text.from_chars(kana[at..]))

@@ -1,10 +1,10 @@
 // The keys . , ? and !, and the marks that they stand for.
 
 import kana {
-  Converter, Progress, Script, Strictness, Style, Verdict, check, romanize, to_hiragana, to_kana,
-  to_katakana, widen,
+  Converter, Progress, Script, Strictness, check, romanize, to_hiragana, to_kana, to_katakana,
+  widen,
 }
-import ./helpers { answers, barred }
+import ./helpers { answers, barred, reading_styles }
 
 test to_kana {
   "hai,soudesu.", :by_case     => "はい、そうです。"
@@ -59,27 +59,6 @@ test "a converter remembers a digit from one call to the next, until it finishes
   expect converter.feed(key) == Progress { settled, pending: "" }
 }
 
-// Feeds in the first text, takes back all that's pending and tries for more, and feeds the second.
-fn with_backspaces(conversion: kana.Conversion, first: Str, second: Str) -> Text {
-  var converter = Converter.new(conversion)
-  early = converter.feed(first).settled
-  while converter.backspace() is not none {}
-  early + converter.feed(second).settled + converter.finish().settled
-}
-
-test with_backspaces {
-  :to_kana(:by_case), "3", ".5"       => "3.5"
-  :to_kana(:by_case), "3ky", ".5"     => "3.5"
-  :to_kana(:by_case), `3\`, ",5"      => "3,5"
-  :to_kana(:by_case), "3nn", ".5"     => "3ん。5"
-  :to_kana(:by_case), "3kk", ".5"     => "3っ。5"
-  :romanize(:lossless), "3んき", "。" => "3。"
-  :romanize(:lossless), "3き", ".5"   => "3.5"
-  :romanize(:lossless), "3きき", "。" => "3ki."
-  :to_kana(:by_case), "3ks", "-5"     => "3-5"
-  :romanize(:lossless), "3ん", "ー"   => "3ー"
-}
-
 test romanize {
   "はい、そうです。", :hepburn  => "hai,sōdesu."
   "はい、そうです。", :kunrei   => "hai,sôdesu."
@@ -115,7 +94,7 @@ test "a hyphen or ー after a digit converts back from the lossless style" {
 }
 
 test "the styles for readers write each mark as its key, wherever it is" {
-  style = each(Style.hepburn, :passport, :kunrei, :nihon)
+  style = each(reading_styles)
   expect romanize("。、？！ ｡､ .,?!", style) == ".,?! ., .,?!"
   expect romanize("3、4。 え？ ゝ。ゝ、゛", style) == "3,4. e? ゝ.ゝ,゛"
   expect romanize("「・」．，：…", style) == "「・」．，：…"
@@ -144,43 +123,4 @@ test "a mark in the letters isn't ignored, and a mark matches no other mark's ke
   expect check("hai.", "はい", strictness) == :wrong
   expect check(`hai\.`, "はい。", strictness) == :wrong
   expect check("hai。", "はい.", strictness) == :wrong
-}
-
-fn strictly_and_loosely(letters: Str, text: Str) -> (Verdict, Verdict) {
-  (check(letters, text, :strict), check(letters, text, :loose))
-}
-
-test strictly_and_loosely {
-  // Loosely, the letters may leave out the text's marks.
-  "hai", "はい。"                    => (:unfinished, :match)
-  "hai sou desu", "はい、そうです。" => (:wrong, :match)
-  "hai,soudesu.", "はい、そうです。" => (:match, :match)
-  "hai soudesu.", "はい、そうです。" => (:wrong, :match)
-  "jon sumisu", "ジョン＝スミス"     => (:wrong, :match)
-  "haisou", "｢ﾊｲ､ｿｳ｣"                => (:wrong, :match)
-  "e?", "え！？"                     => (:wrong, :match)
-
-  // One that's left out counts as a space does.
-  "wana", "「はな」"                 => (:wrong, :wrong)
-  "nō", "の、お"                     => (:wrong, :wrong)
-  "atte", "あっ、て"                 => (:wrong, :match)
-  "shimbun", "しん「ぶん」"          => (:wrong, :match)
-
-  // They can't add one, or leave out other punctuation.
-  "hai.", "はい"                     => (:wrong, :wrong)
-  "hai=", "はい＝"                   => (:wrong, :wrong)
-  "314", "3.14"                      => (:wrong, :wrong)
-  "hai", "『はい』"                  => (:wrong, :wrong)
-}
-
-fn found_loosely(letters: Str, text: Str) -> Text { barred(letters, text, :loose) }
-
-test found_loosely {
-  "hai so", "はい、そうです。"     => "|はい、そう|です。"
-  "hai so", "「はい、そうです。」" => "「|はい、そう|です。」"
-  "hai", "「はい、そうです。」"    => "「|はい|、そうです。」"
-  "hai,", "「はい、そうです。」"   => "「|はい、|そうです。」"
-  "desu", "「はい、そうです。」"   => "「はい、そう|です|。」"
-  "「h", "「はい、そうです。」"    => "|「は|い、そうです。」"
-  "jon sumisu", "ジョン＝スミス"   => "|ジョン＝スミス|"
 }

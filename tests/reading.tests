@@ -1,9 +1,7 @@
-import kana { Converter, Progress, Style, romanize, to_kana, to_katakana }
-import ./helpers { answers }
+import kana { Converter, Progress, romanize, to_kana, to_katakana }
+import ./helpers { answers, reading_styles }
 
-const styles: List<Style> = [:hepburn, :passport, :kunrei, :nihon]
-
-fn in_each_style(text: Str) -> Text { styles.map(style => romanize(text, style)).join(" ") }
+fn in_each_style(text: Str) -> Text { reading_styles.map(style => romanize(text, style)).join(" ") }
 
 test in_each_style {
   "しちつふじ"       => "shichitsufuji shichitsufuji sitituhuzi sitituhuzi"
@@ -56,7 +54,7 @@ test "a group is pending until a character comes that isn't part of it" {
 }
 
 test "any two kana come out as letters, and the same from either set" {
-  style = each(styles)
+  style = each(reading_styles)
   for first in 0x3041..=0x3096 {
     for second in 0x3041..=0x3096 {
       text = "{Char(u32(first))}{Char(u32(second))}"
@@ -151,7 +149,7 @@ test "a passport お is pending until it's known whether a kana follows" {
 }
 
 test "ミェ, デャ and their like are one syllable" {
-  for style in styles {
+  for style in reading_styles {
     expect romanize("ミェ ッピェ でゃ テョ ミエ", style) == "mye ppye dya tyo mie"
     expect romanize("ギェ びぇ ﾘｪ てゃ デョ", style) == "gye bye rye tya dyo"
   }
@@ -167,7 +165,7 @@ fn count_vowels(letters: Str) -> Int {
 
 // This uses no list of syllables, so it finds a gap that the tests' list shares with the chart.
 test "a kana that makes one syllable with a small ya, yu or yo does so with each, and with ぇ" {
-  style = each(styles)
+  style = each(reading_styles)
   for code in 0x3041..=0x3096 {
     kana = Char(u32(code))
     if kana is 'ん' | 'っ' { continue }

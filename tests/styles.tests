@@ -3,6 +3,7 @@
 
 import kana { Style, romanize, to_hiragana, to_katakana }
 import unicode
+import ./helpers { reading_styles, spelled }
 
 // Each syllable has its Hepburn, Kunrei, Nihon and lossless spellings, or just one if they agree.
 const listing = """
@@ -45,8 +46,6 @@ const syllables: Map<Text, List<Text>> = Map.of(
     (words[0], copy words[1..])
   },
 )
-
-const reading_styles: List<Style> = [:hepburn, :passport, :kunrei, :nihon]
 
 table column(style: Style) -> Size {
   :hepburn or :passport => 0
@@ -155,12 +154,8 @@ test "every syllable reads as the model says, after ん or っ and before any ka
 const alphabet: List<Char> =
   "んんっっーーあいううえおをぁぃぅぇぉゃょきしちてとふぱばまやな 東a".char_list()
 
-fn spelled(picks: [u8]) -> Text {
-  Text.from_chars(picks.map(pick => alphabet[Int(pick) % alphabet.size]))
-}
-
 test "longer text reads as the model says" (picks: List<u8>) {
-  text = spelled(picks)
+  text = spelled(alphabet, picks)
   for style in reading_styles {
     expect_as_model(style, text)
     expect romanize(to_katakana(text), style) == romanize(text, style)
@@ -170,7 +165,11 @@ test "longer text reads as the model says" (picks: List<u8>) {
 test "text that mixes the sets reads as the model says" (picks: List<(u8, Bool)>) {
   var text = ""
   for (pick, in_katakana) in picks {
-    text += if in_katakana { to_katakana(spelled([pick])) } else { spelled([pick]) }
+    text += if in_katakana {
+      to_katakana(spelled(alphabet, [pick]))
+    } else {
+      spelled(alphabet, [pick])
+    }
   }
 
   for style in reading_styles { expect_as_model(style, text) }
@@ -207,8 +206,10 @@ test "a word in the other set keeps its first vowel, whatever is around it" (
 ) {
   for last in "かきくけこょあいうえお".chars {
     for vowel in "あいうえお".chars {
-      (before, word) =
-        ("{spelled(first.last_items(4))}{last}", "{vowel}{spelled(second.first_items(4))}")
+      (before, word) = (
+        "{spelled(alphabet, first.last_items(4))}{last}",
+        "{vowel}{spelled(alphabet, second.first_items(4))}",
+      )
       for style in reading_styles {
         expect_own_vowel(style, before, to_katakana(word))
         expect_own_vowel(style, to_katakana(before), word)
@@ -221,7 +222,7 @@ test "in passport style, a last お adds an o to whatever is before it" (
   first: List<u8>,
   second: List<u8>,
 ) {
-  (start, rest) = (spelled(first.last_items(4)), spelled(second.first_items(4)))
+  (start, rest) = (spelled(alphabet, first.last_items(4)), spelled(alphabet, second.first_items(4)))
   for syllable, _ in syllables {
     for after in ["", " {rest}"] {
       expect_own_vowel(:passport, start + syllable, "お{after}")
@@ -252,7 +253,7 @@ test "no text before a syllable takes part of it, or parts it from its length ma
   picks: List<u8>,
 ) {
   chars = "んっーあいうえおをぁぅぉゃょかきくけこ 東".char_list()
-  text = Text.from_chars(picks.last_items(4).map(pick => chars[Int(pick) % chars.size]))
+  text = spelled(chars, picks.last_items(4))
   before = if text.ends_with("ん") or text.ends_with("っ") { text + "と" } else { text }
   for style in reading_styles {
     start = if style == :passport { before_kana(style, before) } else { romanize(before, style) }

@@ -2,6 +2,7 @@
 // text, and looks ahead where the package holds letters back.
 
 import kana { Converter, Progress, Script, to_kana, to_katakana }
+import ./helpers { spelled }
 import ./keyboard { syllables }
 
 const long_vowels: List<Char> = "āīūēōâîûêôĀĪŪĒŌÂÎÛÊÔ".char_list()
@@ -141,7 +142,7 @@ test "each Latin character and punctuation mark types as the model says, whateve
 
 test "longer text types as the model says" (script: Script, picks: List<u8>) {
   keys = `nnnNNmMbkKtTsSchHyYwxdzaAiIuUeoōÂ'’-\ 019東ん.,?!。`.char_list()
-  expect_as_model(script, Text.from_chars(picks.map(pick => keys[Int(pick) % keys.size])))
+  expect_as_model(script, spelled(keys, picks))
 }
 
 test "a backspace undoes any consonant after any start of a syllable, unless it made a っ or a ん" {
