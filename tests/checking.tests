@@ -1,4 +1,4 @@
-import kana { Verdict, check, to_katakana }
+import kana { Strictness, Verdict, check, to_katakana }
 import ./keyboard { syllables }
 
 fn strictly_and_loosely(letters: Str, text: Str) -> (Verdict, Verdict) {
@@ -248,4 +248,23 @@ test "all the keys that type a syllable match it, in either set" {
 test "some keys that type a word don't match it" {
   expect kana.to_kana("konn'ya") == "こんや"
   expect either_way("konn'ya", "こんや") == :wrong
+}
+
+test "a key matches its mark, and the mark still matches itself" {
+  strictness = each(Strictness.all)
+  expect check("hai, sōdesu.", "はい、そうです。", strictness) == :match
+  expect check("hai、sōdesu。", "はい、そうです。", strictness) == :match
+  expect check("hai,sō.", "ﾊｲ､ｿｳ｡", strictness) == :match
+  expect check("honto!?", "ホント！？", strictness) == :match
+  expect check("3.", "3。", strictness) == :match
+  expect check("hai.", "はい.", strictness) == :match
+  expect check(`hai\.`, "はい.", strictness) == :match
+}
+
+test "a mark in the letters isn't ignored, and a mark matches no other mark's key" {
+  strictness = each(Strictness.all)
+  expect check("hai,", "はい。", strictness) == :wrong
+  expect check("hai.", "はい", strictness) == :wrong
+  expect check(`hai\.`, "はい。", strictness) == :wrong
+  expect check("hai。", "はい.", strictness) == :wrong
 }

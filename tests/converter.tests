@@ -1,5 +1,5 @@
 import kana { Conversion, Converter, Progress, convert, to_kana }
-import ./helpers { spelled }
+import ./helpers { answers, spelled }
 
 const alphabet: List<Char> = `nnNmktTschyxaioŌ'-\ 東んンっーきキゃうおはゝゞｶﾊｳﾝﾞﾟ.?。3`.char_list()
 
@@ -200,4 +200,13 @@ test "a backslash after a slip settles it, and still escapes the next key" {
   expect converter.feed("ks").settled == ""
   expect converter.feed(`\`) == Progress { settled: "ks", pending: `\` }
   expect converter.feed("a") == Progress { settled: "a", pending: "" }
+}
+
+test "a converter remembers a digit from one call to the next, until it finishes" {
+  expect answers(:to_kana(:by_case), "3.1,") == "3| .| 1| ,| |"
+
+  (key, settled) = each((".", "。"), ("-", "ー"))
+  var converter = Converter.new()
+  expect converter.feed("3").settled + converter.finish().settled == "3"
+  expect converter.feed(key) == Progress { settled, pending: "" }
 }

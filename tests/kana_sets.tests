@@ -22,3 +22,7 @@ test "what has no counterpart is left alone" {
   text = each("", "Tokyo 東京 🗼", "ー・。゛゜゠", "ヷヸヹヺヿゟㇰ", "ｶﾅ")
   expect to_hiragana(text) == text and to_katakana(text) == text
 }
+
+test "the four marks and their keys are left alone" {
+  expect to_katakana("はい。a.b") == "ハイ。a.b" and to_hiragana("ハイ！a!b") == "はい！a!b"
+}

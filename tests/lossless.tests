@@ -16,6 +16,25 @@ test lossless {
   "Tシャツ 3-2"                             => `\TSHATSU 3-2`
   "a-2"                                     => `\a\-2`
   "東京、いすゞ ｶﾅ ヷ"                      => "東京,isuゞ ｶﾅ ヷ"
+
+  // A mark is written as its key.
+  "はい、そうです。"                        => "hai,soudesu."
+  "ホント！？"                              => "HONTO!?"
+
+  // It's kept apart from that key in the text, and from its half-width form.
+  "ほん. あっ,?!"                           => `hon\. axtsu\,\?\!`
+  `\。｡､`                                   => `\\.｡､`
+
+  // After a digit, a full stop or a comma types itself, so it can't stand for a mark.
+  "3.14。え?"                               => `3.14。e\?`
+  "3、4。。"                                => "3、4。."
+  "3！ 3？ 3じ。"                           => "3! 3? 3ji."
+  "1,000.5..? 3!"                           => `1,000.5.\.\? 3\!`
+
+  // So does a hyphen, which can't stand for ー there.
+  "090-1234"                                => "090-1234"
+  "3ー"                                     => "3ー"
+  "3ーー 3--"                               => `3ー- 3-\-`
 }
 
 test "a kana is pending only if its spelling depends on what may come next" {
@@ -85,4 +104,9 @@ test "what's shown converts back after any run of characters and backspaces" (ed
 
     expect to_kana(letters + converter.preview()) == text
   }
+}
+
+test "a hyphen or ー after a digit converts back from the lossless style" {
+  text = each("090-1234", "3ー")
+  expect to_kana(lossless(text)) == text
 }

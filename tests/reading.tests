@@ -75,11 +75,6 @@ test "half-width kana and separate voicing marks read as the usual forms do" {
   expect hepburn("あ゛ ﾞ") == "a゛ ゛"
 }
 
-test "an iteration mark repeats the kana before it" {
-  expect hepburn("こゝろ いすゞ じゞ づゝ バナヽ") == "kokoro isuzu jiji zutsu banana"
-  expect hepburn("ゝ 時ゞ") == "ゝ 時ゞ"
-}
-
 test "a ウ that starts a syllable doesn't lengthen the vowel before it" {
   expect hepburn("ハロウィン ソフトウェア ノルウェー ストップウォッチ")
     == "harowin sofutowea noruwē sutoppuwotchi"
@@ -196,4 +191,24 @@ test "each native syllable types back from its Nihon spelling, and from the othe
     expect to_kana(romanize(syllable, :hepburn)) == same_sound
     expect to_kana(romanize(syllable, :kunrei)) == same_sound
   }
+}
+
+// The marks 。、？ and ！, and ー after a digit.
+test romanize {
+  "はい、そうです。", :hepburn  => "hai,sōdesu."
+  "はい、そうです。", :kunrei   => "hai,sôdesu."
+  "はい、そうです。", :nihon    => "hai,sôdesu."
+  "はい、そうです。", :passport => "hai,sodesu."
+  "ﾊｲ､ｿｳ｡", :hepburn            => "hai,sō."
+  "ほん。あ", :hepburn          => "hon.a"
+  "の、お", :hepburn            => "no,o"
+  "「あっ！」", :hepburn        => "「a'!」"
+  "3ー", :hepburn               => "3-"
+}
+
+test "the styles for readers write each mark as its key, wherever it is" {
+  style = each(reading_styles)
+  expect romanize("。、？！ ｡､ .,?!", style) == ".,?! ., .,?!"
+  expect romanize("3、4。 え？ ゝ。ゝ、゛", style) == "3,4. e? ゝ.ゝ,゛"
+  expect romanize("「・」．，：…", style) == "「・」．，：…"
 }

@@ -1,4 +1,4 @@
-import kana { check }
+import kana { Strictness, check }
 import ./helpers { barred }
 
 fn found_loosely(letters: Str, text: Str) -> Text { barred(letters, text, :loose) }
@@ -90,4 +90,8 @@ test "letters that can be read in many ways are still quick to refuse" {
   (letters, text) = ("n".repeat(300) + "q", "ん".repeat(200))
   expect check(letters, text, :loose) == :wrong
   expect found_loosely(letters, text) == "nothing"
+}
+
+test "a key finds its mark" {
+  expect barred("i,s", "はい、そうです。", each(Strictness.all)) == "は|い、そう|です。"
 }

@@ -1,4 +1,4 @@
-import kana { Converter, Progress, to_kana }
+import kana { Converter, Progress, Script, to_kana }
 import ./helpers { answers }
 
 fn typed(letters: Str) -> Text { to_kana(letters) }
@@ -113,4 +113,49 @@ test "a backslash keeps the next letter as it is" {
   expect typed(`\1 \あ \`) == `\1 \あ \`
   expect typed(`C:\data`) == "C:dあた"
   expect keystrokes(`\ka`) == `|\ k| あ| |`
+}
+
+// The keys . , ? and !, and numbers.
+test to_kana {
+  "hai,soudesu.", :by_case     => "はい、そうです。"
+  "hontou? hai!", :by_case     => "ほんとう？ はい！"
+  "ra-men!", :katakana         => "ラーメン！"
+  "hai,1,000endesu.", :by_case => "はい、1,000えんです。"
+  "honn,", :by_case            => "ほん、"
+
+  // A full stop or a comma stays straight after a digit, and nowhere else.
+  "3.14", :by_case             => "3.14"
+  "1,000en", :by_case          => "1,000えん"
+  "3ji.", :by_case             => "3じ。"
+  "3!", :by_case               => "3！"
+  "3..", :by_case              => "3.。"
+  "3n. 3k, 3 . .5", :by_case   => "3ん。 3k、 3 。 。5"
+  `k3.1 \3,1 3\.1`, :by_case   => `k3.1 \3,1 3.1`
+  "３.１４", :by_case          => "３。１４"
+
+  // So does a hyphen.
+  "090-1234", :by_case         => "090-1234"
+  "2027-01-07", :by_case       => "2027-01-07"
+  "3--", :by_case              => "3-ー"
+  "3ji-", :by_case             => "3じー"
+  "3k-", :by_case              => "3kー"
+  "-5", :by_case               => "ー5"
+  "３-４", :by_case            => "３ー４"
+
+  // A backslash types a key as itself.
+  `desu\.`, :by_case           => "です."
+  `\?\!\,`, :by_case           => "?!,"
+  `a\\.`, :by_case             => `あ\。`
+  `[a]\:`, :by_case            => `[あ]\:`
+}
+
+test "each key types its mark in every script, and no other punctuation changes" {
+  expect to_kana(".,?! 。、？！｡､・「」;/", each(Script.all)) == "。、？！ 。、？！｡､・「」;/"
+}
+
+test "a mark is settled at once, after whatever was pending" {
+  (earlier, key, settled) = each(("hon", ".", "ん。"), ("k", "?", "k？"), ("ny", "!", "んy！"))
+  var converter = Converter.new()
+  _ = converter.feed(earlier)
+  expect converter.feed(key) == Progress { settled, pending: "" }
 }

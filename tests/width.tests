@@ -28,3 +28,7 @@ test "text with no half-width forms is left alone" (chars: List<Char>) {
   text = Text.from_chars(chars.filter(char => char is not '｡'..='ﾟ'))
   expect widen(text) == text
 }
+
+test "widening leaves the four marks and their keys as they are" {
+  expect widen("ﾊｲ｡") == "ハイ。" and widen(".,?!。、？！") == ".,?!。、？！"
+}

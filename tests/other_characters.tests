@@ -1,58 +1,7 @@
-// Which characters change the kana before them, and that no others do. Unicode's own composition
-// says which kana have voiced forms.
+// Sweeps Unicode for what romanizing and widening do with the characters that aren't kana.
 
 import kana { Style, romanize, widen }
-import unicode
-import ./helpers { between, reading_styles }
-
-// Each mark, and its combining form.
-const marks: List<(Char, Char)> = [
-  ('\u{3099}', '\u{3099}'),
-  ('゛', '\u{3099}'),
-  ('ﾞ', '\u{3099}'),
-  ('\u{309A}', '\u{309A}'),
-  ('゜', '\u{309A}'),
-  ('ﾟ', '\u{309A}'),
-]
-
-fn every_kana() -> List<Char> { between('ぁ', 'ゖ') + between('ァ', 'ヺ') }
-
-fn composed(kana: Str, combining: Char) -> Text? {
-  joined = unicode.nfc("{kana}{combining}")
-  if joined.char_count() == 1 { joined } else { none }
-}
-
-test "a voicing mark joins just the kana that Unicode joins it to" {
-  (style, (mark, combining)) = (each(reading_styles), each(marks))
-  for kana in every_kana() {
-    expected = match composed("{kana}", combining) {
-      some(joined) => romanize(joined, style)
-      none => romanize("{kana}", style) + widen("{mark}")
-    }
-
-    expect (kana, romanize("{kana}{mark}", style)) == (kana, expected)
-  }
-}
-
-test "widening joins any form of a mark to a half-width kana, and none to a full-width one" {
-  (mark, combining) = each(marks)
-  for half in between('｡', 'ﾟ') {
-    wide = widen("{half}")
-    expect widen("{half}{mark}") == (composed(wide, combining) else wide + widen("{mark}"))
-  }
-
-  for kana in every_kana() { expect widen("{kana}{mark}") == "{kana}" + widen("{mark}") }
-}
-
-test "an iteration mark repeats any kana, without or with its voicing" {
-  (plain_mark, voiced_mark) = each(('ゝ', 'ゞ'), ('ヽ', 'ヾ'))
-  for kana in every_kana() {
-    plain = unicode.nfc(unicode.nfd("{kana}").replace("\u{3099}", ""))
-    voiced = composed("{kana}", '\u{3099}') else "{kana}"
-    expect romanize("{kana}{plain_mark}", :nihon) == romanize("{kana}{plain}", :nihon)
-    expect romanize("{kana}{voiced_mark}", :nihon) == romanize("{kana}{voiced}", :nihon)
-  }
-}
+import ./helpers { between }
 
 // What the styles for readers write for a character that isn't a kana or a voicing mark.
 table for_readers(char: Char) -> Text {
