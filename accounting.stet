@@ -4,13 +4,13 @@ import ./digits { without_digit }
 import ./kana { converted }
 import ./kana_sets { katakana }
 import ./keyboard { kana_for }
-import ./latin { is_consonant, is_vowel }
+import ./latin { is_consonant, is_vowel, without_length_mark }
 import ./numbers { is_at_digit }
 import ./runs { first_step }
 import ./step { Held, Step }
 import ./typing {
   Letters, Script, add_key, advance, all_letters, is_unfinished, needs_escape, release,
-  start_afresh, without_length_mark,
+  start_afresh,
 }
 
 // Whether the keys and the text can be cut into as many pieces, none of them empty, so that each

@@ -1,9 +1,8 @@
 // In matching, what the letters for a ん or a っ ask of the next letters. A demand passes over any
 // part of the text that takes none, such as a space.
 
-import ./latin
-import ./reading
-import ./typing
+import ./kana_kinds { is_kana, is_small_tsu }
+import ./latin { is_vowel, without_length_mark }
 
 pub type Demand =
   | nothing
@@ -29,10 +28,10 @@ pub fn Demand.allows(self, first: Char, spelled: Char) -> Bool {
   match self {
     :nothing => true
     :initial(consonant) => first == consonant
-    :apart_from_n => not reading.is_kana(spelled) or spelled is 'っ' | 'ッ'
+    :apart_from_n => not is_kana(spelled) or is_small_tsu(spelled)
   }
 }
 
 fn is_vowel_or_y(letter: Char) -> Bool {
-  letter == 'y' or latin.is_vowel(typing.without_length_mark(letter) else letter)
+  letter == 'y' or is_vowel(without_length_mark(letter) else letter)
 }

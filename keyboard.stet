@@ -88,13 +88,13 @@ const syllables: Syllables = read_chart() else panic("the chart has a bad row")
 const beginnings: Beginnings = Beginnings.of(Set.of(syllables.keys().flat_map(prefixes)))
   else panic("the chart has odd consonants")
 
-const keys: Map<List<Char>, List<List<Char>>> = keys_by_kana()
+const all_keys: Map<List<Char>, List<List<Char>>> = keys_by_kana()
 
 // Returns the hiragana that some lower-case letters spell.
 pub fn kana_for(letters: [Char]) -> Kana? { copy try syllables.get(letters) }
 
 // Returns all the lower-case keys that type one or two hiragana as a syllable.
-pub fn keys_for(kana: [Char]) -> List<List<Char>> { copy (keys.get(kana) else return []) }
+pub fn all_keys_for(kana: [Char]) -> List<List<Char>> { copy (all_keys.get(kana) else return []) }
 
 // Whether more letters could make these lower-case ones into a syllable.
 pub fn begins_syllable(letters: [Char]) -> Bool {

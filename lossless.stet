@@ -1,5 +1,6 @@
 // Romanizes kana as the keys that would type them, so that `to_kana` gives the same text back.
 
+import ./kana_kinds { is_lead, is_n, is_small_tsu }
 import ./latin { is_consonant, is_vowel }
 import ./numbers
 import ./punctuation
@@ -32,7 +33,7 @@ pub fn release(held: Held) -> List<Char> {
 
 // Handles the character after a held kana.
 internal fn follow(kana: Char, char: Char) -> Step {
-  if spellings.keys_for([kana, char]) is some(keys) { return settle(keys) }
+  if spellings.lossless_keys_for([kana, char]) is some(keys) { return settle(keys) }
 
   // ん and っ wait for the syllable that they're spelled by, since a backspace could still take it.
   if is_lead(kana) and spellings.begins_pair(char) { return hold([kana, char]) }
@@ -47,7 +48,7 @@ internal fn begin(char: Char) -> Step {
 // Spells a character by itself. One that typing would turn into kana or a mark is escaped.
 internal fn spell(char: Char) -> List<Char> {
   if is_n(char) { return [in_case_of(char, 'n')] }
-  if spellings.keys_for([char]) is some(keys) { return keys }
+  if spellings.lossless_keys_for([char]) is some(keys) { return keys }
   if punctuation.key_for(char) is some(key) { return [key] }
   if typing.needs_escape(char) { ['\\', char] } else { [char] }
 }
@@ -84,12 +85,6 @@ internal fn first_letter(char: Char) -> Char { spell(char)[0].lower_ascii() }
 internal fn in_case_of(kana: Char, letter: Char) -> Char {
   if kana is 'ン' | 'ッ' { letter.upper_ascii() } else { letter }
 }
-
-internal fn is_lead(char: Char) -> Bool { is_n(char) or is_small_tsu(char) }
-
-internal fn is_n(char: Char) -> Bool { char is 'ん' | 'ン' }
-
-internal fn is_small_tsu(char: Char) -> Bool { char is 'っ' | 'ッ' }
 
 // This style holds nothing but one or two kana.
 pub spec fn is_unfinished(held: Held) -> Bool {

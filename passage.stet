@@ -1,5 +1,6 @@
 // Reads the text that letters are matched against, as the styles for readers do.
 
+import ./kana_kinds { can_end_pair, is_kana }
 import ./kana_sets
 import ./reading
 import ./spellings
@@ -67,7 +68,7 @@ fn join_marks(chars: [Char]) -> List<Unit> {
     invariant are_in_order(units, start)
 
     char = width.full_width(written)
-    if units.last() is some(last) and reading.is_kana(last.char) {
+    if units.last() is some(last) and is_kana(last.char) {
       match reading.with_next([last.char], char) {
         [voiced] => units[units.size - 1] = Unit { ..last, mark: written, char: voiced }
         [_, next] =>
@@ -80,12 +81,6 @@ fn join_marks(chars: [Char]) -> List<Unit> {
   }
 
   units
-}
-
-// Whether a character can be the second of two kana that are spelled together. Few are, so asking
-// this first saves looking most pairs up.
-pub fn can_end_pair(char: Char) -> Bool {
-  kana_sets.hiragana(char) is 'ぁ' | 'ぃ' | 'ぅ' | 'ぇ' | 'ぉ' | 'ゃ' | 'ゅ' | 'ょ' | 'ゎ'
 }
 
 fn is_pair(first: Char, second: Char) -> Bool {

@@ -3,12 +3,12 @@
 // It works on groups. A group is a syllable, along with any ん or っ before it and any kana that
 // makes its vowel long. One group is held until a character comes that isn't part of it.
 
+import ./kana_kinds { is_kana, is_lead, is_n }
 import ./kana_sets
 import ./latin { is_consonant }
 import ./punctuation
 import ./spellings { Sound, System, Vowel }
 import ./step { Held, Step, hold, settle }
-import ./typing
 import ./voicing
 import ./width
 
@@ -71,14 +71,10 @@ fn read_group(rules: Rules, chars: [Char]) -> Reading? {
 
   first = kana_sets.hiragana(try chars.first())
   if first == 'ー' { return Reading { letters: ['-'], size: 1 } }
-  if first is not ('ん' | 'っ') { return read_long_syllable(rules, chars) }
+  if not is_lead(first) { return read_long_syllable(rules, chars) }
 
   next = read_long_syllable(rules, chars[1..]) else Reading { letters: [], size: 0 }
-  lead = if first == 'ん' {
-    syllabic_n(rules, next.letters)
-  } else {
-    small_tsu(rules, next.letters)
-  }
+  lead = if is_n(first) { syllabic_n(rules, next.letters) } else { small_tsu(rules, next.letters) }
 
   Reading { letters: lead + next.letters, size: 1 + next.size }
 }
@@ -126,16 +122,13 @@ fn read_long_syllable(rules: Rules, chars: [Char]) -> Reading? {
 // Returns the vowel of the syllable that starts the characters, if Kunrei writes it long.
 pub fn lengthened_vowel(chars: [Char]) -> Char? {
   syllable = try read_long_syllable(:kunrei, chars.first_items(4))
-  typing.without_length_mark(try syllable.letters.last())
+  latin.without_length_mark(try syllable.letters.last())
 }
 
 // Whether the first kana is an お that no kana follows.
 fn is_last_o(kana: [Char]) -> Bool {
-  kana is ['お', ..] and kana.get(1) is not some('ぁ'..='ゖ' | 'ヷ'..='ヺ' | 'ー')
+  kana is ['お', ..] and not (kana is [_, next, ..] and is_kana(next))
 }
-
-// Whether a group can start with this character. A mark after any other stays as it is.
-pub fn is_kana(char: Char) -> Bool { char is 'ぁ'..='ゖ' | 'ァ'..='ヺ' | 'ー' }
 
 // Whether the first kana belongs with the second, as the ウ of ハロウィン and of メリノウール does.
 fn joins_next(system: System, kana: [Char]) -> Bool {

@@ -5,15 +5,16 @@
 
 import ./digits { keys_ignore_digit }
 import ./kana { Converter, code_points, converted, held_after, settled_by }
-import ./latin { is_consonant, is_vowel }
+import ./kana_kinds { is_lead, is_n, is_small_tsu }
+import ./latin { is_consonant, is_vowel, without_length_mark }
 import ./lossless {
-  add_char, begin, could_join_n, doubling_letter, first_letter, follow, in_case_of, is_lead, is_n,
-  is_small_tsu, is_unfinished, spell, spell_before,
+  add_char, begin, could_join_n, doubling_letter, first_letter, follow, in_case_of, is_unfinished,
+  spell, spell_before,
 }
 import ./punctuation
 import ./numbers { is_at_digit }
 import ./runs { first_step, runs_join, same_code_points }
-import ./spellings { Chart, keys_for }
+import ./spellings { Chart, lossless_keys_for }
 import ./step { Held, Step }
 import ./typing
 
@@ -122,9 +123,9 @@ proof fn ends_of_step(held: Held, char: Char) {
     none => next.held.chars == held.chars + [char]
   }
 
-  if keys_for([char]) is some(keys) { chart_is_right([char], keys) }
+  if lossless_keys_for([char]) is some(keys) { chart_is_right([char], keys) }
   kana = held.chars.last() else return
-  if keys_for([kana, char]) is some(keys) { chart_is_right([kana, char], keys) }
+  if lossless_keys_for([kana, char]) is some(keys) { chart_is_right([kana, char], keys) }
   kana_has_letters(kana, char)
   kana_has_letters(held.chars[0], kana)
 }
@@ -134,7 +135,7 @@ proof fn kana_has_letters(kana: Char, next: Char) {
 
   claim has_no_number_ends(spell(kana)) and has_no_number_ends(spell_before(kana, next))
 
-  if keys_for([kana]) is some(keys) { chart_is_right([kana], keys) }
+  if lossless_keys_for([kana]) is some(keys) { chart_is_right([kana], keys) }
 }
 
 // The keys don't start with a full stop, a comma or a hyphen, or end in a digit.
@@ -179,7 +180,7 @@ proof fn follow_is_typed(kana: Char, char: Char, rest: [Char]) {
   claim step_is_right([kana, char], follow(kana, char), rest)
   claim is_lead(kana) or starts_as_expected(follow(kana, char).settled, kana)
 
-  if keys_for([kana, char]) is some(keys) {
+  if lossless_keys_for([kana, char]) is some(keys) {
     chart_is_right([kana, char], keys)
     syllable_is_typed([kana, char], keys, rest)
   } else if not (is_lead(kana) and spellings.begins_pair(char)) {
@@ -204,7 +205,7 @@ proof fn character_is_typed(char: Char, rest: [Char]) {
   if is_n(char) {
     // This ん is the last character, so finishing settles it.
     first_step(:to_kana(:by_case), Held {}, in_case_of(char, 'n'), rest)
-  } else if keys_for([char]) is some(keys) {
+  } else if lossless_keys_for([char]) is some(keys) {
     chart_is_right([char], keys)
     syllable_is_typed([char], keys, rest)
   } else if punctuation.key_for(char) is some(key) {
@@ -226,7 +227,7 @@ proof fn neighbor_is_typed(char: Char, next: Char, rest: [Char]) {
   if is_n(char) and could_join_n(next) {
     two_keys(in_case_of(char, 'n'), '\'', rest)
   } else if is_n(char) {
-    if keys_for([next]) is some(keys) { chart_is_right([next], keys) }
+    if lossless_keys_for([next]) is some(keys) { chart_is_right([next], keys) }
     n_is_typed(char, rest[0], rest[1..])
   } else if is_small_tsu(char) and doubling_letter(next) is some(letter) {
     small_tsu_is_typed(char, letter, rest[0], rest[1..])
@@ -236,7 +237,7 @@ proof fn neighbor_is_typed(char: Char, next: Char, rest: [Char]) {
 }
 
 proof fn n_is_typed(n: Char, key: Char, rest: [Char]) {
-  require is_n(n), not is_vowel(key), typing.without_length_mark(key) is none
+  require is_n(n), not is_vowel(key), without_length_mark(key) is none
   require key.lower_ascii() is not ('y' | 'n' | '\'' | '’')
   claim typed([in_case_of(n, 'n'), key] + rest) == [n] + typed([key] + rest)
 
@@ -260,7 +261,7 @@ proof fn small_tsu_is_typed(tsu: Char, letter: Char, key: Char, rest: [Char]) {
 }
 
 proof fn syllable_is_typed(syllable: [Char], keys: [Char], rest: [Char]) {
-  require keys_for(syllable) is some(found) and found == keys
+  require lossless_keys_for(syllable) is some(found) and found == keys
   claim typed(keys + rest) == syllable + typed(rest)
 
   chart_is_right(syllable, keys)
@@ -289,23 +290,23 @@ spec fn is_right(syllable: [Char], keys: [Char]) -> Bool {
     and held_after(:to_kana(:by_case), Held {}, keys) == Held {}
     and syllable.size > 0
     and starts_as_expected(keys, syllable[0])
-    and typing.without_length_mark(keys[0]) is none
+    and without_length_mark(keys[0]) is none
     and (has_no_number_ends(keys) or (syllable, keys) is (['ー'], ['-']))
     and has_no_number_ends(syllable)
 }
 
 proof fn chart_is_right(syllable: [Char], keys: [Char]) {
-  require keys_for(syllable) is some(found) and found == keys
+  require lossless_keys_for(syllable) is some(found) and found == keys
   claim is_right(syllable, keys)
 
-  prove identical(checked.entries, spellings.keys)
+  prove identical(checked.entries, spellings.lossless_keys)
 }
 
 type CheckedChart { entries: Chart }
   claim every syllable, keys in @entries { is_right(syllable, keys) }
 
 const checked: CheckedChart =
-  check_chart(spellings.keys) else panic("some keys don't type their kana")
+  check_chart(spellings.lossless_keys) else panic("some keys don't type their kana")
 
 fn check_chart(chart: Chart) -> CheckedChart? {
   for syllable, keys in chart {
@@ -324,7 +325,7 @@ fn check_entry(syllable: [Char], keys: [Char]) -> Bool {
   ([first, ..], [key, ..]) = (syllable, keys) else return false
   settled == syllable
     and converter.held == Held {}
-    and typing.without_length_mark(key) is none
+    and without_length_mark(key) is none
     and (has_no_number_ends(keys) or (syllable, keys) is (['ー'], ['-']))
     and has_no_number_ends(syllable)
     and (is_vowel(first_letter(first)) or key == spell(first)[0])

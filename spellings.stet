@@ -86,13 +86,13 @@ const kunrei: Sounds =
 const nihon: Sounds = read_sounds([shared_chart, hepburn_chart, kunrei_chart, nihon_chart])
   else panic("bad Nihon chart")
 
-pub const keys: Chart =
+pub const lossless_keys: Chart =
   with_katakana(read_charts([shared_chart, keys_chart]) else panic("bad chart of keys"))
 
 type KanaSet = Set<Char> where every kana in it { kana is 'ぁ'..='ヶ' }
 
 const pair_starts: KanaSet = KanaSet.of(
-  Set.of(keys.keys().filter(kana => kana.size == 2).map(kana => kana[0]))
+  Set.of(lossless_keys.keys().filter(kana => kana.size == 2).map(kana => kana[0]))
 ) else panic("a pair doesn't start with a kana")
 
 pub type System = hepburn | kunrei | nihon
@@ -106,10 +106,11 @@ pub fn letters_for(system: System, syllable: [Char]) -> Sound? {
   }
 }
 
-// Returns the keys that type one or two kana as a syllable. They're capitals for katakana.
-pub fn keys_for(syllable: [Char]) -> Letters? { copy try keys.get(syllable) }
+// Returns the one run of keys that the lossless style writes for a syllable of one or two kana.
+// They're capitals for katakana.
+pub fn lossless_keys_for(syllable: [Char]) -> Letters? { copy try lossless_keys.get(syllable) }
 
-// Whether `keys_for` has a syllable of two kana that starts with this one.
+// Whether `lossless_keys_for` has a syllable of two kana that starts with this one.
 pub fn begins_pair(kana: Char) -> Bool { pair_starts.has(kana) }
 
 fn with_katakana(chart: Chart) -> Chart {

@@ -4,6 +4,7 @@ import ./kana_sets { hiragana }
 import ./keyboard { kana_for }
 import ./step { Held }
 import ./typing { Script, advance, is_unfinished, release }
+import ./latin
 
 // The kana that n makes with each vowel.
 internal table na_row(key: Char) -> Char? {
@@ -65,7 +66,7 @@ internal proof fn vowel_after_n(script: Script, held: Held, vowel: Char) {
     and hiragana(first) == if held.chars.size == 1 { na_row(vowel) } else { 'に' }
   claim next.held == Held {}
 
-  plain = typing.without_length_mark(vowel) else vowel
+  plain = latin.without_length_mark(vowel) else vowel
   letters = typing.lower_case(held.chars + [plain])
   prove letters
     == if held.chars.size == 1 {
@@ -79,7 +80,7 @@ internal proof fn vowel_after_n(script: Script, held: Held, vowel: Char) {
 }
 
 proof fn n_row_is_typed(key: Char, vowel: Char) {
-  require na_row(key) is not none, vowel == (typing.without_length_mark(key) else key).lower_ascii()
+  require na_row(key) is not none, vowel == (latin.without_length_mark(key) else key).lower_ascii()
 
   claim vowel is 'a' | 'i' | 'u' | 'e' | 'o'
   claim kana_for(['n', vowel]) is some([kana]) and kana == na_row(key)

@@ -6,7 +6,7 @@
 
 import ./kana_sets
 import ./keyboard
-import ./latin { is_consonant, is_vowel }
+import ./latin { is_consonant, is_vowel, without_length_mark }
 import ./numbers
 import ./punctuation
 import ./step { Held, Step, hold, settle }
@@ -131,21 +131,6 @@ internal fn add_vowel(script: Script, consonants: [Char], key: Char) -> Step? {
 
 internal fn lower_case(letters: [Char]) -> List<Char> {
   letters.map(letter => letter.lower_ascii())
-}
-
-// Returns the plain vowel under a macron or a circumflex, or none if the letter has neither.
-pub table without_length_mark(letter: Char) -> Char? {
-  'ā' or 'â' => 'a'
-  'ī' or 'î' => 'i'
-  'ū' or 'û' => 'u'
-  'ē' or 'ê' => 'e'
-  'ō' or 'ô' => 'o'
-  'Ā' or 'Â' => 'A'
-  'Ī' or 'Î' => 'I'
-  'Ū' or 'Û' => 'U'
-  'Ē' or 'Ê' => 'E'
-  'Ō' or 'Ô' => 'O'
-  else       => none
 }
 
 // The kana that makes a vowel long. Hiragana spells a long o as おう far more often than as おお.

@@ -2,6 +2,7 @@
 
 import unicode
 import ./demands { Demand }
+import ./kana_kinds { can_end_pair, is_lead, is_n, is_small_tsu }
 import ./kana_sets
 import ./keyboard
 import ./latin { is_consonant }
@@ -55,7 +56,7 @@ pub fn Target.new(chars: [Char], strictness: Strictness) -> Target {
   var target = Target { units: passage.read_units(chars), strictness }
   for at in reverse 1..target.units.size {
     before = target.units[at - 1].char
-    if before is 'ん' | 'ン' | 'っ' | 'ッ' or can_leave_out(before, strictness) {
+    if is_lead(before) or can_leave_out(before, strictness) {
       target.initials[at] = target.find_initials(at)
     }
   }
@@ -92,8 +93,8 @@ pub fn Target.ways_from(self, place: Place) -> List<Way> {
   var ways = with_long_vowels(@units, own_spellings(@units, place))
   if place.lengthens { ways.append(@ending_long_vowel(place)) }
   if can_leave_out(unit.char, @strictness) { ways.push(Way { letters: [], to }) }
-  if unit.char is 'ん' | 'ン' { ways.append(@syllabic_n(to)) }
-  if unit.char is 'っ' | 'ッ' { ways.append(@small_tsu(to)) }
+  if is_n(unit.char) { ways.append(@syllabic_n(to)) }
+  if is_small_tsu(unit.char) { ways.append(@small_tsu(to)) }
   ways
 }
 
@@ -165,9 +166,9 @@ fn own_spellings(units: [Unit], place: Place) -> List<Way> {
   for letters in take alone(unit) { ways.push(Way { letters, to }) }
 
   kana = fold(unit.char)
-  if units.get(to.at) is some(second) and passage.can_end_pair(second.char) {
+  if units.get(to.at) is some(second) and can_end_pair(second.char) {
     pair = [kana, fold(second.char)]
-    for letters in take keyboard.keys_for(pair) + in_styles(pair) {
+    for letters in take keyboard.all_keys_for(pair) + in_styles(pair) {
       ways.push(Way { letters, to: to.next(units) })
     }
   }
@@ -227,7 +228,7 @@ table lengtheners(vowel: Char, strictness: Strictness) -> List<List<Char>> {
 // The ways to spell a unit that don't depend on what's around it.
 fn alone(unit: Unit) -> List<List<Char>> {
   (char, written) = (fold(unit.char), fold(unit.written))
-  var found = keyboard.keys_for([char])
+  var found = keyboard.all_keys_for([char])
   found.push([char])
   if width.half_width(kana_sets.katakana(char)) is some(half) { found.push(half) }
   if punctuation.key_for(char) is some(key) { found.push([key]) }
@@ -235,7 +236,7 @@ fn alone(unit: Unit) -> List<List<Char>> {
 
   if unit.mark is some(mark) {
     // The lossless style writes か゛ as "ka゛". No keys type ｶ, so "ka" doesn't begin ｶﾞ.
-    for letters in take keyboard.keys_for([written]) + [[written]] {
+    for letters in take keyboard.all_keys_for([written]) + [[written]] {
       for form in voicing.forms_of(mark) { found.push(letters + [form]) }
     }
   } else if written != char {
