@@ -25,6 +25,8 @@ pub table Rules | system: System | merges: Str | apostrophe: Str | assimilates: 
 data Reading { letters: List<Char>, size: Size }
 data Syllable { letters: Sound, size: Size }
 
+fn Syllable.vowel(self) -> Vowel { @letters[@letters.size - 1] }
+
 pub fn advance(rules: Rules, held: Held, char: Char) -> Step {
   claim if held.chars.size <= 4 { result.held.chars.size <= 4 }
 
@@ -100,29 +102,41 @@ fn small_tsu(rules: Rules, next: [Char]) -> List<Char> {
 // Reads a syllable, and the kana after it too if that makes its vowel long.
 fn read_long_syllable(rules: Rules, chars: [Char]) -> Reading? {
   kana = chars.map(kana_sets.hiragana)
-  Syllable { letters, size } = try read_syllable(rules.system, kana)
-  next = kana.get(size) else return Reading { letters, size }
-  last = letters.size - 1
-  vowel = letters[last]
-
-  // を is a word by itself, and a change of set is taken to start one.
-  changes_set = kana_sets.is_hiragana(chars[size - 1]) != kana_sets.is_hiragana(chars[size])
-  is_apart = kana[0] == 'を' or changes_set or joins_next(rules.system, kana[size..])
-  is_long = is_length_mark(vowel, next) or (merges(rules, vowel, next) and not is_apart)
-  if not is_long { return Reading { letters, size } }
+  syllable = try read_syllable(rules.system, kana)
+  Syllable { letters, size } = syllable
+  if not is_lengthened(rules, syllable, chars, kana) { return Reading { letters, size } }
 
   // The お of よこお has its own letter, but stays in the group, since a kana may yet follow it.
   if rules == :passport and is_last_o(kana[size..]) {
     return Reading { letters: letters + ['o'], size: size + 1 }
   }
 
-  Reading { letters: letters[..last] + [long_vowel(rules, vowel)], size: size + 1 }
+  long = long_vowel(rules, syllable.vowel())
+  Reading { letters: letters[..letters.size - 1] + [long], size: size + 1 }
 }
 
-// Returns the vowel of the syllable that starts the characters, if Kunrei writes it long.
+// Returns the vowel of the syllable that starts the characters, if any style writes it long. That's
+// so if Kunrei does, since it merges all five vowels.
 pub fn lengthened_vowel(chars: [Char]) -> Char? {
-  syllable = try read_long_syllable(:kunrei, chars.first_items(4))
-  latin.without_length_mark(try syllable.letters.last())
+  // A syllable has at most two kana, and so has the one that might lengthen it.
+  start = chars.first_items(4)
+  kana = start.map(kana_sets.hiragana)
+  syllable = try read_syllable(:kunrei, kana)
+  if is_lengthened(:kunrei, syllable, start, kana) { syllable.vowel() } else { none }
+}
+
+// Whether the kana after the first syllable makes its vowel long. `kana` is `chars` in hiragana.
+fn is_lengthened(rules: Rules, syllable: Syllable, chars: [Char], kana: [Char]) -> Bool {
+  proved require 1 <= syllable.size and kana.size == chars.size
+
+  (size, vowel) = (syllable.size, syllable.vowel())
+  next = kana.get(size) else return false
+  if is_length_mark(vowel, next) { return true }
+  if not merges(rules, vowel, next) { return false }
+
+  // を is a word by itself, and a change of set is taken to start one.
+  changes_set = kana_sets.is_hiragana(chars[size - 1]) != kana_sets.is_hiragana(chars[size])
+  not (kana[0] == 'を' or changes_set or joins_next(rules.system, kana[size..]))
 }
 
 // Whether the first kana is an お that no kana follows.
@@ -132,8 +146,8 @@ fn is_last_o(kana: [Char]) -> Bool {
 
 // Whether the first kana belongs with the second, as the ウ of ハロウィン and of メリノウール does.
 fn joins_next(system: System, kana: [Char]) -> Bool {
-  Syllable { letters, size } = read_syllable(system, kana) else return false
-  size == 2 or (kana is [_, next, ..] and is_length_mark(letters[letters.size - 1], next))
+  syllable = read_syllable(system, kana) else return false
+  syllable.size == 2 or (kana is [_, next, ..] and is_length_mark(syllable.vowel(), next))
 }
 
 fn read_syllable(system: System, kana: [Char]) -> Syllable? {
