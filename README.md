@@ -195,7 +195,7 @@ then や give `honya`, which types ほにゃ. Nor is anything proved once you de
   consonant either settles just a っ or a ん, or settles nothing and is wholly undone by a `backspace`.
   Which consonants make a っ or a ん, and what the key after a slip settles, are only tested.
 - **Nothing typed vanishes.** Every key comes out in order, as itself, as its mark or in the kana that
-  it helps to spell, unless it's a backslash that escapes the next one. accounting.stet lists the
+  it helps to spell, unless it's a backslash that escapes the next one. lemmas/accounting.stet lists the
   ways to spell kana. It's only tested that letters which spell kana do become kana, and that the
   chart and the lists of long vowels and escapes are right.
 - **Marks.** In every script, `.` `,` `?` and `!` type 。、？ and ！, and the text on either side types

@@ -1,8 +1,6 @@
 // The package's laws. Each makes the calls that a user would, and is only here for its proof.
 // They belong here because `stet add` gives users this file and all that it imports.
 
-import ./accounting { accounts_for, typing_accounts }
-import ./digits { is_key_of, mark_splits, number_splits }
 import ./kana {
   Conversion, Converter, Script, advance, code_points, convert, converted, held_after, release,
   settled_by,
@@ -10,15 +8,18 @@ import ./kana {
 import ./kana_sets { hiragana, katakana }
 import ./keyboard
 import ./latin
-import ./left_alone { each_is_changed, nothing_to_widen, widening_splits }
-import ./round_trip { release_is_typed, settled_is_typed, typed_after }
-import ./runs { first_step, one_step, runs_join, same_code_points }
 import ./step { Held }
-import ./syllabic_n {
+import ./typing
+import ./lemmas/accounting { accounts_for, typing_accounts }
+import ./lemmas/digits { number_splits }
+import ./lemmas/left_alone { each_is_changed, nothing_to_widen, widening_splits }
+import ./lemmas/marks { is_key_of, mark_splits }
+import ./lemmas/round_trip { release_is_typed, settled_is_typed, typed_after }
+import ./lemmas/runs { first_step, one_step, runs_join, same_code_points }
+import ./lemmas/syllabic_n {
   is_n_or_ny, key_after_slip, n_is_held, n_is_released, na_row, other_key_after_n, vowel_after_n,
   y_is_held,
 }
-import ./typing
 
 // Each function for a whole string is the conversion of the same name, so the laws cover it.
 pub proof fn functions_are_conversions(text: Str, script: Script, style: kana.Style) {

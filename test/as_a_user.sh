@@ -13,6 +13,6 @@ stet add "$package" you/kana > added.txt 2>&1
 cat added.txt
 if grep -E 'panic|unproved' added.txt; then exit 1; fi
 
-for source in "$package"/*.stet; do
-  cmp "$source" "deps/you.kana/$(basename "$source")"
+for source in "$package"/*.stet "$package"/lemmas/*.stet; do
+  cmp "$source" "deps/you.kana/${source#"$package"/}"
 done

@@ -1,21 +1,21 @@
 // What it means that nothing typed vanishes, and the proof of it.
 
-import ./digits { without_digit }
-import ./kana { converted }
-import ./kana_sets { katakana }
-import ./keyboard { kana_for }
-import ./latin { is_consonant, is_vowel, without_length_mark }
-import ./numbers { is_at_digit }
-import ./runs { first_step }
-import ./step { Held, Step }
-import ./typing {
+import ../kana { converted }
+import ../kana_sets { katakana }
+import ../keyboard { kana_for }
+import ../latin { is_consonant, is_vowel, without_length_mark }
+import ../numbers { is_at_digit }
+import ../step { Held, Step }
+import ../typing {
   Letters, Script, add_key, advance, all_letters, is_unfinished, needs_escape, release,
   start_afresh,
 }
+import ./digits { without_digit }
+import ./runs { first_step }
 
 // Whether the keys and the text can be cut into as many pieces, none of them empty, so that each
 // piece of the text is what its keys come out as.
-internal spec fn accounts_for(keys: [Char], text: [Char]) -> Bool {
+pub spec fn accounts_for(keys: [Char], text: [Char]) -> Bool {
   decreases keys.size
 
   if keys.is_empty() { return text.is_empty() }
@@ -71,7 +71,7 @@ spec fn spells_syllable(keys: [Char], text: [Char]) -> Bool {
 
 // `accounts_for`, of the held letters and then the keys. The second n of "nn", and an apostrophe
 // after it, may instead belong to the ん that came before this text.
-internal spec fn accounts_from(held: Held, keys: [Char], text: [Char]) -> Bool {
+pub spec fn accounts_from(held: Held, keys: [Char], text: [Char]) -> Bool {
   accounts_for(held.chars + keys, text)
     or (held.follows == :first_n
       and held.chars.size > 0
@@ -82,7 +82,7 @@ internal spec fn accounts_from(held: Held, keys: [Char], text: [Char]) -> Bool {
       and accounts_for(keys[1..], text))
 }
 
-internal proof fn typing_accounts(script: Script, held: Held, keys: [Char]) {
+pub proof fn typing_accounts(script: Script, held: Held, keys: [Char]) {
   require is_unfinished(held)
   decreases keys.size
 

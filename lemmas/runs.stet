@@ -1,9 +1,9 @@
 // Lemmas about a run of many characters through any conversion.
 
-import ./kana { Conversion, advance, code_points, converted, held_after, settled_by }
-import ./step { Held }
+import ../kana { Conversion, advance, code_points, converted, held_after, settled_by }
+import ../step { Held }
 
-internal proof fn runs_join(conversion: Conversion, held: Held, first: [Char], second: [Char]) {
+pub proof fn runs_join(conversion: Conversion, held: Held, first: [Char], second: [Char]) {
   spec between = held_after(conversion, held, first)
 
   claim held_after(conversion, held, first + second) == held_after(conversion, between, second)
@@ -15,12 +15,12 @@ internal proof fn runs_join(conversion: Conversion, held: Held, first: [Char], s
   }
 }
 
-internal proof fn one_step(conversion: Conversion, held: Held, char: Char) {
+pub proof fn one_step(conversion: Conversion, held: Held, char: Char) {
   claim held_after(conversion, held, [char]) == advance(conversion, held, char).held
   claim settled_by(conversion, held, [char]) == advance(conversion, held, char).settled
 }
 
-internal proof fn first_step(conversion: Conversion, held: Held, char: Char, rest: [Char]) {
+pub proof fn first_step(conversion: Conversion, held: Held, char: Char, rest: [Char]) {
   spec next = advance(conversion, held, char)
 
   claim converted(conversion, held, [char] + rest)
@@ -29,7 +29,7 @@ internal proof fn first_step(conversion: Conversion, held: Held, char: Char, res
   runs_join(conversion, held, [char], rest)
 }
 
-internal proof fn same_code_points(a: [Char], b: [Char]) {
+pub proof fn same_code_points(a: [Char], b: [Char]) {
   require code_points(a) == code_points(b)
 
   claim a == b

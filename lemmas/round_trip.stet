@@ -3,23 +3,23 @@
 // The constant `checked` types every syllable in the lossless chart, and doesn't compile if one
 // comes out wrong. The lemmas carry that over to any text, one character at a time.
 
-import ./digits { keys_ignore_digit }
-import ./kana { Converter, code_points, converted, held_after, settled_by }
-import ./kana_kinds { is_lead, is_n, is_small_tsu }
-import ./latin { is_consonant, is_vowel, without_length_mark }
-import ./lossless {
+import ../kana { Converter, code_points, converted, held_after, settled_by }
+import ../kana_kinds { is_lead, is_n, is_small_tsu }
+import ../latin { is_consonant, is_vowel, without_length_mark }
+import ../lossless {
   add_char, begin, could_join_n, doubling_letter, first_letter, follow, in_case_of, is_unfinished,
   spell, spell_before,
 }
-import ./punctuation
-import ./numbers { is_at_digit }
+import ../numbers { is_at_digit }
+import ../punctuation
+import ../spellings { Chart, lossless_keys_for }
+import ../step { Held, Step }
+import ../typing
+import ./digits { keys_ignore_digit }
 import ./runs { first_step, runs_join, same_code_points }
-import ./spellings { Chart, lossless_keys_for }
-import ./step { Held, Step }
-import ./typing
 
 // What some keys type, straight after a digit or not.
-internal spec fn typed_after(digit: Bool, keys: [Char]) -> [Char] {
+pub spec fn typed_after(digit: Bool, keys: [Char]) -> [Char] {
   converted(:to_kana(:by_case), nothing_held(digit), keys)
 }
 
@@ -27,10 +27,10 @@ spec fn nothing_held(digit: Bool) -> Held {
   Held { follows: if digit { :digit } else { :other } }
 }
 
-internal spec fn typed(keys: [Char]) -> [Char] { typed_after(false, keys) }
+pub spec fn typed(keys: [Char]) -> [Char] { typed_after(false, keys) }
 
 // What a text settles types back to all that's no longer held, whatever keys come after it.
-internal proof fn settled_is_typed(held: Held, text: [Char], rest: [Char]) {
+pub proof fn settled_is_typed(held: Held, text: [Char], rest: [Char]) {
   require is_unfinished(held)
   decreases text.size
 
@@ -59,7 +59,7 @@ internal proof fn settled_is_typed(held: Held, text: [Char], rest: [Char]) {
   prove back + after.chars == (early + between.chars) + [last]
 }
 
-internal proof fn release_is_typed(held: Held) {
+pub proof fn release_is_typed(held: Held) {
   require is_unfinished(held)
 
   spec keys = lossless.release(held)

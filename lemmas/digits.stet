@@ -1,19 +1,20 @@
-// Lemmas on the keys that type marks, and on what a digit does to the keys after it.
+// Lemmas on what a digit does to the keys after it, for the laws on numbers and the lossless style.
 
-import ./kana { Conversion, converted, held_after }
-import ./numbers { is_at_digit }
+import ../kana { Conversion, converted, held_after }
+import ../numbers { is_at_digit }
+import ../step { Held, Step }
+import ../typing { Script, advance, is_unfinished, release }
+import ./last_key { last_key_is_known }
 import ./runs { first_step, runs_join }
-import ./step { Held, Step }
-import ./typing { Script, advance, is_unfinished, release }
 
 // What would be held if no digit had come before it.
-internal spec fn without_digit(held: Held) -> Held {
+pub spec fn without_digit(held: Held) -> Held {
   if held.follows == :digit { Held { chars: held.chars } } else { held }
 }
 
 // Unless the keys start with a full stop, a comma or a hyphen straight after a digit, they're typed
 // as if there were no digit.
-internal proof fn keys_ignore_digit(script: Script, held: Held, keys: [Char]) {
+pub proof fn keys_ignore_digit(script: Script, held: Held, keys: [Char]) {
   require is_unfinished(held), not (is_at_digit(held) and keys is ['.' | ',' | '-', ..])
   decreases keys.size
 
@@ -29,8 +30,8 @@ internal proof fn keys_ignore_digit(script: Script, held: Held, keys: [Char]) {
   plain_next = advance(script, plain, keys[0])
   prove converted(:to_kana(script), next.held, keys[1..])
     == converted(:to_kana(script), plain_next.held, keys[1..])
-  first_key(script, held, keys[0], keys[1..])
-  first_key(script, plain, keys[0], keys[1..])
+  first_step(:to_kana(script), held, keys[0], keys[1..])
+  first_step(:to_kana(script), plain, keys[0], keys[1..])
 }
 
 proof fn key_ignores_digit(script: Script, held: Held, key: Char) {
@@ -49,23 +50,7 @@ proof fn key_ignores_digit(script: Script, held: Held, key: Char) {
   }
 }
 
-// `first_step`, in terms of `advance`.
-proof fn first_key(script: Script, held: Held, key: Char, rest: [Char]) {
-  spec next = advance(script, held, key)
-
-  claim converted(:to_kana(script), held, [key] + rest)
-    == next.settled + converted(:to_kana(script), next.held, rest)
-
-  first_step(:to_kana(script), held, key, rest)
-}
-
-internal proof fn number_splits(
-  script: Script,
-  before: [Char],
-  digit: Char,
-  key: Char,
-  after: [Char],
-) {
+pub proof fn number_splits(script: Script, before: [Char], digit: Char, key: Char, after: [Char]) {
   require digit is '0'..='9', key is '.' | ',' | '-'
 
   spec conversion = Conversion.to_kana(script)
@@ -103,69 +88,10 @@ proof fn digit_is_typed(script: Script, held: Held, digit: Char, after: [Char]) 
   first_step(:to_kana(script), held, digit, after)
 }
 
-internal proof fn mark_splits(
-  script: Script,
-  before: [Char],
-  key: Char,
-  mark: Char,
-  after: [Char],
-) {
-  require is_key_of(key, mark), before is not [.., '\\']
-  require key is '?' | '!' or before is not [.., '0'..='9']
-
-  spec conversion = Conversion.to_kana(script)
-
-  claim converted(conversion, Held {}, before + [key] + after)
-    == converted(conversion, Held {}, before) + [mark] + converted(conversion, Held {}, after)
-
-  held = held_after(conversion, Held {}, before)
-  last_key_is_known(script, before)
-  mark_settles(script, held, key, mark)
-  runs_join(conversion, Held {}, before, [key] + after)
-  first_step(conversion, held, key, after)
-}
-
-// The four keys and their marks. This doesn't use the tables that it's there to check.
-internal spec fn is_key_of(key: Char, mark: Char) -> Bool {
-  (key, mark) is ('.', '。') | (',', '、') | ('?', '？') | ('!', '！')
-}
-
-// What's held only says that the last key was a digit or a backslash if it was.
-proof fn last_key_is_known(script: Script, keys: [Char]) {
-  spec held = held_after(:to_kana(script), Held {}, keys)
-
-  claim is_unfinished(held)
-  claim if is_at_digit(held) { keys is [.., '0'..='9'] }
-  claim if held.chars is ['\\'] { keys is [.., '\\'] }
-
-  last = keys.last() else return
-  earlier = keys[..keys.size - 1]
-  last_key_is_known(script, earlier)
-  key_is_known(script, held_after(:to_kana(script), Held {}, earlier), last)
-}
-
-proof fn key_is_known(script: Script, held: Held, key: Char) {
-  require is_unfinished(held)
-
-  spec next = advance(script, held, key)
-
-  claim if is_at_digit(next.held) { key is '0'..='9' }
-  claim if next.held.chars is ['\\'] { key == '\\' }
-}
-
 proof fn digit_settles(script: Script, held: Held, digit: Char) {
   require is_unfinished(held), digit is '0'..='9'
 
   spec next = advance(script, held, digit)
 
   claim next.settled == release(script, held) + [digit] and next.held == Held { follows: :digit }
-}
-
-proof fn mark_settles(script: Script, held: Held, key: Char, mark: Char) {
-  require is_unfinished(held), is_key_of(key, mark), held.chars is not ['\\']
-  require key is '?' | '!' or not is_at_digit(held)
-
-  spec next = advance(script, held, key)
-
-  claim next.settled == release(script, held) + [mark] and next.held == Held {}
 }

@@ -1,13 +1,13 @@
 // Lemmas about single keys, for the laws on a pending n in proved.stet.
 
-import ./kana_sets { hiragana }
-import ./keyboard { kana_for }
-import ./step { Held }
-import ./typing { Script, advance, is_unfinished, release }
-import ./latin
+import ../kana_sets { hiragana }
+import ../keyboard { kana_for }
+import ../latin
+import ../step { Held }
+import ../typing { Script, advance, is_unfinished, release }
 
 // The kana that n makes with each vowel.
-internal table na_row(key: Char) -> Char? {
+pub table na_row(key: Char) -> Char? {
   'a' or 'A' or 'ā' or 'Ā' or 'â' or 'Â' => 'な'
   'i' or 'I' or 'ī' or 'Ī' or 'î' or 'Î' => 'に'
   'u' or 'U' or 'ū' or 'Ū' or 'û' or 'Û' => 'ぬ'
@@ -16,11 +16,9 @@ internal table na_row(key: Char) -> Char? {
   else                                   => none
 }
 
-internal spec fn is_n_or_ny(letters: [Char]) -> Bool {
-  letters is ['n' | 'N'] | ['n' | 'N', 'y' | 'Y']
-}
+pub spec fn is_n_or_ny(letters: [Char]) -> Bool { letters is ['n' | 'N'] | ['n' | 'N', 'y' | 'Y'] }
 
-internal proof fn n_is_held(script: Script, held: Held, n: Char) {
+pub proof fn n_is_held(script: Script, held: Held, n: Char) {
   require is_unfinished(held), held.chars != ['\\'], n is 'n' | 'N'
 
   spec next = advance(script, held, n)
@@ -32,7 +30,7 @@ internal proof fn n_is_held(script: Script, held: Held, n: Char) {
     == (held.chars is [.., 'n' | 'N'] and held.follows != :first_n)
 }
 
-internal proof fn n_is_released(script: Script, held: Held) {
+pub proof fn n_is_released(script: Script, held: Held) {
   require is_unfinished(held)
 
   claim if held.chars is [.., n] and n is 'n' | 'N' {
@@ -48,7 +46,7 @@ internal proof fn n_is_released(script: Script, held: Held) {
   }
 }
 
-internal proof fn y_is_held(script: Script, held: Held, y: Char) {
+pub proof fn y_is_held(script: Script, held: Held, y: Char) {
   require is_unfinished(held), held.chars is ['n' | 'N'], y is 'y' | 'Y'
 
   spec next = advance(script, held, y)
@@ -57,7 +55,7 @@ internal proof fn y_is_held(script: Script, held: Held, y: Char) {
   claim release(script, next.held) == release(script, held) + [y]
 }
 
-internal proof fn vowel_after_n(script: Script, held: Held, vowel: Char) {
+pub proof fn vowel_after_n(script: Script, held: Held, vowel: Char) {
   require is_unfinished(held), is_n_or_ny(held.chars), na_row(vowel) is not none
 
   spec next = advance(script, held, vowel)
@@ -87,7 +85,7 @@ proof fn n_row_is_typed(key: Char, vowel: Char) {
   claim kana_for(['n', 'y', vowel]) is some(['に', _])
 }
 
-internal proof fn other_key_after_n(script: Script, held: Held, key: Char) {
+pub proof fn other_key_after_n(script: Script, held: Held, key: Char) {
   require is_unfinished(held),
     is_n_or_ny(held.chars),
     na_row(key) is none,
@@ -103,7 +101,7 @@ internal proof fn other_key_after_n(script: Script, held: Held, key: Char) {
   }
 }
 
-internal proof fn key_after_slip(script: Script, held: Held, alone: Held, key: Char) {
+pub proof fn key_after_slip(script: Script, held: Held, alone: Held, key: Char) {
   require is_unfinished(held), held.chars is [_, .., 'n' | 'N']
   require is_unfinished(alone),
     alone.chars == held.chars[held.chars.size - 1..],

@@ -1,18 +1,18 @@
 // Lemmas for the laws in proved.stet on what changing the kana set and widening leave alone.
 
-import ./kana { advance, converted, held_after, release, settled_by }
-import ./kana_sets { hiragana, katakana }
+import ../kana { advance, converted, held_after, release, settled_by }
+import ../kana_sets { hiragana, katakana }
+import ../step { Held }
 import ./runs { first_step, runs_join }
-import ./step { Held }
 
-internal proof fn each_is_changed(text: [Char]) {
+pub proof fn each_is_changed(text: [Char]) {
   claim settled_by(:to_hiragana, Held {}, text) == text.map(hiragana)
   claim settled_by(:to_katakana, Held {}, text) == text.map(katakana)
 
   if text.size > 0 { each_is_changed(text[..text.size - 1]) }
 }
 
-internal proof fn widening_splits(before: [Char], char: Char, after: [Char]) {
+pub proof fn widening_splits(before: [Char], char: Char, after: [Char]) {
   require char is not '｡'..='ﾟ'
   require char is not '\u{3099}'..='゜' or before.last() is not some('｡'..='ﾟ')
 
@@ -42,7 +42,7 @@ proof fn other_character_settles(held: Held, char: Char) {
   claim advance(:widen, held, char).held == Held {}
 }
 
-internal proof fn nothing_to_widen(text: [Char]) {
+pub proof fn nothing_to_widen(text: [Char]) {
   require every char in text { char is not '｡'..='ﾟ' }
 
   claim settled_by(:widen, Held {}, text) == text and held_after(:widen, Held {}, text) == Held {}
