@@ -88,5 +88,7 @@ internal fn in_case_of(kana: Char, letter: Char) -> Char {
 
 // This style holds nothing but one or two kana.
 pub spec fn is_unfinished(held: Held) -> Bool {
-  held.chars.size <= 2 and every char in held.chars { char is 'ぁ'..='ヶ' }
+  held.follows != :first_n
+    and held.chars.size <= 2
+    and every char in held.chars { char is 'ぁ'..='ヶ' }
 }

@@ -1,9 +1,12 @@
 // The package's laws. Each makes the calls that a user would, and is only here for its proof.
 // They belong here because `stet add` gives users this file and all that it imports.
+//
+// The laws come first, by subject, and the helpers that make their calls are at the end. The longer
+// proofs are in lemmas/.
 
 import ./kana {
-  Conversion, Converter, Script, advance, code_points, convert, converted, held_after, release,
-  settled_by,
+  Conversion, Converter, Progress, Script, advance, code_points, convert, converted, held_after,
+  release, settled_by,
 }
 import ./kana_sets { hiragana, katakana }
 import ./keyboard
@@ -14,12 +17,14 @@ import ./lemmas/accounting { accounts_for, typing_accounts }
 import ./lemmas/digits { number_splits }
 import ./lemmas/left_alone { each_is_changed, nothing_to_widen, widening_splits }
 import ./lemmas/marks { is_key_of, mark_splits }
-import ./lemmas/round_trip { release_is_typed, settled_is_typed, typed_after }
+import ./lemmas/round_trip { release_is_typed, settled_is_typed, typed }
 import ./lemmas/runs { first_step, one_step, runs_join, same_code_points }
 import ./lemmas/syllabic_n {
   is_n_or_ny, key_after_slip, n_is_held, n_is_released, na_row, other_key_after_n, vowel_after_n,
   y_is_held,
 }
+
+// # Whole strings and pieces
 
 // Each function for a whole string is the conversion of the same name, so the laws cover it.
 pub proof fn functions_are_conversions(text: Str, script: Script, style: kana.Style) {
@@ -42,10 +47,7 @@ pub fn one_at_a_time(conversion: Conversion, text: Str) -> Bool {
     invariant converter.held == held_after(conversion, Held {}, chars[..at])
     invariant utf8_chars(settled) == code_points(settled_by(conversion, Held {}, chars[..at]))
 
-    piece = Text.from_chars([char])
-    prove piece.char_list() == [char]
-    proof runs_join(conversion, Held {}, chars[..at], [char])
-    progress = converter.feed(piece)
+    progress = feed_key(edit converter, char)
     proof utf8_chars_join(settled, progress.settled)
     settled += progress.settled
   }
@@ -73,6 +75,8 @@ pub fn cut_in_two(converter: Converter, first: Str, second: Str) -> Bool {
   proof utf8_back(at_once.settled, settled)
   at_once.settled == settled and at_once.pending == late.pending and whole == cut
 }
+
+// # A pending n
 
 // Typing an n leaves it pending. What was pending before it comes to what it would have at a
 // finish, and is settled, except for any consonants that the n is a slip after.
@@ -170,6 +174,8 @@ pub proof fn other_keys_settle_n(converter: Converter, script: Script, key: Char
   other_key_after_n(script, converter.held, key)
 }
 
+// # Backspace
+
 // In typing, a backspace undoes a key that only added to what's pending. So the n of "ny" is as it
 // was before the y.
 pub fn backspace_undoes_key(converter: Converter, key: Char) -> Bool {
@@ -178,10 +184,7 @@ pub fn backspace_undoes_key(converter: Converter, key: Char) -> Bool {
   claim result
 
   var fed = copy converter
-  piece = Text.from_chars([key])
-  prove piece.char_list() == [key]
-  progress = fed.feed(piece)
-  proof one_step(converter.conversion, converter.held, key)
+  progress = feed_key(edit fed, key)
   was_only_held = progress.settled == ""
     and progress.pending.char_list() == converter.pending().char_list() + [key]
   not was_only_held or (fed.backspace() is not none and fed == converter)
@@ -197,54 +200,17 @@ pub fn slip_can_be_mended(converter: Converter, key: Char) -> Bool {
   claim result
 
   var fed = copy converter
-  piece = Text.from_chars([key])
-  prove piece.char_list() == [key]
-  settled = fed.feed(piece).settled.char_list()
-  proof one_step(converter.conversion, converter.held, key)
-  proof same_code_points(settled, advance(converter.conversion, converter.held, key).settled)
+  settled = feed_key(edit fed, key).settled.char_list()
   settled is ['っ' | 'ッ' | 'ん' | 'ン']
     or (settled == [] and fed.backspace() is not none and fed == converter)
 }
 
-// The answer to a call of `feed`, and then to one of `preview`.
-data Seen { settled: List<Char>, pending: List<Char>, preview: List<Char> }
-
-fn seen(converter: Converter) -> Seen {
-  claim result.pending == converter.held.chars
-  claim result.preview == release(converter.conversion, converter.held)
-
-  Seen {
-    settled: [],
-    pending: converter.pending().char_list(),
-    preview: converter.preview().char_list(),
-  }
-}
-
-fn seen_after(converter: Converter, key: Char) -> Seen {
-  spec next = advance(converter.conversion, converter.held, key)
-
-  claim result.settled == next.settled and result.pending == next.held.chars
-  claim result.preview == release(converter.conversion, next.held)
-
-  var fed = copy converter
-  piece = Text.from_chars([key])
-  prove piece.char_list() == [key]
-  progress = fed.feed(piece)
-  proof one_step(converter.conversion, converter.held, key)
-  proof same_code_points(progress.settled.char_list(), next.settled)
-  Seen {
-    settled: progress.settled.char_list(),
-    pending: progress.pending.char_list(),
-    preview: fed.preview().char_list(),
-  }
-}
+// # What typing writes
 
 // Nothing that's typed vanishes. Every key comes out in order, as itself or in the kana or the
 // mark that it helps to spell, or else is the backslash that escapes another.
 pub proof fn nothing_vanishes(text: Str, script: Script) {
-  spec typed = kana.to_kana(text, script).char_list()
-
-  claim accounts_for(text.char_list(), typed)
+  claim accounts_for(text.char_list(), kana.to_kana(text, script).char_list())
 
   typing_accounts(script, Held {}, text.char_list())
 }
@@ -255,8 +221,8 @@ pub proof fn keys_type_marks(script: Script, keys: [Char], at: Size, mark: Char)
   require at < keys.size, is_key_of(keys[at], mark), at == 0 or keys[at - 1] != '\\'
   require keys[at] is '?' | '!' or at == 0 or keys[at - 1] is not '0'..='9'
 
-  claim typed_in(script, keys)
-    == typed_in(script, keys[..at]) + [mark] + typed_in(script, keys[at + 1..])
+  claim to_kana_chars(script, keys)
+    == to_kana_chars(script, keys[..at]) + [mark] + to_kana_chars(script, keys[at + 1..])
 
   mark_splits(script, keys[..at], keys[at], mark, keys[at + 1..])
 }
@@ -266,17 +232,13 @@ pub proof fn keys_type_marks(script: Script, keys: [Char], at: Size, mark: Char)
 pub proof fn numbers_survive(script: Script, keys: [Char], at: Size) {
   require at + 1 < keys.size, keys[at] is '0'..='9', keys[at + 1] is '.' | ',' | '-'
 
-  claim typed_in(script, keys)
-    == typed_in(script, keys[..at]) + keys[at..at + 2] + typed_in(script, keys[at + 2..])
+  claim to_kana_chars(script, keys)
+    == to_kana_chars(script, keys[..at]) + keys[at..at + 2] + to_kana_chars(script, keys[at + 2..])
 
   number_splits(script, keys[..at], keys[at], keys[at + 1], keys[at + 2..])
 }
 
-fn typed_in(script: Script, keys: [Char]) -> List<Char> {
-  claim result == converted(:to_kana(script), Held {}, keys)
-
-  kana.to_kana(Text.from_chars(keys), script).char_list()
-}
+// # The kana sets and widening
 
 // Changing the kana set changes each character by itself, and adds, drops and moves none.
 pub proof fn sets_change_each_character(text: Str) {
@@ -292,7 +254,7 @@ pub proof fn widening_leaves_the_rest(text: [Char], at: Size) {
   require at < text.size, text[at] is not '｡'..='ﾟ'
   require text[at] is not '\u{3099}'..='゜' or at == 0 or text[at - 1] is not '｡'..='ﾟ'
 
-  claim widened(text) == widened(text[..at]) + [text[at]] + widened(text[at + 1..])
+  claim widen_chars(text) == widen_chars(text[..at]) + [text[at]] + widen_chars(text[at + 1..])
 
   widening_splits(text[..at], text[at], text[at + 1..])
 }
@@ -301,16 +263,12 @@ pub proof fn widening_leaves_the_rest(text: [Char], at: Size) {
 pub proof fn wide_text_is_unchanged(text: [Char]) {
   require every char in text { char is not '｡'..='ﾟ' }
 
-  claim widened(text) == text
+  claim widen_chars(text) == text
 
   nothing_to_widen(text)
 }
 
-fn widened(chars: [Char]) -> List<Char> {
-  claim result == converted(:widen, Held {}, chars)
-
-  kana.widen(Text.from_chars(chars)).char_list()
-}
+// # The lossless style
 
 // In the lossless style, any text converts back to itself.
 pub fn converts_back(text: Str) -> Bool {
@@ -341,9 +299,9 @@ pub fn settled_converts_back(converter: Converter, text: Str, later: [Char]) -> 
     settled_by(converter.conversion, converter.held, text.char_list()),
   )
   proof settled_is_typed(converter.held, text.char_list(), later)
-  back = typed_back(converter, settled)
+  back = to_kana_following(converter, settled)
   back + pending == converter.pending().char_list() + text.char_list()
-    and typed_back(converter, settled + later) == back + typed_back(fed, later)
+    and to_kana_following(converter, settled + later) == back + to_kana_following(fed, later)
 }
 
 // And what's pending converts back from what `finish` would settle.
@@ -355,14 +313,77 @@ pub fn pending_converts_back(converter: Converter) -> Bool {
   (back, pending) = (kana.to_kana(converter.preview()), converter.pending())
   proof release_is_typed(converter.held)
   proof utf8_back(back, pending)
-  back == pending and typed_back(converter, converter.preview().char_list()) == pending.char_list()
+  back == pending
+    and to_kana_following(converter, converter.preview().char_list()) == pending.char_list()
 }
 
-// What some keys type when they follow all that a converter has settled.
-fn typed_back(writer: Converter, keys: [Char]) -> List<Char> {
-  claim result == typed_after(writer.held.follows == :digit, keys)
+// # The calls that the laws make
 
-  if writer.held.follows != :digit { return typed_in(:by_case, keys) }
+// Feeds in one character.
+fn feed_key(edit converter: Converter, key: Char) -> Progress {
+  spec next = advance(old converter.conversion, old converter.held, key)
+
+  claim converter.conversion == old converter.conversion and converter.held == next.held
+  claim result.settled.char_list() == next.settled and result.pending.char_list() == next.held.chars
+
+  piece = Text.from_chars([key])
+  prove piece.char_list() == [key]
+  proof one_step(converter.conversion, converter.held, key)
+  progress = converter.feed(piece)
+  proof same_code_points(progress.settled.char_list(), next.settled)
+  progress
+}
+
+// The answer to a call of `feed`, and then to one of `preview`.
+data Seen { settled: List<Char>, pending: List<Char>, preview: List<Char> }
+
+fn seen(converter: Converter) -> Seen {
+  claim result.pending == converter.held.chars
+  claim result.preview == release(converter.conversion, converter.held)
+
+  Seen {
+    settled: [],
+    pending: converter.pending().char_list(),
+    preview: converter.preview().char_list(),
+  }
+}
+
+fn seen_after(converter: Converter, key: Char) -> Seen {
+  spec next = advance(converter.conversion, converter.held, key)
+
+  claim result.settled == next.settled and result.pending == next.held.chars
+  claim result.preview == release(converter.conversion, next.held)
+
+  var fed = copy converter
+  progress = feed_key(edit fed, key)
+  Seen {
+    settled: progress.settled.char_list(),
+    pending: progress.pending.char_list(),
+    preview: fed.preview().char_list(),
+  }
+}
+
+// `to_kana`, on characters.
+fn to_kana_chars(script: Script, keys: [Char]) -> List<Char> {
+  claim result == converted(:to_kana(script), Held {}, keys)
+
+  kana.to_kana(Text.from_chars(keys), script).char_list()
+}
+
+// The same for keys that follow all that a converter has settled, which may have ended in a digit.
+fn to_kana_following(writer: Converter, keys: [Char]) -> List<Char> {
+  proved require writer.conversion == :romanize(:lossless)
+
+  claim result == typed(writer.held.follows, keys)
+
+  if writer.held.follows != :digit { return to_kana_chars(:by_case, keys) }
   proof first_step(:to_kana(:by_case), Held {}, '0', keys)
-  copy typed_in(:by_case, ['0'] + keys)[1..]
+  copy to_kana_chars(:by_case, ['0'] + keys)[1..]
+}
+
+// `widen`, on characters.
+fn widen_chars(chars: [Char]) -> List<Char> {
+  claim result == converted(:widen, Held {}, chars)
+
+  kana.widen(Text.from_chars(chars)).char_list()
 }

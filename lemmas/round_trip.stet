@@ -13,21 +13,20 @@ import ../lossless {
 import ../numbers { is_at_digit }
 import ../punctuation
 import ../spellings { Chart, lossless_keys_for }
-import ../step { Held, Step }
+import ../step { Follows, Held, Step }
 import ../typing
 import ./digits { keys_ignore_digit }
 import ./runs { first_step, runs_join, same_code_points }
 
-// What some keys type, straight after a digit or not.
-pub spec fn typed_after(digit: Bool, keys: [Char]) -> [Char] {
-  converted(:to_kana(:by_case), nothing_held(digit), keys)
+// What some keys type in the default script, after a digit or after something else.
+pub spec fn typed(follows: Follows, keys: [Char]) -> [Char] {
+  converted(:to_kana(:by_case), Held { follows }, keys)
 }
 
-spec fn nothing_held(digit: Bool) -> Held {
-  Held { follows: if digit { :digit } else { :other } }
+// What the next keys follow, once these characters have been typed.
+spec fn ending_of(chars: [Char]) -> Follows {
+  if chars is [.., '0'..='9'] { :digit } else { :other }
 }
-
-pub spec fn typed(keys: [Char]) -> [Char] { typed_after(false, keys) }
 
 // What a text settles types back to all that's no longer held, whatever keys come after it.
 pub proof fn settled_is_typed(held: Held, text: [Char], rest: [Char]) {
@@ -36,11 +35,10 @@ pub proof fn settled_is_typed(held: Held, text: [Char], rest: [Char]) {
 
   spec keys = settled_by(:romanize(:lossless), held, text)
   spec after = held_after(:romanize(:lossless), held, text)
-  spec back = typed_after(held.follows == :digit, keys)
+  spec back = typed(held.follows, keys)
 
   claim is_unfinished(after) and back + after.chars == held.chars + text
-  claim typed_after(held.follows == :digit, keys + rest)
-    == back + typed_after(after.follows == :digit, rest)
+  claim typed(held.follows, keys + rest) == back + typed(after.follows, rest)
 
   last = text.last() else return
   earlier = text[..text.size - 1]
@@ -52,8 +50,8 @@ pub proof fn settled_is_typed(held: Held, text: [Char], rest: [Char]) {
   settled_is_typed(held, earlier, next.settled)
   settled_is_typed(held, earlier, next.settled + rest)
   step_converts_back(between, last, rest)
-  early = typed_after(held.follows == :digit, early_keys)
-  late = typed_after(between.follows == :digit, next.settled)
+  early = typed(held.follows, early_keys)
+  late = typed(between.follows, next.settled)
   prove back == early + late
   prove back + after.chars == early + (late + after.chars)
   prove back + after.chars == (early + between.chars) + [last]
@@ -64,12 +62,12 @@ pub proof fn release_is_typed(held: Held) {
 
   spec keys = lossless.release(held)
 
-  claim typed(keys) == held.chars and typed_after(held.follows == :digit, keys) == held.chars
+  claim typed(:other, keys) == held.chars and typed(held.follows, keys) == held.chars
 
   if held.chars.last() is some(kana) { character_is_typed(kana, []) }
   if held.chars is [lead, kana] { neighbor_is_typed(lead, kana, spell(kana)) }
   if held.chars is [first, ..] { kana_has_letters(first, held.chars[held.chars.size - 1]) }
-  keys_ignore_digit(:by_case, nothing_held(held.follows == :digit), keys)
+  keys_ignore_digit(:by_case, Held { follows: held.follows }, keys)
 }
 
 // # One character
@@ -78,11 +76,10 @@ proof fn step_converts_back(held: Held, char: Char, rest: [Char]) {
   require is_unfinished(held)
 
   spec next = lossless.advance(held, char)
-  spec back = typed_after(held.follows == :digit, next.settled)
+  spec back = typed(held.follows, next.settled)
 
   claim back + next.held.chars == held.chars + [char]
-  claim typed_after(held.follows == :digit, next.settled + rest)
-    == back + typed_after(next.held.follows == :digit, rest)
+  claim typed(held.follows, next.settled + rest) == back + typed(next.held.follows, rest)
 
   advance_is_typed(held, char, [])
   advance_is_typed(held, char, rest)
@@ -97,10 +94,9 @@ proof fn advance_is_typed(held: Held, char: Char, rest: [Char]) {
   spec size = chars.size - next.held.chars.size
 
   claim size >= 0 and chars[size..] == next.held.chars
-  claim typed_after(held.follows == :digit, next.settled + rest)
-    == chars[..size] + typed_after(next.held.follows == :digit, rest)
+  claim typed(held.follows, next.settled + rest) == chars[..size] + typed(next.held.follows, rest)
 
-  before = nothing_held(held.follows == :digit)
+  before = Held { follows: held.follows }
   if is_at_digit(held) and char is '.' | ',' | '-' | '。' | '、' | 'ー' {
     first_step(:to_kana(:by_case), before, char, rest)
   } else {
@@ -148,7 +144,7 @@ spec fn step_is_right(chars: [Char], step: Step, rest: [Char]) -> Bool {
   size = chars.size - step.held.chars.size
   size >= 0
     and chars[size..] == step.held.chars
-    and typed(step.settled + rest) == chars[..size] + typed_after(chars is [.., '0'..='9'], rest)
+    and typed(:other, step.settled + rest) == chars[..size] + typed(ending_of(chars), rest)
 }
 
 proof fn step_is_typed(held: Held, char: Char, rest: [Char]) {
@@ -200,7 +196,7 @@ spec fn starts_as_expected(keys: [Char], char: Char) -> Bool {
 
 proof fn character_is_typed(char: Char, rest: [Char]) {
   require not is_n(char) or rest.size == 0
-  claim typed(spell(char) + rest) == [char] + typed_after(char.is_digit(), rest)
+  claim typed(:other, spell(char) + rest) == [char] + typed(ending_of([char]), rest)
 
   if is_n(char) {
     // This ん is the last character, so finishing settles it.
@@ -220,7 +216,7 @@ proof fn character_is_typed(char: Char, rest: [Char]) {
 proof fn neighbor_is_typed(char: Char, next: Char, rest: [Char]) {
   require char is 'ぁ'..='ヶ'
   require not is_lead(char) or is_lead(next) or starts_as_expected(rest, next)
-  claim typed(spell_before(char, next) + rest) == [char] + typed(rest)
+  claim typed(:other, spell_before(char, next) + rest) == [char] + typed(:other, rest)
 
   prove rest.size == 0 or rest == [rest[0]] + rest[1..]
 
@@ -239,7 +235,7 @@ proof fn neighbor_is_typed(char: Char, next: Char, rest: [Char]) {
 proof fn n_is_typed(n: Char, key: Char, rest: [Char]) {
   require is_n(n), not is_vowel(key), without_length_mark(key) is none
   require key.lower_ascii() is not ('y' | 'n' | '\'' | '’')
-  claim typed([in_case_of(n, 'n'), key] + rest) == [n] + typed([key] + rest)
+  claim typed(:other, [in_case_of(n, 'n'), key] + rest) == [n] + typed(:other, [key] + rest)
 
   afresh = typing.advance(:by_case, Held {}, key)
   prove typing.advance(:by_case, Held { chars: [in_case_of(n, 'n')] }, key)
@@ -251,7 +247,7 @@ proof fn n_is_typed(n: Char, key: Char, rest: [Char]) {
 proof fn small_tsu_is_typed(tsu: Char, letter: Char, key: Char, rest: [Char]) {
   require is_small_tsu(tsu), is_consonant(key), letter is not ('n' | 'm')
   require letter == if key is 'c' | 'C' { 't' } else { key.lower_ascii() }
-  claim typed([in_case_of(tsu, letter), key] + rest) == [tsu] + typed([key] + rest)
+  claim typed(:other, [in_case_of(tsu, letter), key] + rest) == [tsu] + typed(:other, [key] + rest)
 
   prove typing.advance(:by_case, Held { chars: [in_case_of(tsu, letter)] }, key)
     == Step { settled: [tsu], held: Held { chars: [key] } }
@@ -262,7 +258,7 @@ proof fn small_tsu_is_typed(tsu: Char, letter: Char, key: Char, rest: [Char]) {
 
 proof fn syllable_is_typed(syllable: [Char], keys: [Char], rest: [Char]) {
   require lossless_keys_for(syllable) is some(found) and found == keys
-  claim typed(keys + rest) == syllable + typed(rest)
+  claim typed(:other, keys + rest) == syllable + typed(:other, rest)
 
   chart_is_right(syllable, keys)
   runs_join(:to_kana(:by_case), Held {}, keys, rest)
@@ -274,7 +270,7 @@ proof fn two_keys(first: Char, second: Char, rest: [Char]) {
 
   spec next = typing.advance(:by_case, Held { chars: [first] }, second)
 
-  claim typed([first, second] + rest)
+  claim typed(:other, [first, second] + rest)
     == next.settled + converted(:to_kana(:by_case), next.held, rest)
 
   first_step(:to_kana(:by_case), Held {}, first, [second] + rest)
