@@ -143,8 +143,8 @@ pub fn Converter.backspace(edit self) -> Progress? {
   Progress { settled: "", pending: @pending() }
 }
 
-// Returns what `finish` would settle, so that a search box can look for ほん while "hon" is still
-// being typed.
+// Returns what `finish` would settle, and leaves it pending. So a text box can show ほん while
+// "hon" is still being typed.
 pub fn Converter.preview(self) -> Text { Text.from_chars(release(@conversion, @held)) }
 
 pub fn Converter.pending(self) -> Text {

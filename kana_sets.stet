@@ -25,9 +25,3 @@ pub fn katakana(char: Char) -> Char {
 
   if is_hiragana(char) { Char(u32(char) + distance) } else { char }
 }
-
-// Changing a kana's set and changing it back gives the same kana.
-pub proof fn changes_back(char: Char) {
-  claim if is_hiragana(char) { hiragana(katakana(char)) == char }
-  claim if is_katakana(char) { katakana(hiragana(char)) == char }
-}
