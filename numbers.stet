@@ -3,14 +3,12 @@
 
 import ./step { Held, Step, settle }
 
-// Straight after a digit, a full stop, a comma or a hyphen stays as it is. So does what one of
-// those types elsewhere, since no key can stand for it there. Any other character takes the usual
-// step.
+// A full stop, a comma or a hyphen that's straight after a digit stays as it is. So do 。、 and ー,
+// since no key can stand for them there. Any other character takes the usual step.
 pub fn advance(held: Held, char: Char, usual_step: fn() -> Step) -> Step {
   if is_at_digit(held) and char is '.' | ',' | '-' | '。' | '、' | 'ー' { return settle([char]) }
 
-  // The digit is remembered while other characters are held, since a backspace could take those
-  // back.
+  // The digit is remembered while characters are held, since a backspace could take those back.
   var next = usual_step()
   follows_digit = next.settled.last()?.is_digit() else (held.follows == :digit)
   if follows_digit { next.held.follows = :digit }

@@ -10,8 +10,7 @@ pub type Follows =
   | first_n  // In typing, the first n of "nn". The held characters start with the second.
   | other
 
-// Takes back the last character. Once the second n of "nn" has gone, the first is like any other
-// ん.
+// Takes back the last character. With the second n of "nn" gone, the first is like any other ん.
 pub fn Held.pop(edit self) -> Char? {
   last = try @chars.pop()
   if @chars.is_empty() and @follows == :first_n { @follows = :other }

@@ -188,8 +188,8 @@ table as_particle(char: Char) -> List<Char>? {
   else => none
 }
 
-// Adds the ways in which these spellings begin a long vowel. The length marks come last, since they
-// go on the ways that are added first too.
+// Adds the ways in which these spellings begin a long vowel. Length marks come second, so that they
+// also go on a kana that starts its long vowel afresh.
 fn with_long_vowels(units: [Unit], take ways: List<Way>) -> List<Way> {
   var all = ways
   all.append(all.filter_map(way => starting_long_vowel(units, way)))
