@@ -43,7 +43,6 @@ pub fn one_at_a_time(conversion: Conversion, text: Str) -> Bool {
   chars = text.char_list()
   var converter = Converter.new(conversion), settled = ""
   for at, char in chars {
-    invariant converter.conversion == conversion
     invariant converter.held == held_after(conversion, Held {}, chars[..at])
     invariant utf8_chars(settled) == code_points(settled_by(conversion, Held {}, chars[..at]))
 

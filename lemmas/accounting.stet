@@ -246,15 +246,16 @@ proof fn release_accounts(script: Script, held: Held, keys: [Char], text: [Char]
     if held.follows != :first_n {
       n = release(script, held)[..1]
       prove release(script, held) + text == n + (rest + text)
-      prove held.chars + keys == held.chars[..1] + (rest + keys)
+
+      // The n is a piece of its own, in front of the letters that come out unchanged.
       add_piece(held.chars[..1], none, n, rest + keys, rest + text)
     }
   } else if held.chars is [.., 'n' | 'N'] {
     size = held.chars.size - 1
     (stray, n) = (held.chars[..size], release(script, held)[size..])
-    prove release(script, held) + text == stray + (n + text)
-    prove held.chars + keys == stray + (held.chars[size..] + keys)
     add_piece(held.chars[size..], none, n, keys, text)
+
+    // This n is a slip, so the letters that come out unchanged are in front of it.
     add_unchanged(stray, held.chars[size..] + keys, n + text)
   } else {
     add_unchanged(held.chars, keys, text)
